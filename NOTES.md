@@ -1,0 +1,12 @@
+# Notes
+
+## Open questions
+- **What about a capacity above 65,504,** the largest 16-bit float? Rounding it downward gives 65,504, so that's what is stored. That's safe, but a table in pounds or kilograms can lose a lot. Should it be rejected instead?
+- **What about a spacing beyond ±65,504?** SPEC.md doesn't list it as a reason to reject a table, but no 16-bit float is near it. The table is rejected, as it is for a spacing that isn't finite.
+
+## Rules that must always hold
+1. No stored capacity is more than the engineer's figure.
+2. A unit never allows more than the straight line between the engineer's own figures, at the truck's exact spacing.
+3. A spacing outside the engineer's table gets no rating, and every spacing inside it gets one.
+4. A table is rejected if its spacings don't strictly increase, or a capacity is negative or not finite.
+5. A lookup always answers: it never touches the heap, crashes or hangs.
