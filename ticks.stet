@@ -1,0 +1,97 @@
+// Converts floats to and from ticks. A tick is 2^-24, the smallest 16-bit float, so every 16-bit
+// float is a whole number of them. Arithmetic on ticks can be made to round downward, whereas
+// arithmetic on floats rounds to the nearest value, which may be on the unsafe side.
+import half { F16 }
+import ./exact { value, value_of_ticks }
+
+pub const largest_half = 65_504.0
+const largest_half_ticks = 65_504 << 24
+
+// An F64 within the range of 16-bit floats.
+pub type InRange = F64 where -largest_half <= it <= largest_half
+
+// This has room for a rounding step beyond the largest 16-bit float.
+pub type Ticks = Int where -(1 << 42) <= it <= 1 << 42
+
+// A number that's only known to be from `low` to `high`.
+pub data Span { low: Ticks, high: Ticks }
+
+pub spec fn Span.encloses(self, x: F64) -> Bool {
+  value_of_ticks(@low) <= value(x) <= value_of_ticks(@high)
+}
+
+// Returns x rounded down and rounded up to whole ticks.
+pub fn around(x: InRange) -> Span {
+  claim value_of_ticks(result.low) <= value(x) < value_of_ticks(result.low + 1)
+  claim value_of_ticks(result.high - 1) < value(x) <= value_of_ticks(result.high)
+  claim -largest_half_ticks <= result.low <= largest_half_ticks
+
+  exponent = Int((x.bits() >> 52) & 0x7ff)
+  magnitude = Int(x.bits() & ((1 << 52) - 1)) + if exponent == 0 { 0 } else { 1 << 52 }
+  digits = if (x.bits() >> 63) == 1 { -magnitude } else { magnitude }
+
+  // There are 53 digits, so every shift from 53 on has the same result.
+  place = max(exponent, 1) - 1
+  shift = min(1050 - place, 53)
+  prove value(x) == digits * (1 << place)
+  proof shift_rounds_down(digits, place)
+  proof shift_rounds_down(-digits, place)
+  Span { low: digits >> shift, high: -(-digits >> shift) }
+}
+
+proof fn shift_rounds_down(digits: Int, place: Int) {
+  require -(1 << 53) < digits < 1 << 53, 0 <= place <= 1050
+
+  spec ticks = digits >> min(1050 - place, 53)
+  claim value_of_ticks(ticks) <= digits * (1 << place) < value_of_ticks(ticks + 1)
+
+  spec shift = min(1050 - place, 53)
+  prove ticks * (1 << shift) <= digits < (ticks + 1) * (1 << shift)
+  shift_of_sum(shift, place)
+  shift_of_sum(shift + place, 1050 - place - shift)
+}
+
+// Returns the same number as an F64.
+pub fn to_float(ticks: Ticks) -> F64 {
+  claim result.is_finite() and value(result) == value_of_ticks(ticks)
+
+  if ticks == 0 { return 0.0 }
+  width = Int(u64(ticks.abs()).bit_width())
+  digits = ticks.abs() << (53 - width)
+  prove 1 << 52 <= digits < 1 << 53
+
+  // The leading digit adds 1 to the exponent.
+  place = width + 997
+  magnitude = F64.from_bits(u64((place << 52) + digits))
+  prove value(magnitude) == digits * (1 << place)
+  proof shift_of_sum(53 - width, place)
+  prove value(magnitude) == value_of_ticks(ticks.abs())
+  if ticks < 0 { -magnitude } else { magnitude }
+}
+
+// Returns the same number in ticks, if it's finite.
+pub fn from_half(half: F16) -> Ticks {
+  fraction = Int(half.bits() & 0x3ff)
+  digits = if (half.bits() & 0x7c00) == 0 { fraction } else { fraction + 0x400 }
+  magnitude = digits << step_shift(half)
+  if half.bits() >= 0x8000 { -magnitude } else { magnitude }
+}
+
+// Returns the distance from `half` to the next 16-bit float that's further from zero.
+pub fn step(half: F16) -> Ticks { 1 << step_shift(half) }
+
+fn step_shift(half: F16) -> Int { max(Int((half.bits() >> 10) & 0x1f), 1) - 1 }
+
+// Returns the largest 16-bit float that's at most `ticks`. F16.from_f64 rounds to the nearest.
+pub fn to_half_downward(ticks: Ticks) -> F16 {
+  require -largest_half_ticks <= ticks <= largest_half_ticks
+
+  claim from_half(result) <= ticks < from_half(result) + step(result)
+  claim (result.bits() & 0x7fff) <= 0x7bff and (result.bits() >= 0x8000) == (ticks < 0)
+
+  shift = max(Int(u64(ticks.abs()).bit_width()) - 11, 0)
+
+  // The leading digit, and any carry from rounding, add to the exponent.
+  magnitude = (shift << 10) + (ticks >> shift).abs()
+  F16.from_bits(u16(if ticks < 0 { 0x8000 + magnitude } else { magnitude }))
+}
