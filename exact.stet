@@ -1,12 +1,37 @@
 // What a float is worth, with no rounding. Claims are stated in these terms, and no code uses them.
 
 // Returns x times 2^1074, which is a whole number for every finite F64.
-pub spec fn value(x: F64) -> Int {
-  exponent = Int((x.bits() >> 52) & 0x7ff)
-  fraction = Int(x.bits() & 0xf_ffff_ffff_ffff)
-  digits = if exponent == 0 { fraction } else { fraction + (1 << 52) }
-  (if (x.bits() >> 63) == 1 { -digits } else { digits }) * (1 << (max(exponent, 1) - 1))
+pub spec fn value(x: F64) -> Int { digits(x) * (1 << place(x)) }
+
+spec fn digits(x: F64) -> Int {
+  fraction = Int(x.bits() & ((1 << 52) - 1))
+  magnitude = if ((x.bits() >> 52) & 0x7ff) == 0 { fraction } else { fraction + (1 << 52) }
+  if (x.bits() >> 63) == 1 { -magnitude } else { magnitude }
 }
+
+spec fn place(x: F64) -> Int { max(Int((x.bits() >> 52) & 0x7ff), 1) - 1 }
 
 // Returns a number of ticks, each of which is 2^-24, on the same scale as `value`.
 pub spec fn value_of_ticks(ticks: Int) -> Int { ticks * (1 << 1050) }
+
+// Finite floats compare as their values do.
+pub proof fn order_is_kept(a: F64, b: F64) {
+  require a.is_finite(), b.is_finite()
+
+  claim (a < b) == (value(a) < value(b))
+  claim (a <= b) == (value(a) <= value(b))
+
+  if a < b {
+    less_is_kept(a, b)
+  } else if b < a {
+    less_is_kept(b, a)
+  } else {
+    prove digits(a) == digits(b) and place(a) == place(b)
+  }
+}
+
+proof fn less_is_kept(a: F64, b: F64) {
+  require a < b
+
+  claim value(a) < value(b)
+}

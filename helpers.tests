@@ -1,0 +1,48 @@
+import ./ratings { Point, Table, pack }
+
+pub fn table_of(pairs: [(F64, F64)]) -> Table {
+  pack(pairs.map(((spacing, capacity)) => Point { spacing, capacity }))
+}
+
+// A valid table, in a form that tests can generate. It mixes ordinary points with ones that share a
+// 16-bit spacing, and with tiny and huge numbers.
+pub data Steps { start: Start, steps: List<(Gap, Capacity)> }
+
+type Start = whole(i8) | tenths(u8) | far_below
+type Gap = whole(u8) | tenths(u8) | millionths(u16) | least
+type Capacity = whole(u8) | hundredths(u16) | billionths(u16) | thousands(u8)
+
+pub fn Steps.points(self) -> List<Point> {
+  var points = List<Point>()
+  var spacing = match @start {
+    :whole(n) => F64(n)
+    :tenths(n) => F64(n) / 10.0
+    :far_below => -65_504.0
+  }
+
+  for (gap, capacity) in @steps {
+    if spacing > 65_504.0 { break }
+    points.push(Point { spacing, capacity: capacity.to_float() })
+    spacing = gap.after(spacing)
+  }
+
+  points
+}
+
+fn Gap.after(self, spacing: F64) -> F64 {
+  match self {
+    :whole(n) => spacing + F64(n) + 1.0
+    :tenths(n) => spacing + (F64(n) + 1.0) / 10.0
+    :millionths(n) => spacing + (F64(n) + 1.0) / 1e6
+    :least => spacing.nextafter(F64.infinity())
+  }
+}
+
+fn Capacity.to_float(self) -> F64 {
+  match self {
+    :whole(n) => F64(n)
+    :hundredths(n) => F64(n) / 100.0
+    :billionths(n) => F64(n) / 1e9
+    :thousands(n) => F64(n) * 1000.0
+  }
+}

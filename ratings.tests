@@ -1,0 +1,65 @@
+import ./helpers { Steps, table_of }
+
+test "numbers that fit in 16 bits are stored as they are" {
+  packed = table_of([(2.0, 20.0), (4.5, 0.0)])
+  expect packed.size() == 2
+  expect packed.stored_point(0) == Point { spacing: 2.0, capacity: 20.0 }
+  expect packed.stored_point(1) == Point { spacing: 4.5, capacity: 0.0 }
+  expect packed.stored_point(each(-1, 2)) is none
+}
+
+test "numbers round downward, even when the nearest 16-bit float is above" {
+  expect table_of([(1.2, 39.99)]).stored_point(0)
+    == Point { spacing: 1.19921875, capacity: 39.96875 }
+  expect table_of([(-1.1, 5e-8)]).stored_point(0) == Point { spacing: -1.1005859375, capacity: 0.0 }
+}
+
+test "a huge capacity becomes the largest 16-bit float, and not infinity" {
+  capacity = each(65_504.0, 65_520.0, 80_000.0, F64.max_value())
+  expect table_of([(1.0, capacity)]).stored_point(0)?.capacity == 65_504.0
+}
+
+test "a stored capacity is at most the engineer's, and within a step of it" (steps: Steps) {
+  points = steps.points()
+  packed = pack(points)
+  for at, point in points {
+    stored = packed.stored_point(at) else panic("every point is stored")
+    expect stored.capacity <= point.capacity
+    expect stored.capacity >= min(point.capacity, 65_504.0) * (1.0 - 1.0 / 1024.0) - 6e-8
+  }
+}
+
+test "spacings have to increase" {
+  spacing = each(2.0, 1.5, 0.0)
+  expect table_of([(1.0, 9.0), (2.0, 9.0), (spacing, 9.0)]) fails :spacing_not_increasing(2)
+  expect table_of([(-0.0, 9.0), (0.0, 9.0)]) fails :spacing_not_increasing(1)
+}
+
+test "spacings that only differ beyond 16 bits are accepted" {
+  expect table_of([(2.0, 9.0), (2.000001, 5.0)]).size() == 2
+}
+
+test "a spacing has to be within the range of 16-bit floats" {
+  spacing = each(F64.nan(), F64.infinity(), -F64.infinity(), 65_504.001, -65_504.001)
+  expect table_of([(spacing, 9.0)]) fails :spacing_out_of_range(0)
+  expect table_of([(-65_504.0, 9.0), (65_504.0, 9.0)]).size() == 2
+}
+
+test "a capacity has to be finite" {
+  capacity = each(F64.nan(), F64.infinity(), -F64.infinity())
+  expect table_of([(1.0, 9.0), (2.0, capacity)]) fails :capacity_not_finite(1)
+}
+
+test "a capacity can't be negative, and -0 isn't" {
+  expect table_of([(1.0, each(-1.0, -5e-324))]) fails :capacity_negative(0)
+  expect table_of([(1.0, -0.0)]).stored_point(0)?.capacity == 0.0
+}
+
+test "each rejection says what's wrong, and where" {
+  expect "{Rejection.spacing_out_of_range(0)}"
+    == "the spacing at index 0 isn't a number from -65504 to 65504"
+  expect "{Rejection.spacing_not_increasing(1)}"
+    == "the spacing at index 1 isn't more than the one before it"
+  expect "{Rejection.capacity_not_finite(2)}" == "the capacity at index 2 isn't finite"
+  expect "{Rejection.capacity_negative(3)}" == "the capacity at index 3 is negative"
+}
