@@ -13,3 +13,13 @@ pub fn pack_and_read(points: [Point], at: Int) -> Point? {
   proof order_is_kept(stored.capacity, points[at].capacity)
   stored
 }
+
+// A spacing has a rating exactly when it's within the engineer's table.
+pub fn pack_and_look_up(points: [Point], spacing: F64) -> F64? {
+  claim if succeeds {
+    (result is not none)
+      == (points.size > 0 and points[0].spacing <= spacing <= points[points.size - 1].spacing)
+  }
+
+  pack(points).allowed_load(spacing)
+}

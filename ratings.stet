@@ -6,6 +6,7 @@ must not panic
 
 import half { F16 }
 import ./exact { order_is_kept, value, value_of_ticks }
+import ./segment { Knot, safe_load }
 import ./ticks { InRange, Span, Ticks, largest_half }
 
 // The load that's allowed at one axle spacing, in any units.
@@ -91,6 +92,49 @@ fn is_stored_exactly(x: InRange) -> Bool {
   claim result == (value(x) == value_of_ticks(ticks.from_half(round_down(x))))
 
   ticks.from_half(round_down(x)) == ticks.around(x).high
+}
+
+// Returns the load that's allowed at a spacing, or none if that's outside the table or is a NaN.
+pub fn Table.allowed_load(self, spacing: F64) -> F64? {
+  claim never allocates
+  claim never frees
+  claim never panics
+  claim terminates
+  claim (result is not none) == (@rows.size > 0 and @first_spacing <= spacing <= @last_spacing)
+
+  if @rows.is_empty() or not (@first_spacing <= spacing <= @last_spacing) { return none }
+  ticks.to_float(@lowest_load(ticks.around(spacing)))
+}
+
+// Returns the lowest load of all the segments that the truck may be on. That's just one, unless
+// it's within a rounding step of a point, and so could be on either side of it.
+fn Table.lowest_load(self, truck: Span) -> Ticks {
+  require @rows.size > 0
+
+  var at = @rows[1..].partition_point(row => ticks.from_half(row.spacing) <= truck.low)
+  var load = @segment_load(at, truck)
+  while at > 0 and @knot(at).spacing.high > truck.low {
+    at -= 1
+    load = min(load, @segment_load(at, truck))
+  }
+
+  load
+}
+
+// A segment runs from a point to the next one. The last point is a segment by itself.
+fn Table.segment_load(self, at: Size, truck: Span) -> Ticks {
+  require at < @rows.size
+
+  safe_load(@knot(at), @knot(min(at + 1, @rows.size - 1)), truck)
+}
+
+fn Table.knot(self, at: Size) -> Knot {
+  require at < @rows.size
+
+  row = @rows[at]
+  low = ticks.from_half(row.spacing)
+  high = if @are_spacings_exact { low } else { low + ticks.step(row.spacing) }
+  Knot { spacing: Span { low, high }, capacity: ticks.from_half(row.capacity) }
 }
 
 // Returns the number of points.

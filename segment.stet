@@ -1,0 +1,45 @@
+// Interpolates between two points whose spacings aren't known exactly.
+//
+// Rounding capacities down isn't enough to stay under the engineer's line. If the line rises and a
+// spacing is rounded down, the line moves left, and so up. So this assumes the worst: that a rising
+// line is as far right as it could be, and a falling one as far left.
+import ./ticks { Span, Ticks }
+
+// What's known of one of the engineer's points. The real capacity is at least this one.
+pub data Knot { spacing: Span, capacity: Ticks }
+
+// Returns a load that's on or under the line, provided that the truck's spacing is really between
+// those of the two points.
+pub fn safe_load(left: Knot, right: Knot, truck: Span) -> Ticks {
+  claim min(left.capacity, right.capacity) <= result <= max(left.capacity, right.capacity)
+
+  if left.capacity <= right.capacity {
+    climb(
+      left.capacity,
+      right.capacity,
+      truck.low - left.spacing.high,
+      right.spacing.high - truck.low,
+    )
+  } else {
+    climb(
+      right.capacity,
+      left.capacity,
+      right.spacing.low - truck.high,
+      truck.high - left.spacing.low,
+    )
+  }
+}
+
+type Distance = Int where -(1 << 43) <= it <= 1 << 43
+
+// Returns the height, rounded down, at a place on a slope that has `behind` between it and the
+// bottom, and `ahead` between it and the top.
+fn climb(bottom: Ticks, top: Ticks, behind: Distance, ahead: Distance) -> Ticks {
+  require bottom <= top
+
+  claim bottom <= result <= top
+
+  if behind <= 0 { return bottom }
+  if ahead <= 0 { return top }
+  bottom + ((top - bottom).mul_div(behind, behind + ahead, :floor) else never)
+}
