@@ -14,6 +14,12 @@ spec fn place(x: F64) -> Int { max(Int((x.bits() >> 52) & 0x7ff), 1) - 1 }
 // Returns a number of ticks, each of which is 2^-24, on the same scale as `value`.
 pub spec fn value_of_ticks(ticks: Int) -> Int { ticks * (1 << 1050) }
 
+// Whether `load` is on or under a straight line, at a place that's `behind` past its start and
+// `ahead` short of its end. The division by their sum is multiplied out.
+pub spec fn is_under_line(load: Int, start: Int, end: Int, behind: Int, ahead: Int) -> Bool {
+  load * (behind + ahead) <= start * ahead + end * behind
+}
+
 // Finite floats compare as their values do.
 pub proof fn order_is_kept(a: F64, b: F64) {
   require a.is_finite(), b.is_finite()

@@ -4,9 +4,11 @@ pub module
 
 must not panic
 
+part proofs/lookup
+
 import half { F16 }
-import ./exact { order_is_kept, value, value_of_ticks }
-import ./segment { Knot, safe_load }
+import ./exact { is_under_line, order_is_kept, value, value_of_ticks }
+import ./segment { Knot, load_is_safe, safe_load }
 import ./ticks { InRange, Span, Ticks, largest_half }
 
 // The load that's allowed at one axle spacing, in any units.
@@ -111,14 +113,40 @@ pub fn Table.allowed_load(self, spacing: F64) -> F64? {
 fn Table.lowest_load(self, truck: Span) -> Ticks {
   require @rows.size > 0
 
-  var at = @rows[1..].partition_point(row => ticks.from_half(row.spacing) <= truck.low)
+  spec last = @last_segment(truck)
+  claim every at in 0..=last {
+    if every later in at + 1..=last { @may_be_before(later, truck) } {
+      result <= @segment_load(at, truck)
+    }
+  }
+
+  var at = @last_segment(truck)
   var load = @segment_load(at, truck)
-  while at > 0 and @knot(at).spacing.high > truck.low {
+  while at > 0 and @may_be_before(at, truck) {
+    invariant 0 <= at <= last and every seen in at..=last { load <= @segment_load(seen, truck) }
+
     at -= 1
     load = min(load, @segment_load(at, truck))
   }
 
   load
+}
+
+// Returns the last segment that the truck may be on.
+fn Table.last_segment(self, truck: Span) -> Size {
+  require @rows.size > 0
+
+  claim result < @rows.size
+  claim result == @rows.size - 1 or truck.low < @knot(result + 1).spacing.low
+
+  @rows[1..].partition_point(row => ticks.from_half(row.spacing) <= truck.low)
+}
+
+// Whether the truck's spacing may be less than that of a point.
+fn Table.may_be_before(self, at: Size, truck: Span) -> Bool {
+  require at < @rows.size
+
+  truck.low < @knot(at).spacing.high
 }
 
 // A segment runs from a point to the next one. The last point is a segment by itself.
@@ -172,4 +200,10 @@ spec fn Row.is_rounded_from(self, point: Point) -> Bool {
   (spacing, capacity) = (ticks.from_half(@spacing), ticks.from_half(@capacity))
   value_of_ticks(spacing) <= value(point.spacing) < value_of_ticks(spacing + ticks.step(@spacing))
     and 0 <= value_of_ticks(capacity) <= value(point.capacity)
+}
+
+// Whether a load is on or under the straight line from `left` to `right`, with no rounding.
+pub spec fn is_permitted(load: F64, left: Point, right: Point, spacing: F64) -> Bool {
+  (behind, ahead) = (value(spacing) - value(left.spacing), value(right.spacing) - value(spacing))
+  is_under_line(value(load), value(left.capacity), value(right.capacity), behind, ahead)
 }

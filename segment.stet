@@ -3,6 +3,9 @@
 // Rounding capacities down isn't enough to stay under the engineer's line. If the line rises and a
 // spacing is rounded down, the line moves left, and so up. So this assumes the worst: that a rising
 // line is as far right as it could be, and a falling one as far left.
+part proofs/segment
+
+import ./exact { is_under_line, value, value_of_ticks }
 import ./ticks { Span, Ticks }
 
 // What's known of one of the engineer's points. The real capacity is at least this one.
@@ -38,8 +41,14 @@ fn climb(bottom: Ticks, top: Ticks, behind: Distance, ahead: Distance) -> Ticks 
   require bottom <= top
 
   claim bottom <= result <= top
+  claim if behind <= 0 { result == bottom }
+  claim if behind > 0 and ahead > 0 { is_under_line(result, bottom, top, behind, ahead) }
 
   if behind <= 0 { return bottom }
   if ahead <= 0 { return top }
   bottom + ((top - bottom).mul_div(behind, behind + ahead, :floor) else never)
+}
+
+pub spec fn Knot.stands_for(self, spacing: F64, capacity: F64) -> Bool {
+  @spacing.encloses(spacing) and value_of_ticks(@capacity) <= value(capacity)
 }

@@ -1,0 +1,90 @@
+// Why a segment's load is under the engineer's line.
+part of segment
+
+// The knots stand for the points (x0, y0) and (x1, y1), and the truck's real spacing is x.
+pub proof fn load_is_safe(
+  left: Knot,
+  right: Knot,
+  truck: Span,
+  x0: F64,
+  y0: F64,
+  x1: F64,
+  y1: F64,
+  x: F64,
+) {
+  require left.stands_for(x0, y0), right.stands_for(x1, y1), truck.encloses(x)
+  require value(x0) <= value(x) < value(x1)
+
+  spec load = value_of_ticks(safe_load(left, right, truck))
+  claim is_under_line(load, value(y0), value(y1), value(x) - value(x0), value(x1) - value(x))
+
+  (behind, ahead) = (value(x) - value(x0), value(x1) - value(x))
+  (start, end) = (left.capacity, right.capacity)
+  if start <= end {
+    climb_is_safe(
+      start,
+      end,
+      truck.low - left.spacing.high,
+      right.spacing.high - truck.low,
+      behind,
+      ahead,
+    )
+  } else {
+    climb_is_safe(
+      end,
+      start,
+      right.spacing.low - truck.high,
+      truck.high - left.spacing.low,
+      ahead,
+      behind,
+    )
+  }
+
+  prove is_under_line(safe_load(left, right, truck), start, end, behind, ahead) by {
+    cases start <= end
+  }
+
+  raising_is_safe(safe_load(left, right, truck), start, end, value(y0), value(y1), behind, ahead)
+}
+
+// A climb stays under the line if it's really further from the bottom and closer to the top.
+proof fn climb_is_safe(
+  bottom: Ticks,
+  top: Ticks,
+  behind: Distance,
+  ahead: Distance,
+  real_behind: Int,
+  real_ahead: Int,
+) {
+  require bottom <= top
+  require real_behind >= max(value_of_ticks(behind), 0), 0 <= real_ahead <= value_of_ticks(ahead)
+
+  spec height = climb(bottom, top, behind, ahead)
+  claim is_under_line(height, bottom, top, real_behind, real_ahead)
+
+  if behind > 0 and ahead > 0 {
+    (risen, to_rise) = (height - bottom, top - height)
+    prove risen * ahead <= to_rise * behind
+    prove risen * real_ahead <= risen * value_of_ticks(ahead)
+    prove to_rise * value_of_ticks(behind) <= to_rise * real_behind
+  }
+}
+
+// A load that's under a line is under any line whose ends are higher.
+proof fn raising_is_safe(
+  load: Int,
+  start: Int,
+  end: Int,
+  real_start: Int,
+  real_end: Int,
+  behind: Int,
+  ahead: Int,
+) {
+  require is_under_line(load, start, end, behind, ahead), behind >= 0, ahead >= 0
+  require value_of_ticks(start) <= real_start, value_of_ticks(end) <= real_end
+
+  claim is_under_line(value_of_ticks(load), real_start, real_end, behind, ahead)
+
+  prove value_of_ticks(start) * ahead <= real_start * ahead
+  prove value_of_ticks(end) * behind <= real_end * behind
+}
