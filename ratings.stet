@@ -4,7 +4,7 @@ pub module
 
 must not panic
 
-part proofs/lookup
+part bytes, proofs/lookup
 
 import half { F16 }
 import ./exact { is_under_line, order_is_kept, value, value_of_ticks }

@@ -1,0 +1,60 @@
+// A table as bytes, to carry it from where it's packed to a unit. Numbers are little-endian.
+//
+//     8 bytes   the first spacing, as an F64
+//     8 bytes   the last spacing, as an F64
+//     1 byte    1 if every stored spacing is exact, or else 0
+//     4 bytes   for each point: its spacing and then its capacity, as F16s
+//     4 bytes   the CRC-32 of all of the above
+part of ratings
+
+import crc
+
+const header_size = 17
+const row_size = 4
+const checksum_size = 4
+
+// The bytes aren't a table, or have changed since they were written.
+pub data Damaged {}
+
+Damaged is Shown {
+  fn text(self) -> Text { "the bytes aren't an intact rating table" }
+}
+
+// Returns 21 bytes, and 4 more for each point.
+pub fn Table.to_bytes(self) -> List<u8> {
+  var bytes = List<u8>()
+  bytes.put_le64(@first_spacing.bits())
+  bytes.put_le64(@last_spacing.bits())
+  bytes.push(if @are_spacings_exact { 1 } else { 0 })
+  for row in @rows {
+    bytes.put_le16(row.spacing.bits())
+    bytes.put_le16(row.capacity.bits())
+  }
+
+  bytes.put_le32(crc.crc32(0, bytes))
+  bytes
+}
+
+// Reads what `to_bytes` wrote. One flipped bit could double a capacity, so damage is refused.
+pub fn Table.from_bytes(bytes: [u8]) -> Table fails Damaged {
+  end = bytes.size - checksum_size
+  if end < header_size or (end - header_size) % row_size != 0 { fail Damaged {} }
+  if crc.crc32(0, bytes[..end]) != bytes.load_le32(end) { fail Damaged {} }
+
+  first_spacing = InRange.of(F64.from_bits(bytes.load_le64(0))) else fail Damaged {}
+  last_spacing = InRange.of(F64.from_bits(bytes.load_le64(8))) else fail Damaged {}
+  if bytes[16] > 1 { fail Damaged {} }
+
+  body = bytes[header_size..end]
+  rows = List.filled_by(body.size / row_size, at => read_row(body, at * row_size))
+  Table { rows, first_spacing, last_spacing, are_spacings_exact: bytes[16] == 1 }
+}
+
+fn read_row(bytes: [u8], at: Size) -> Row {
+  require at + row_size <= bytes.size
+
+  Row {
+    spacing: F16.from_bits(bytes.load_le16(at)),
+    capacity: F16.from_bits(bytes.load_le16(at + 2)),
+  }
+}
