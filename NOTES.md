@@ -10,3 +10,9 @@
 3. A spacing outside the engineer's table gets no rating, and every spacing inside it gets one.
 4. A table is rejected if its spacings don't strictly increase, or a capacity is negative or not finite.
 5. A lookup always answers: it never touches the heap, crashes or hangs.
+
+## Other rules
+- An empty table is accepted, and rates nothing. A table of one point rates just that spacing.
+- A spacing of NaN gets no rating.
+- Spacings may be zero or negative, and a capacity of -0 counts as 0.
+- Spacings that are too close for 16 bits to tell apart are accepted. A lookup among them gets the lowest of their loads, and takes time in proportion to how many there are.
