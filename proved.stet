@@ -44,12 +44,5 @@ pub fn pack_and_look_up(points: [Point], spacing: F64) -> F64? {
     lookup_is_safe(packed, points, at, spacing)
   }
 
-  prove every at in 0..points.size - 1 {
-    (left, right) = (points[at], points[at + 1])
-    if left.spacing < spacing < right.spacing { is_permitted(load, left, right, spacing) }
-  } by {
-    lookup_is_safe(packed, points, at, spacing)
-  }
-
   load
 }

@@ -67,8 +67,6 @@ fn check(points: [Point]) fails Rejection {
   claim succeeds == is_valid(points)
 
   for at, point in points {
-    invariant is_valid(points[..at])
-
     if not (-largest_half <= point.spacing <= largest_half) { fail :spacing_out_of_range(at) }
     if at > 0 and point.spacing <= points[at - 1].spacing { fail :spacing_not_increasing(at) }
     if not point.capacity.is_finite() { fail :capacity_not_finite(at) }

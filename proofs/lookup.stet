@@ -19,10 +19,7 @@ pub proof fn lookup_is_safe(packed: Table, points: [Point], at: Size, spacing: F
   load = packed.allowed_load(spacing) else return
   truck = ticks.around(spacing)
   order_is_kept(points[at].spacing, spacing)
-  if at + 1 < points.size {
-    order_is_kept(spacing, points[at + 1].spacing)
-    spacings_increase(points, at, at + 1)
-  }
+  if at + 1 < points.size { spacings_increase(points, at, at + 1) }
 
   segment_is_tried(packed, points, at, spacing)
   prove value(load) <= value_of_ticks(packed.segment_load(at, truck))
@@ -30,7 +27,6 @@ pub proof fn lookup_is_safe(packed: Table, points: [Point], at: Size, spacing: F
   order_is_kept(load, points[at].capacity)
   if at + 1 < points.size {
     (left, right) = (points[at], points[at + 1])
-    knot_is_true(packed, points, at + 1)
     load_is_safe(
       packed.knot(at),
       packed.knot(at + 1),

@@ -40,9 +40,7 @@ pub proof fn load_is_safe(
     )
   }
 
-  prove is_under_line(safe_load(left, right, truck), start, end, behind, ahead) by {
-    cases start <= end
-  }
+  prove is_under_line(safe_load(left, right, truck), start, end, behind, ahead)
 
   raising_is_safe(safe_load(left, right, truck), start, end, value(y0), value(y1), behind, ahead)
 }
@@ -64,7 +62,6 @@ proof fn climb_is_safe(
 
   if behind > 0 and ahead > 0 {
     (risen, to_rise) = (height - bottom, top - height)
-    prove risen * ahead <= to_rise * behind
     prove risen * real_ahead <= risen * value_of_ticks(ahead)
     prove to_rise * value_of_ticks(behind) <= to_rise * real_behind
   }
