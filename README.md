@@ -35,7 +35,7 @@ demo/main.stet checks a few trucks against a bridge. bench/main.stet times looku
 ## Units and accuracy
 Choose units that keep your numbers within 65,504, the largest 16-bit float, such as tonnes or kips. **A larger capacity is stored as 65,504,** and a spacing beyond ±65,504 is rejected.
 
-Spacings and capacities are rounded downward, each by less than 0.1% (or 2^-24, for a tiny one). Rounding a spacing down would lift a rising line above the engineer's, so a lookup assumes the worst place that each spacing could have been. It gives about the lowest load that the engineer allows within 0.1% of the neighboring spacings. **Don't interpolate the stored points yourself.** If every figure fits in 16 bits, as whole numbers up to 2,048 do, a lookup at one of the table's spacings gives exactly the engineer's capacity.
+Spacings and capacities are rounded downward, each by less than 0.1% (or 2^-24, for a tiny one). Rounding a spacing down would lift a rising line above the engineer's, so a lookup assumes the worst place that each spacing could have been. At worst, that's like misreading the truck's spacing by 0.1% of the larger of the two spacings around it. **Don't interpolate the stored points yourself.** If every figure fits in 16 bits, as whole numbers up to 2,048 do, a lookup at one of the table's spacings gives exactly the engineer's capacity.
 
 ## What's proved
 - A table is accepted exactly when its spacings strictly increase and are within ±65,504, and its capacities are finite and not negative.
@@ -44,7 +44,7 @@ Spacings and capacities are rounded downward, each by less than 0.1% (or 2^-24, 
 - A spacing gets a rating exactly when it's from the engineer's first spacing to their last.
 - A lookup never allocates or frees memory, never panics, and always ends.
 
-proved.stet states the three in the middle. They're about a table that `pack` returned.
+The three in the middle are stated in proved.stet, for a table that `pack` returned.
 
 ## What's only tested
 - That loads aren't needlessly low, as "Units and accuracy" describes. The tests compare them with exact fractions.

@@ -8,6 +8,16 @@ test "loads are exact where the figures and the answer fit" {
   expect packed.allowed_load(spacing) == load
 }
 
+test "a table of whole numbers gives the engineer's figure at each spacing" (capacities: [u8]) {
+  points = List.filled_by(min(capacities.size, 600), at => Point {
+    spacing: F64(3 * at),
+    capacity: 8.0 * F64(capacities[at]),
+  })
+
+  packed = pack(points)
+  for point in points { expect packed.allowed_load(point.spacing) == point.capacity }
+}
+
 test "a load that doesn't fit is rounded down" {
   // The nearest tick to two thirds is the one above.
   expect table_of([(0.0, 0.0), (3.0, 1.0)]).allowed_load(2.0) == 11_184_810.0 / 16_777_216.0
