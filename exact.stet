@@ -14,6 +14,28 @@ spec fn place(x: F64) -> Int { max(Int((x.bits() >> 52) & 0x7ff), 1) - 1 }
 // Returns a number of ticks, each of which is 2^-24, on the same scale as `value`.
 pub spec fn value_of_ticks(ticks: Int) -> Int { ticks * (1 << 1050) }
 
+// Whether these are the bits of a 16-bit float that's neither infinite nor a NaN.
+pub spec fn is_finite_half(bits: u16) -> Bool { Int(bits) / 1024 % 32 != 31 }
+
+// Returns a finite 16-bit float on the same scale as `value`. This follows IEEE 754, and shares
+// nothing with the code's own conversions, so that a slip in those can't change a claim.
+pub spec fn value_of_half(bits: u16) -> Int {
+  (exponent, fraction) = (Int(bits) / 1024 % 32, Int(bits) % 1024)
+  ticks = if exponent == 0 { fraction } else { (1024 + fraction) * (1 << (exponent - 1)) }
+  value_of_ticks(if bits >= 0x8000 { -ticks } else { ticks })
+}
+
+// Whether `rounded` is a finite 16-bit float that's at most x, with no other between them.
+pub spec fn is_nearest_half_below(rounded: F64, x: F64) -> Bool {
+  rounded <= x
+    and (any bits: u16 {
+      is_finite_half(bits) and value_of_half(bits) == value(rounded)
+    })
+    and every bits: u16 {
+      not (is_finite_half(bits) and value(rounded) < value_of_half(bits) <= value(x))
+    }
+}
+
 // Whether `load` is on or under a straight line, at a place that's `behind` past its start and
 // `ahead` short of its end. The division by their sum is multiplied out.
 pub spec fn is_under_line(load: Int, start: Int, end: Int, behind: Int, ahead: Int) -> Bool {

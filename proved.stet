@@ -1,20 +1,34 @@
 // The package's promises, each stated about the calls that a user makes. Users can't import this.
-import ./exact { order_is_kept }
-import ./ratings { Point, is_permitted, lookup_is_safe, pack }
+import ./exact { is_nearest_half_below, order_is_kept }
+import ./ratings { Point, capped, is_permitted, is_valid, lookup_is_safe, pack }
+import ./ticks { round_down_is_nearest }
 
-// No stored capacity is more than the engineer's figure.
 pub fn pack_and_read(points: [Point], at: Int) -> Point? {
+  claim succeeds == is_valid(points)
+  claim if succeeds { (result is not none) == (0 <= at < points.size) }
+
+  // No stored capacity is more than the engineer's figure.
   claim if succeeds and 0 <= at < points.size {
     result is some(stored) and 0.0 <= stored.capacity <= points[at].capacity
+  }
+
+  // Each figure is stored as the nearest 16-bit float that isn't above it.
+  claim if succeeds and result is some(stored) {
+    is_nearest_half_below(stored.capacity, points[at].capacity)
+      and is_nearest_half_below(stored.spacing, points[at].spacing)
   }
 
   stored = try pack(points).stored_point(at)
   proof order_is_kept(0.0, stored.capacity)
   proof order_is_kept(stored.capacity, points[at].capacity)
+  proof round_down_is_nearest(points[at].capacity, capped(points[at].capacity))
+  proof round_down_is_nearest(points[at].spacing, points[at].spacing)
   stored
 }
 
 pub fn pack_and_look_up(points: [Point], spacing: F64) -> F64? {
+  claim succeeds == is_valid(points)
+
   // A spacing has a rating exactly when it's within the engineer's table.
   claim if succeeds {
     (result is not none)

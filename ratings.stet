@@ -9,7 +9,7 @@ part bytes, proofs/lookup
 import half { F16 }
 import ./exact { is_under_line, order_is_kept, value, value_of_ticks }
 import ./segment { Knot, load_is_safe, safe_load }
-import ./ticks { InRange, Span, Ticks, largest_half }
+import ./ticks { InRange, Span, Ticks, largest_half, round_down }
 
 // The load that's allowed at one axle spacing, in any units.
 pub data Point { spacing: F64, capacity: F64 }
@@ -85,8 +85,6 @@ fn to_row(point: Point) -> Row {
   proof order_is_kept(capacity, point.capacity)
   Row { spacing: round_down(point.spacing), capacity: round_down(capacity) }
 }
-
-fn round_down(x: InRange) -> F16 { ticks.to_half_downward(ticks.around(x).low) }
 
 fn is_stored_exactly(x: InRange) -> Bool {
   claim result == (value(x) == value_of_ticks(ticks.from_half(round_down(x))))
@@ -195,9 +193,18 @@ pub spec fn Table.is_packed_from(self, points: [Point]) -> Bool {
 }
 
 spec fn Row.is_rounded_from(self, point: Point) -> Bool {
+  require -65_504.0 <= point.spacing <= 65_504.0, point.capacity >= 0.0
+
   (spacing, capacity) = (ticks.from_half(@spacing), ticks.from_half(@capacity))
   value_of_ticks(spacing) <= value(point.spacing) < value_of_ticks(spacing + ticks.step(@spacing))
     and 0 <= value_of_ticks(capacity) <= value(point.capacity)
+    and @spacing.bits() == round_down(point.spacing).bits()
+    and @capacity.bits() == round_down(capped(point.capacity)).bits()
+}
+
+// Returns as much of a capacity as 16 bits can hold.
+pub spec fn capped(capacity: F64) -> F64 {
+  if capacity > 65_504.0 { 65_504.0 } else { capacity }
 }
 
 // Whether a load is on or under the straight line from `left` to `right`, with no rounding.

@@ -29,6 +29,17 @@ test "a stored capacity is at most the engineer's, and within a step of it" (ste
   }
 }
 
+test "by std's own 16-bit floats, none is between a stored capacity and the figure" (steps: Steps) {
+  points = steps.points()
+  packed = pack(points)
+  for at, point in points {
+    stored = packed.stored_point(at) else panic("every point is stored")
+    half = F16.from_f64(stored.capacity)
+    expect F64(half.to_f32()) == stored.capacity
+    expect F64(F16.from_bits(half.bits() + 1).to_f32()) > point.capacity
+  }
+}
+
 test "spacings have to increase" {
   spacing = each(2.0, 1.5, 0.0)
   expect table_of([(1.0, 9.0), (2.0, 9.0), (spacing, 9.0)]) fails :spacing_not_increasing(2)

@@ -1,8 +1,12 @@
 // Converts floats to and from ticks. A tick is 2^-24, the smallest 16-bit float, so every 16-bit
 // float is a whole number of them. Arithmetic on ticks can be made to round downward, whereas
 // arithmetic on floats rounds to the nearest value, which may be on the unsafe side.
+part proofs/ticks
+
 import half { F16 }
-import ./exact { value, value_of_ticks }
+import ./exact {
+  is_finite_half, is_nearest_half_below, order_is_kept, value, value_of_half, value_of_ticks,
+}
 
 pub const largest_half = 65_504.0
 const largest_half_ticks = 65_504 << 24
@@ -95,3 +99,6 @@ pub fn to_half_downward(ticks: Ticks) -> F16 {
   magnitude = (shift << 10) + (ticks >> shift).abs()
   F16.from_bits(u16(if ticks < 0 { 0x8000 + magnitude } else { magnitude }))
 }
+
+// Returns the largest 16-bit float that's at most x.
+pub fn round_down(x: InRange) -> F16 { to_half_downward(around(x).low) }
