@@ -10,6 +10,7 @@
 3. A spacing outside the engineer's table gets no rating, and every spacing inside it gets one.
 4. A table is rejected if its spacings don't strictly increase, or a capacity is negative or not finite.
 5. A lookup always answers: it never touches the heap, crashes or hangs.
+6. A unit refuses bytes whose capacities are negative or not finite, whose spacings are out of order, or whose ends don't match the rows, even if the checksum matches.
 
 ## Other rules
 - An empty table is accepted, and rates nothing. A table of one point rates just that spacing.

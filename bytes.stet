@@ -36,7 +36,11 @@ pub fn Table.to_bytes(self) -> List<u8> {
 }
 
 // Reads what `to_bytes` wrote. One flipped bit could double a capacity, so damage is refused.
+// So are rows and ends that `pack` wouldn't have made, even if the checksum matches.
 pub fn Table.from_bytes(bytes: [u8]) -> Table fails Damaged {
+  claim never panics
+  claim terminates
+
   end = bytes.size - checksum_size
   if end < header_size or (end - header_size) % row_size != 0 { fail Damaged {} }
   if crc.crc32(0, bytes[..end]) != bytes.load_le32(end) { fail Damaged {} }
@@ -47,7 +51,9 @@ pub fn Table.from_bytes(bytes: [u8]) -> Table fails Damaged {
 
   body = bytes[header_size..end]
   rows = List.filled_by(body.size / row_size, at => read_row(body, at * row_size))
-  Table { rows, first_spacing, last_spacing, are_spacings_exact: bytes[16] == 1 }
+  are_spacings_exact = bytes[16] == 1
+  if not is_well_formed(rows, first_spacing, last_spacing, are_spacings_exact) { fail Damaged {} }
+  Table { rows, first_spacing, last_spacing, are_spacings_exact }
 }
 
 fn read_row(bytes: [u8], at: Size) -> Row {

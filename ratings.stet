@@ -4,12 +4,12 @@ pub module
 
 must not panic
 
-part bytes, proofs/lookup
+part bytes, shape, proofs/lookup, proofs/shape
 
 import half { F16 }
 import ./exact { is_under_line, order_is_kept, value, value_of_ticks }
 import ./segment { Knot, load_is_safe, safe_load }
-import ./ticks { InRange, Span, Ticks, largest_half, round_down }
+import ./ticks { InRange, Span, Ticks, largest_half, round_down, round_down_keeps_order }
 
 // The load that's allowed at one axle spacing, in any units.
 pub data Point { spacing: F64, capacity: F64 }
@@ -47,6 +47,7 @@ pub type Table {
   // If this is false, each of the engineer's spacings may be up to a step more than its row's.
   are_spacings_exact: Bool,
 }
+  claim is_well_formed(@rows, @first_spacing, @last_spacing, @are_spacings_exact)
 
 // Packs the engineer's points into 4 bytes each. A capacity above 65,504 is stored as 65,504.
 pub fn pack(points: [Point]) -> Table fails Rejection {
@@ -55,9 +56,10 @@ pub fn pack(points: [Point]) -> Table fails Rejection {
 
   check(points)
   rows = points.map(point => to_row(point))
+  proof rounding_keeps_shape(points, rows)
   Table {
     rows,
-    first_spacing: points.first()?.spacing else 0.0,  // An empty table's ends aren't used.
+    first_spacing: points.first()?.spacing else 0.0,  // An empty table's ends are 0.
     last_spacing: points.last()?.spacing else 0.0,
     are_spacings_exact: points.all(point => is_stored_exactly(point.spacing)),
   }

@@ -32,3 +32,13 @@ proof fn no_half_is_skipped(ticks: Ticks, other: F16) {
 
   claim if from_half(other) <= ticks { from_half(other) <= from_half(to_half_downward(ticks)) }
 }
+
+pub proof fn round_down_keeps_order(a: InRange, b: InRange) {
+  require a < b
+
+  claim from_half(round_down(a)) <= from_half(round_down(b))
+  claim value_of_ticks(from_half(round_down(a))) < value(b)
+
+  order_is_kept(a, b)
+  no_half_is_skipped(around(b).low, round_down(a))
+}

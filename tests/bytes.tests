@@ -44,3 +44,85 @@ test "a header that no table has is refused, even with the right checksum" {
   bytes.put_le32(crc.crc32(0, bytes))
   expect Table.from_bytes(bytes) fails Damaged {}
 }
+
+// Returns a table's bytes, with the right checksum, whatever they hold. Rows are given as bits.
+fn sealed(first: F64, last: F64, is_exact: Bool, rows: [(u16, u16)]) -> List<u8> {
+  var bytes = List<u8>()
+  bytes.put_le64(first.bits())
+  bytes.put_le64(last.bits())
+  bytes.push(if is_exact { 1 } else { 0 })
+  for (spacing, capacity) in rows {
+    bytes.put_le16(spacing)
+    bytes.put_le16(capacity)
+  }
+
+  bytes.put_le32(crc.crc32(0, bytes))
+  bytes
+}
+
+const two: u16 = 0x4000
+const three: u16 = 0x4200
+const four: u16 = 0x4400
+const twenty: u16 = 0x4d00
+const thirty: u16 = 0x4f80
+
+expect sealed(2.0, 4.0, true, [(two, twenty), (four, thirty)]) == sample()
+
+test "a capacity that's infinite, a NaN or negative is refused" {
+  expect Table.from_bytes(sealed(2.0, 4.0, true, [(two, 0x7c00), (four, 0x7e00)])) fails Damaged {}
+  expect Table.from_bytes(sealed(2.0, 4.0, true, [(two, 0xcc00), (four, 0xcc00)])) fails Damaged {}
+
+  var rows = [(two, twenty), (three, twenty), (four, twenty)]
+  rows[each(0..3)].1 = each(u16(0x7c00), 0x7e00, 0x8000, 0x8001, 0xcc00, 0xfc00)
+  expect Table.from_bytes(sealed(2.0, 4.0, each(true, false), rows)) fails Damaged {}
+}
+
+test "a spacing that's out of order or not finite is refused" {
+  middle = each(u16(0x3fff), 0x4401, 0xc200, 0x7c00, 0x7e00, 0xfc00)
+  rows = [(two, twenty), (middle, twenty), (four, twenty)]
+  expect Table.from_bytes(sealed(2.0, 4.0, each(true, false), rows)) fails Damaged {}
+  expect Table.from_bytes(sealed(4.0, 2.0, true, [(four, twenty), (two, twenty)])) fails Damaged {}
+}
+
+test "ends that don't match the rows are refused" {
+  (first, last) = each((0.0, 400.0), (1.9999, 4.0), (2.002, 4.0), (2.0, 3.9999), (2.0, 4.004))
+  rows = [(two, twenty), (three, twenty), (four, twenty)]
+  expect Table.from_bytes(sealed(first, last, each(true, false), rows)) fails Damaged {}
+}
+
+test "in a small world, bytes are accepted exactly when pack can make them" {
+  // Each end is a 16-bit float or just above one, and the other spacings can go between them.
+  ends = [-1.0, -0.9998, -0.0, 0.0, 2e-9, 2.0, 2.0002, 65_504.0]
+  spacings = ends[..] + [-0.9999, -0.9997, 1e-9, 3e-9, 2.0001, 2.0003]
+  halves: List<u16> = [0xbc00, 0x8000, 0, two, 0x7bff]
+  size = each(0..=3)
+
+  var packable = Set<List<u8>>()
+  for chosen in sequences(spacings, size) {
+    packed = table_of(chosen.map(spacing => (spacing, 20.0))) catch _ { continue }
+    packable.add(packed.to_bytes())
+  }
+
+  is_exact = each(true, false)
+  for chosen in sequences(halves, size) {
+    for pair in sequences(ends, 2) {
+      bytes = sealed(pair[0], pair[1], is_exact, chosen.map(spacing => (spacing, twenty)))
+      expect is_accepted(bytes) == packable.has(bytes)
+    }
+  }
+}
+
+fn is_accepted(bytes: [u8]) -> Bool {
+  _ = Table.from_bytes(bytes) catch _ { return false }
+  true
+}
+
+// Returns every list of that size whose items are among the choices.
+fn sequences<T: Plain>(choices: [T], size: Size) -> List<List<T>> {
+  var all: List<List<T>> = [[]]
+  for _ in 0..size {
+    all = all.flat_map(start => choices.map(choice => start + [choice]))
+  }
+
+  all
+}

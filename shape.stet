@@ -1,0 +1,47 @@
+// What every packed table has in common. A checksum only shows that bytes haven't changed since
+// they were written, so a table that's read has to pass this too.
+part of ratings
+
+fn is_well_formed(rows: [Row], first: InRange, last: InRange, is_exact: Bool) -> Bool {
+  rows.all(row => row.is_well_formed())
+    and are_in_order(rows, is_exact)
+    and do_ends_match(rows, first, last, is_exact)
+}
+
+// Both numbers are finite, and the capacity isn't negative. Rounding never gives -0.
+fn Row.is_well_formed(self) -> Bool {
+  (@spacing.bits() is 0..=0x7bff | 0x8001..=0xfbff) and @capacity.bits() <= 0x7bff
+}
+
+// Two rows can only have the same spacing if one of them was rounded.
+fn are_in_order(rows: [Row], is_exact: Bool) -> Bool {
+  claim result == every at in 1..rows.size { rows[at - 1].may_precede(rows[at], is_exact) }
+
+  for at in 1..rows.size {
+    if not rows[at - 1].may_precede(rows[at], is_exact) { return false }
+  }
+
+  true
+}
+
+fn Row.may_precede(self, next: Row, is_next_exact: Bool) -> Bool {
+  gap = ticks.from_half(next.spacing) - ticks.from_half(@spacing)
+  if is_next_exact { gap > 0 } else { gap >= 0 }
+}
+
+// The ends round to the first and last rows, and agree with `is_exact`.
+fn do_ends_match(rows: [Row], first: InRange, last: InRange, is_exact: Bool) -> Bool {
+  if rows.is_empty() { return first.bits() == 0 and last.bits() == 0 and is_exact }
+
+  final = rows.size - 1
+  if round_down(first).bits() != rows[0].spacing.bits() { return false }
+  if round_down(last).bits() != rows[final].spacing.bits() { return false }
+
+  // If the ends are exact, only a row between them can make the table inexact.
+  are_ends_exact = is_stored_exactly(first) and is_stored_exactly(last)
+  if is_exact and not are_ends_exact { return false }
+  if not is_exact and are_ends_exact and rows.size <= 2 { return false }
+
+  if rows.size == 1 { return first.bits() == last.bits() }
+  first < last and rows[final - 1].may_precede(rows[final], is_stored_exactly(last))
+}
