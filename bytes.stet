@@ -22,11 +22,16 @@ Damaged is Shown {
 
 // Returns 21 bytes, and 4 more for each point.
 pub fn Table.to_bytes(self) -> List<u8> {
+  claim @is_encoded_by(result) and is_intact(result)
+
   var bytes = List<u8>()
   bytes.put_le64(@first_spacing.bits())
   bytes.put_le64(@last_spacing.bits())
   bytes.push(if @are_spacings_exact { 1 } else { 0 })
-  for row in @rows {
+  for at, row in @rows {
+    invariant bytes.size == header_size + at * row_size and @has_header(bytes)
+    invariant every done in 0..at { is_row_at(bytes, done, @rows[done]) }
+
     bytes.put_le16(row.spacing.bits())
     bytes.put_le16(row.capacity.bits())
   }
@@ -40,6 +45,7 @@ pub fn Table.to_bytes(self) -> List<u8> {
 pub fn Table.from_bytes(bytes: [u8]) -> Table fails Damaged {
   claim never panics
   claim terminates
+  claim if succeeds { result.is_encoded_by(bytes) and is_intact(bytes) }
 
   end = bytes.size - checksum_size
   if end < header_size or (end - header_size) % row_size != 0 { fail Damaged {} }
@@ -63,4 +69,31 @@ fn read_row(bytes: [u8], at: Size) -> Row {
     spacing: F16.from_bits(bytes.load_le16(at)),
     capacity: F16.from_bits(bytes.load_le16(at + 2)),
   }
+}
+
+// Whether the bytes hold this table, in the layout above. This leaves out the checksum's value.
+spec fn Table.is_encoded_by(self, bytes: [u8]) -> Bool {
+  bytes.size == header_size + @rows.size * row_size + checksum_size
+    and @has_header(bytes)
+    and every at, row in @rows { is_row_at(bytes, at, row) }
+}
+
+spec fn Table.has_header(self, bytes: [u8]) -> Bool {
+  bytes.size >= header_size
+    and bytes.load_le64(0) == @first_spacing.bits()
+    and bytes.load_le64(8) == @last_spacing.bits()
+    and bytes[16] == if @are_spacings_exact { 1 } else { 0 }
+}
+
+spec fn is_row_at(bytes: [u8], index: Int, row: Row) -> Bool {
+  at = header_size + index * row_size
+  index >= 0
+    and at + row_size <= bytes.size
+    and bytes.load_le16(at) == row.spacing.bits()
+    and bytes.load_le16(at + 2) == row.capacity.bits()
+}
+
+spec fn is_intact(bytes: [u8]) -> Bool {
+  end = bytes.size - checksum_size
+  end >= 0 and crc.crc32_of(0, bytes[..end]) == bytes.load_le32(end)
 }

@@ -1,9 +1,29 @@
 // The package's promises, each stated about the calls that a user makes. Users can't import this.
 import ./exact { is_nearest_half_below, order_is_kept }
-import ./ratings { Point, capped, is_permitted, is_valid, lookup_is_safe, pack }
+import ./ratings {
+  Point, Table, capped, encoding_is_read, is_permitted, is_valid, lookup_is_safe, pack,
+}
 import ./ticks { round_down_is_nearest }
 
-pub fn pack_and_read(points: [Point], at: Int) -> Point? {
+// Every table reads back from its bytes, with no change at all. So what's claimed below of the
+// table on a unit holds for the one that `pack` returned too.
+pub proof fn reads_back(packed: Table) {
+  claim identical(Table.from_bytes(packed.to_bytes()), packed)
+
+  if packed.to_bytes() returns bytes { encoding_is_read(packed, bytes) }
+}
+
+// Returns the table that a unit holds: the office packs it and writes it, and the unit reads it.
+fn deliver(points: [Point]) -> Table {
+  claim succeeds == is_valid(points)
+  claim if succeeds { result.is_packed_from(points) }
+
+  packed = pack(points)
+  proof reads_back(packed)
+  Table.from_bytes(packed.to_bytes())
+}
+
+pub fn deliver_and_read(points: [Point], at: Int) -> Point? {
   claim succeeds == is_valid(points)
   claim if succeeds { (result is not none) == (0 <= at < points.size) }
 
@@ -18,7 +38,7 @@ pub fn pack_and_read(points: [Point], at: Int) -> Point? {
       and is_nearest_half_below(stored.spacing, points[at].spacing)
   }
 
-  stored = try pack(points).stored_point(at)
+  stored = try deliver(points).stored_point(at)
   proof order_is_kept(0.0, stored.capacity)
   proof order_is_kept(stored.capacity, points[at].capacity)
   proof round_down_is_nearest(points[at].capacity, capped(points[at].capacity))
@@ -26,7 +46,7 @@ pub fn pack_and_read(points: [Point], at: Int) -> Point? {
   stored
 }
 
-pub fn pack_and_look_up(points: [Point], spacing: F64) -> F64? {
+pub fn deliver_and_look_up(points: [Point], spacing: F64) -> F64? {
   claim succeeds == is_valid(points)
 
   // A spacing has a rating exactly when it's within the engineer's table.
@@ -50,12 +70,12 @@ pub fn pack_and_look_up(points: [Point], spacing: F64) -> F64? {
     }
   }
 
-  packed = pack(points)
-  load = try packed.allowed_load(spacing)
+  bridge = deliver(points)
+  load = try bridge.allowed_load(spacing)
   prove every at in 0..points.size {
     if spacing == points[at].spacing { load <= points[at].capacity }
   } by {
-    lookup_is_safe(packed, points, at, spacing)
+    lookup_is_safe(bridge, points, at, spacing)
   }
 
   load

@@ -4,7 +4,7 @@ pub module
 
 must not panic
 
-part bytes, shape, proofs/lookup, proofs/shape
+part bytes, shape, proofs/bytes, proofs/lookup, proofs/shape
 
 import half { F16 }
 import ./exact { is_under_line, order_is_kept, value, value_of_ticks }

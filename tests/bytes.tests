@@ -1,5 +1,6 @@
 import codec
 import crc
+import half { F16 }
 import ../helpers { Steps, table_of }
 import ../ratings { Damaged, Table, pack }
 
@@ -23,6 +24,16 @@ test "a table reads back the same, from 4 bytes a point" (steps: Steps) {
   }
 }
 
+test "a table with every 16-bit spacing reads back, and gives each point's load" {
+  spacings = List.filled_by(1 << 16, bits => F64(F16.from_bits(u16(bits)).to_f32()))
+  var pairs = spacings.filter(x => x.is_finite()).sorted_by(x => x).map(x => (x, x.abs()))
+  pairs.dedup()  // 0 and -0 are one spacing.
+
+  loaded = Table.from_bytes(table_of(pairs).to_bytes())
+  expect loaded.size() == 63_487
+  for (spacing, capacity) in pairs { expect loaded.allowed_load(spacing) == capacity }
+}
+
 test "every flipped bit is refused" {
   var bytes = sample()
   bytes[each(0..29)] ^= u8(1) << each(0..8)
@@ -37,6 +48,14 @@ test "blank memory is refused" {
   expect Table.from_bytes(List.filled(each(0..64), each(u8(0), 0xff))) fails Damaged {}
 }
 
+test "bytes that end inside a row are refused, even with the right checksum" {
+  var bytes = sample()
+  bytes.truncate(25)
+  bytes.grow_by(each(1..=3), 0)
+  bytes.put_le32(crc.crc32(0, bytes))
+  expect Table.from_bytes(bytes) fails Damaged {}
+}
+
 test "a header that no table has is refused, even with the right checksum" {
   var bytes = sample()
   bytes.truncate(25)
@@ -44,6 +63,8 @@ test "a header that no table has is refused, even with the right checksum" {
   bytes.put_le32(crc.crc32(0, bytes))
   expect Table.from_bytes(bytes) fails Damaged {}
 }
+
+expect "{Damaged {}}" == "the bytes aren't an intact rating table"
 
 // Returns a table's bytes, with the right checksum, whatever they hold. Rows are given as bits.
 fn sealed(first: F64, last: F64, is_exact: Bool, rows: [(u16, u16)]) -> List<u8> {
