@@ -9,7 +9,7 @@
 2. A unit never allows more than the straight line between the engineer's own figures, at the truck's exact spacing.
 3. A spacing outside the engineer's table gets no rating, and every spacing inside it gets one.
 4. A table is rejected if its spacings don't strictly increase, or a capacity is negative or not finite.
-5. A lookup always answers: it never touches the heap, crashes or hangs.
+5. A lookup always answers: it never touches the heap, crashes or hangs. A load that it gives is finite and not negative.
 6. A unit refuses bytes whose capacities are negative or not finite, whose spacings are out of order, or whose ends don't match the rows, even if the checksum matches.
 
 ## Other rules

@@ -1,4 +1,5 @@
 // The package's promises, each stated about the calls that a user makes. Users can't import this.
+// shape.stet and `allowed_load` have those that hold even for bytes that `pack` had no part in.
 import ./exact { is_nearest_half_below, order_is_kept }
 import ./ratings {
   Point, Table, capped, encoding_is_read, is_permitted, is_valid, lookup_is_safe, pack,

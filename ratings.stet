@@ -7,9 +7,13 @@ must not panic
 part bytes, shape, proofs/bytes, proofs/lookup, proofs/shape
 
 import half { F16 }
-import ./exact { is_under_line, order_is_kept, value, value_of_ticks }
+import ./exact {
+  is_finite_half, is_under_line, order_is_kept, value, value_of_half, value_of_ticks,
+}
 import ./segment { Knot, load_is_safe, safe_load }
-import ./ticks { InRange, Span, Ticks, largest_half, round_down, round_down_keeps_order }
+import ./ticks {
+  InRange, Span, Ticks, largest_half, largest_half_ticks, round_down, round_down_keeps_order,
+}
 
 // The load that's allowed at one axle spacing, in any units.
 pub data Point { spacing: F64, capacity: F64 }
@@ -101,9 +105,13 @@ pub fn Table.allowed_load(self, spacing: F64) -> F64? {
   claim never panics
   claim terminates
   claim (result is not none) == (@rows.size > 0 and @first_spacing <= spacing <= @last_spacing)
+  claim if result is some(load) { 0.0 <= load <= 65_504.0 }
 
   if @rows.is_empty() or not (@first_spacing <= spacing <= @last_spacing) { return none }
-  ticks.to_float(@lowest_load(ticks.around(spacing)))
+  load = ticks.to_float(@lowest_load(ticks.around(spacing)))
+  proof order_is_kept(0.0, load)
+  proof order_is_kept(load, 65_504.0)
+  load
 }
 
 // Returns the lowest load of all the segments that the truck may be on. That's just one, unless
@@ -112,6 +120,7 @@ fn Table.lowest_load(self, truck: Span) -> Ticks {
   require @rows.size > 0
 
   spec last = @last_segment(truck)
+  claim 0 <= result <= largest_half_ticks
   claim every at in 0..=last {
     if every later in at + 1..=last { @may_be_before(later, truck) } {
       result <= @segment_load(at, truck)
@@ -122,6 +131,7 @@ fn Table.lowest_load(self, truck: Span) -> Ticks {
   var load = @segment_load(at, truck)
   while at > 0 and @may_be_before(at, truck) {
     invariant 0 <= at <= last and every seen in at..=last { load <= @segment_load(seen, truck) }
+    invariant 0 <= load <= largest_half_ticks
 
     at -= 1
     load = min(load, @segment_load(at, truck))
@@ -150,6 +160,8 @@ fn Table.may_be_before(self, at: Size, truck: Span) -> Bool {
 // A segment runs from a point to the next one. The last point is a segment by itself.
 fn Table.segment_load(self, at: Size, truck: Span) -> Ticks {
   require at < @rows.size
+
+  claim 0 <= result <= largest_half_ticks
 
   safe_load(@knot(at), @knot(min(at + 1, @rows.size - 1)), truck)
 }

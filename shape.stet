@@ -45,3 +45,46 @@ fn do_ends_match(rows: [Row], first: InRange, last: InRange, is_exact: Bool) -> 
   if rows.size == 1 { return first.bits() == last.bits() }
   first < last and rows[final - 1].may_precede(rows[final], is_stored_exactly(last))
 }
+
+// These two say what the test above rules out, in terms of the calls that a user makes. They hold
+// for every table, and so for any bytes that a unit accepts, whoever wrote them.
+
+// Capacities are finite and not negative, and spacings are finite and in order.
+pub proof fn rows_are_sound(bridge: Table, at: Size) {
+  claim if bridge.stored_point(at) is some(point) {
+    0.0 <= point.capacity <= 65_504.0
+      and -65_504.0 <= point.spacing <= 65_504.0
+      and if bridge.stored_point(at + 1) is some(next) { point.spacing <= next.spacing }
+  }
+
+  point = bridge.stored_point(at) else return
+  prove bridge.rows[at].is_well_formed()
+  prove 0 <= ticks.from_half(bridge.rows[at].capacity) <= largest_half_ticks
+  prove ticks.from_half(bridge.rows[at].spacing).abs() <= largest_half_ticks
+  order_is_kept(0.0, point.capacity)
+  order_is_kept(point.capacity, 65_504.0)
+  order_is_kept(-65_504.0, point.spacing)
+  order_is_kept(point.spacing, 65_504.0)
+  if bridge.stored_point(at + 1) is some(next) {
+    prove bridge.rows[at].may_precede(bridge.rows[at + 1], bridge.are_spacings_exact)
+    order_is_kept(point.spacing, next.spacing)
+  }
+}
+
+// A spacing isn't rated if it's below the first row's, or reaches a 16-bit float above the last's.
+pub proof fn ends_are_sound(bridge: Table, spacing: F64) {
+  claim if bridge.allowed_load(spacing) is not none {
+    bridge.stored_point(0) is some(first)
+      and bridge.stored_point(bridge.size() - 1) is some(last)
+      and first.spacing <= spacing
+      and every half: u16 {
+        not (is_finite_half(half) and value(last.spacing) < value_of_half(half) <= value(spacing))
+      }
+  }
+
+  if bridge.allowed_load(spacing) is not none {
+    ticks.round_down_is_nearest(bridge.first_spacing, bridge.first_spacing)
+    ticks.round_down_is_nearest(bridge.last_spacing, bridge.last_spacing)
+    order_is_kept(spacing, bridge.last_spacing)
+  }
+}

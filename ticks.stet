@@ -9,7 +9,7 @@ import ./exact {
 }
 
 pub const largest_half = 65_504.0
-const largest_half_ticks = 65_504 << 24
+pub const largest_half_ticks = 65_504 << 24
 
 // An F64 within the range of 16-bit floats.
 pub type InRange = F64 where -largest_half <= it <= largest_half

@@ -63,6 +63,7 @@ test "no load is above the engineer's line" (steps: Steps, share: u16) {
       none => expect packed.allowed_load(spacing) is none
       some(limit) => {
         load = packed.allowed_load(spacing) else panic("it's inside the table")
+        expect 0.0 <= load <= 65_504.0
         expect whole(load).mul(limit.denominator).compare(limit.numerator) <= 0
       }
     }
