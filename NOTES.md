@@ -11,6 +11,7 @@
 4. A table is rejected if its spacings don't strictly increase, or a capacity is negative or not finite.
 5. A lookup always answers: it never touches the heap, crashes or hangs. A load that it gives is finite and not negative.
 6. A unit refuses bytes whose capacities are negative or not finite, whose spacings are out of order, or whose ends don't match the rows, even if the checksum matches.
+7. Only rounding is lost: each figure is stored as the nearest 16-bit float below it, and a load is as close to the engineer's line as README.md's "Units and accuracy" says.
 
 ## Other rules
 - An empty table is accepted, and rates nothing. A table of one point rates just that spacing.

@@ -42,6 +42,11 @@ pub spec fn is_under_line(load: Int, start: Int, end: Int, behind: Int, ahead: I
   load * (behind + ahead) <= start * ahead + end * behind
 }
 
+// The same, for a load that's on or over the line.
+pub spec fn is_over_line(load: Int, start: Int, end: Int, behind: Int, ahead: Int) -> Bool {
+  load * (behind + ahead) >= start * ahead + end * behind
+}
+
 // Finite floats compare as their values do.
 pub proof fn order_is_kept(a: F64, b: F64) {
   require a.is_finite(), b.is_finite()

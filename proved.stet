@@ -2,7 +2,8 @@
 // shape.stet and `allowed_load` have those that hold even for bytes that `pack` had no part in.
 import ./exact { is_nearest_half_below, order_is_kept }
 import ./ratings {
-  Point, Table, capped, encoding_is_read, is_permitted, is_valid, lookup_is_safe, pack,
+  Point, Table, capped, encoding_is_read, is_nearly_reached, is_permitted, is_valid,
+  lookup_is_close, lookup_is_safe, pack,
 }
 import ./ticks { round_down_is_nearest }
 
@@ -71,7 +72,16 @@ pub fn deliver_and_look_up(points: [Point], spacing: F64) -> F64? {
     }
   }
 
+  // Nor is it needlessly low. It's nearly what their line gives, at nearly the same spacing.
+  claim if succeeds and result is some(load) and points.size > 1 {
+    any at in 0..points.size - 1 { is_nearly_reached(load, points[at], points[at + 1], spacing) }
+  }
+
   bridge = deliver(points)
+  if points.size > 1 {
+    proof lookup_is_close(bridge, points, spacing)
+  }
+
   load = try bridge.allowed_load(spacing)
   prove every at in 0..points.size {
     if spacing == points[at].spacing { load <= points[at].capacity }

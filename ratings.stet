@@ -4,13 +4,13 @@ pub module
 
 must not panic
 
-part bytes, shape, proofs/bytes, proofs/lookup, proofs/shape
+part bytes, shape, proofs/accuracy, proofs/bytes, proofs/lookup, proofs/shape
 
 import half { F16 }
 import ./exact {
-  is_finite_half, is_under_line, order_is_kept, value, value_of_half, value_of_ticks,
+  is_finite_half, is_over_line, is_under_line, order_is_kept, value, value_of_half, value_of_ticks,
 }
-import ./segment { Knot, load_is_safe, safe_load }
+import ./segment { Knot, load_is_close, load_is_safe, safe_load }
 import ./ticks {
   InRange, Span, Ticks, largest_half, largest_half_ticks, round_down, round_down_keeps_order,
 }
@@ -121,6 +121,7 @@ fn Table.lowest_load(self, truck: Span) -> Ticks {
 
   spec last = @last_segment(truck)
   claim 0 <= result <= largest_half_ticks
+  claim any at in 0..=last { @is_tried(at, truck) and result == @segment_load(at, truck) }
   claim every at in 0..=last {
     if every later in at + 1..=last { @may_be_before(later, truck) } {
       result <= @segment_load(at, truck)
@@ -131,7 +132,9 @@ fn Table.lowest_load(self, truck: Span) -> Ticks {
   var load = @segment_load(at, truck)
   while at > 0 and @may_be_before(at, truck) {
     invariant 0 <= at <= last and every seen in at..=last { load <= @segment_load(seen, truck) }
-    invariant 0 <= load <= largest_half_ticks
+    invariant any seen in 0..=last {
+      @is_tried(seen, truck) and load == @segment_load(seen, truck)
+    }
 
     at -= 1
     load = min(load, @segment_load(at, truck))
@@ -140,11 +143,20 @@ fn Table.lowest_load(self, truck: Span) -> Ticks {
   load
 }
 
+// What's known of each segment that a lookup tries.
+spec fn Table.is_tried(self, at: Size, truck: Span) -> Bool {
+  require @rows.size > 0
+
+  last = @last_segment(truck)
+  at == last or (at < last and @may_be_before(at + 1, truck))
+}
+
 // Returns the last segment that the truck may be on.
 fn Table.last_segment(self, truck: Span) -> Size {
   require @rows.size > 0
 
   claim result < @rows.size
+  claim result == 0 or @knot(result).spacing.low <= truck.low
   claim result == @rows.size - 1 or truck.low < @knot(result + 1).spacing.low
 
   @rows[1..].partition_point(row => ticks.from_half(row.spacing) <= truck.low)
@@ -225,4 +237,25 @@ pub spec fn capped(capacity: F64) -> F64 {
 pub spec fn is_permitted(load: F64, left: Point, right: Point, spacing: F64) -> Bool {
   (behind, ahead) = (value(spacing) - value(left.spacing), value(right.spacing) - value(spacing))
   is_under_line(value(load), value(left.capacity), value(right.capacity), behind, ahead)
+}
+
+// Whether a load is as much as the line from `left` to `right` gives somewhere close to the
+// spacing, apart from rounding. Close means within 0.1% of the larger of their spacings, and two
+// ticks.
+pub spec fn is_nearly_reached(load: F64, left: Point, right: Point, spacing: F64) -> Bool {
+  (start, end) = (value(left.spacing), value(right.spacing))
+  reach = max(start.abs(), end.abs()) / 1000 + value_of_ticks(2)
+  (from, to) = (max(value(spacing) - reach, start), min(value(spacing) + reach, end))
+  from <= to and (loses_little(load, left, right, from) or loses_little(load, left, right, to))
+}
+
+// Whether a load is at least 99.9% of the line at a place, less two ticks.
+spec fn loses_little(load: F64, left: Point, right: Point, place: Int) -> Bool {
+  is_over_line(
+    1000 * (value(load) + value_of_ticks(2)),
+    999 * value(capped(left.capacity)),
+    999 * value(capped(right.capacity)),
+    place - value(left.spacing),
+    value(right.spacing) - place,
+  )
 }

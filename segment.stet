@@ -5,7 +5,7 @@
 // line is as far right as it could be, and a falling one as far left.
 part proofs/segment
 
-import ./exact { is_under_line, value, value_of_ticks }
+import ./exact { is_over_line, is_under_line, value, value_of_ticks }
 import ./ticks { Span, Ticks }
 
 // What's known of one of the engineer's points. The real capacity is at least this one.
@@ -43,6 +43,8 @@ fn climb(bottom: Ticks, top: Ticks, behind: Distance, ahead: Distance) -> Ticks 
   claim bottom <= result <= top
   claim if behind <= 0 { result == bottom }
   claim if behind > 0 and ahead > 0 { is_under_line(result, bottom, top, behind, ahead) }
+  claim if behind > 0 and ahead > 0 { is_over_line(result + 1, bottom, top, behind, ahead) }
+  claim if behind > 0 and ahead <= 0 { result == top }
 
   if behind <= 0 { return bottom }
   if ahead <= 0 { return top }

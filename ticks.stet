@@ -24,6 +24,11 @@ pub spec fn Span.encloses(self, x: F64) -> Bool {
   value_of_ticks(@low) <= value(x) <= value_of_ticks(@high)
 }
 
+// Whether both ends are within `slack` of x. Those two are on the same scale as `value`.
+pub spec fn Span.is_near(self, x: Int, slack: Int) -> Bool {
+  x - slack <= value_of_ticks(@low) and value_of_ticks(@high) <= x + slack
+}
+
 // Returns x rounded down and rounded up to whole ticks.
 pub fn around(x: InRange) -> Span {
   claim value_of_ticks(result.low) <= value(x) < value_of_ticks(result.low + 1)

@@ -85,3 +85,54 @@ proof fn raising_is_safe(
   prove value_of_ticks(start) * ahead <= real_start * ahead
   prove value_of_ticks(end) * behind <= real_end * behind
 }
+
+// The other way: a load is within a tick of the line between the stored capacities, at a spacing
+// that's at most `reach` downhill of the truck's. Spacings are on the same scale as `value`.
+pub proof fn load_is_close(
+  left: Knot,
+  right: Knot,
+  truck: Span,
+  x0: Int,
+  x1: Int,
+  x: Int,
+  reach: Int,
+) {
+  require x0 < x1, reach >= 0, x0 - reach <= x <= x1 + reach, truck.is_near(x, value_of_ticks(1))
+  require left.spacing.is_near(x0, reach - value_of_ticks(1))
+  require right.spacing.is_near(x1, reach - value_of_ticks(1))
+
+  spec (start, end) = (left.capacity, right.capacity)
+  spec place = if start <= end { max(x - reach, x0) } else { min(x + reach, x1) }
+  claim is_over_line(safe_load(left, right, truck) + 1, start, end, place - x0, x1 - place)
+
+  if start <= end {
+    (behind, ahead) = (truck.low - left.spacing.high, right.spacing.high - truck.low)
+    climb_is_close(start, end, behind, ahead, place - x0, x1 - place)
+  } else {
+    (behind, ahead) = (right.spacing.low - truck.high, truck.high - left.spacing.low)
+    climb_is_close(end, start, behind, ahead, x1 - place, place - x0)
+  }
+}
+
+// A climb is within a tick of the line at the bottom, and at any place that it has passed.
+proof fn climb_is_close(
+  bottom: Ticks,
+  top: Ticks,
+  behind: Distance,
+  ahead: Distance,
+  real_behind: Int,
+  real_ahead: Int,
+) {
+  require bottom <= top, real_behind >= 0, real_ahead >= 0
+  require real_behind == 0
+    or (real_behind <= value_of_ticks(behind) and real_ahead >= value_of_ticks(ahead))
+
+  spec height = climb(bottom, top, behind, ahead) + 1
+  claim is_over_line(height, bottom, top, real_behind, real_ahead)
+
+  if real_behind > 0 and ahead > 0 and height <= top {
+    (risen, to_rise) = (height - bottom, top - height)
+    prove risen * real_ahead >= risen * value_of_ticks(ahead)
+    prove to_rise * value_of_ticks(behind) >= to_rise * real_behind
+  }
+}

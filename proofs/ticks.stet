@@ -42,3 +42,7 @@ pub proof fn round_down_keeps_order(a: InRange, b: InRange) {
   order_is_kept(a, b)
   no_half_is_skipped(around(b).low, round_down(a))
 }
+
+pub proof fn step_is_small(half: F16) {
+  claim step(half) == 1 or 1024 * step(half) <= from_half(half).abs()
+}

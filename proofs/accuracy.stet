@@ -1,0 +1,140 @@
+// Why a lookup isn't needlessly low: its load comes from a segment that's close to the truck, and
+// each segment's load is close to that segment's line.
+part of ratings
+
+pub proof fn lookup_is_close(packed: Table, points: [Point], spacing: F64) {
+  require packed.is_packed_from(points), points.size > 1
+
+  claim if packed.allowed_load(spacing) is some(load) {
+    any at in 0..points.size - 1 { is_nearly_reached(load, points[at], points[at + 1], spacing) }
+  }
+
+  load = packed.allowed_load(spacing) else return
+  truck = ticks.around(spacing)
+  tried = range_list(0, points.size).first_where(
+    at => packed.is_tried(at, truck) and packed.lowest_load(truck) == packed.segment_load(at, truck)
+  ) else never
+
+  order_is_kept(points[0].spacing, spacing)
+  order_is_kept(spacing, points[points.size - 1].spacing)
+  rows_increase(packed, tried, packed.last_segment(truck))
+  if tried + 1 < points.size {
+    segment_is_close(packed, points, tried, spacing, load)
+  } else {
+    prove tried == points.size - 1
+      and packed.segment_load(tried, truck) == packed.knot(tried).capacity
+    prove value(load) == value_of_ticks(packed.lowest_load(truck))
+    end_is_close(packed, points, tried - 1, spacing, load)
+  }
+}
+
+// The truck may be on the segment that starts at the point `at`.
+proof fn segment_is_close(packed: Table, points: [Point], at: Size, spacing: InRange, load: F64) {
+  require packed.is_packed_from(points), at + 1 < points.size
+
+  spec truck = ticks.around(spacing)
+
+  require value(load) == value_of_ticks(packed.segment_load(at, truck))
+  require packed.knot(at).spacing.low <= truck.low or value(points[at].spacing) <= value(spacing)
+  require packed.may_be_before(at + 1, truck)
+
+  claim is_nearly_reached(load, points[at], points[at + 1], spacing)
+
+  (left, right) = (points[at], points[at + 1])
+  (start, end) = (packed.knot(at), packed.knot(at + 1))
+  (x0, x1, x) = (value(left.spacing), value(right.spacing), value(spacing))
+  reach = max(x0.abs(), x1.abs()) / 1000 + value_of_ticks(2)
+  order_is_kept(left.spacing, right.spacing)
+  knot_is_close(packed, points, at)
+  knot_is_close(packed, points, at + 1)
+  prove x0 - reach <= x <= x1 + reach
+  load_is_close(start, end, truck, x0, x1, x, reach)
+
+  place = if start.capacity <= end.capacity { max(x - reach, x0) } else { min(x + reach, x1) }
+  rounding_loses_little(
+    packed.segment_load(at, truck),
+    start.capacity,
+    end.capacity,
+    value(capped(left.capacity)),
+    value(capped(right.capacity)),
+    place - x0,
+    x1 - place,
+  )
+  prove loses_little(load, left, right, place)
+}
+
+// The truck may be at the last point, which ends the segment that starts at `at`.
+proof fn end_is_close(packed: Table, points: [Point], at: Size, spacing: InRange, load: F64) {
+  require packed.is_packed_from(points), at + 2 == points.size
+  require value(load) == value_of_ticks(packed.knot(at + 1).capacity)
+  require packed.knot(at + 1).spacing.low <= ticks.around(spacing).low
+  require value(spacing) <= value(points[at + 1].spacing)
+
+  claim is_nearly_reached(load, points[at], points[at + 1], spacing)
+
+  (left, right) = (points[at], points[at + 1])
+  (x0, x1, x) = (value(left.spacing), value(right.spacing), value(spacing))
+  reach = max(x0.abs(), x1.abs()) / 1000 + value_of_ticks(2)
+  order_is_kept(left.spacing, right.spacing)
+  knot_is_close(packed, points, at + 1)
+  prove x0 < x1 and min(x + reach, x1) == x1
+  end_is_reached(
+    1000 * (value(load) + value_of_ticks(2)),
+    999 * value(capped(left.capacity)),
+    999 * value(capped(right.capacity)),
+    x1 - x0,
+  )
+  prove loses_little(load, left, right, x1)
+}
+
+proof fn end_is_reached(load: Int, start: Int, end: Int, width: Int) {
+  require load >= end, width >= 0
+
+  claim is_over_line(load, start, end, width, 0)
+}
+
+// A rounding step is at most 0.1% of a number, or else a tick.
+proof fn knot_is_close(packed: Table, points: [Point], at: Size) {
+  require packed.is_packed_from(points), at < points.size
+
+  spec (knot, x) = (packed.knot(at), value(points[at].spacing))
+  claim knot.spacing.is_near(x, x.abs() / 1000 + value_of_ticks(1))
+  claim 999 * value(capped(points[at].capacity)) <= 1000 * value_of_ticks(knot.capacity + 1)
+
+  prove packed.rows[at].is_rounded_from(points[at])
+  ticks.step_is_small(packed.rows[at].spacing)
+  ticks.step_is_small(packed.rows[at].capacity)
+}
+
+// A load that's within a tick of the stored capacities' line is close to the engineer's.
+proof fn rounding_loses_little(
+  load: Int,
+  start: Int,
+  end: Int,
+  real_start: Int,
+  real_end: Int,
+  behind: Int,
+  ahead: Int,
+) {
+  require is_over_line(load + 1, start, end, behind, ahead), behind >= 0, ahead >= 0
+  require 999 * real_start <= 1000 * value_of_ticks(start + 1)
+  require 999 * real_end <= 1000 * value_of_ticks(end + 1)
+
+  spec raised = 1000 * (value_of_ticks(load) + value_of_ticks(2))
+  claim is_over_line(raised, 999 * real_start, 999 * real_end, behind, ahead)
+
+  prove 999 * real_start * ahead <= 1000 * value_of_ticks(start + 1) * ahead
+  prove 999 * real_end * behind <= 1000 * value_of_ticks(end + 1) * behind
+}
+
+proof fn rows_increase(packed: Table, from: Size, to: Size) {
+  require from <= to < packed.rows.size
+
+  spec gap = packed.knot(to).spacing.low - packed.knot(from).spacing.low
+  claim gap >= if packed.are_spacings_exact { to - from } else { 0 }
+
+  if from < to {
+    rows_increase(packed, from, to - 1)
+    prove packed.rows[to - 1].may_precede(packed.rows[to], packed.are_spacings_exact)
+  }
+}
