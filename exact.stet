@@ -25,15 +25,18 @@ pub spec fn value_of_half(bits: u16) -> Int {
   value_of_ticks(if bits >= 0x8000 { -ticks } else { ticks })
 }
 
+// Whether some finite 16-bit float has exactly this value.
+pub spec fn fits_in_half(x: F64) -> Bool {
+  any bits: u16 { is_finite_half(bits) and value_of_half(bits) == value(x) }
+}
+
 // Whether `rounded` is a finite 16-bit float that's at most x, with no other between them.
 pub spec fn is_nearest_half_below(rounded: F64, x: F64) -> Bool {
-  rounded <= x
-    and (any bits: u16 {
-      is_finite_half(bits) and value_of_half(bits) == value(rounded)
-    })
-    and every bits: u16 {
-      not (is_finite_half(bits) and value(rounded) < value_of_half(bits) <= value(x))
-    }
+  opaque
+
+  rounded <= x and fits_in_half(rounded) and every bits: u16 {
+    not (is_finite_half(bits) and value(rounded) < value_of_half(bits) <= value(x))
+  }
 }
 
 // Whether `load` is on or under a straight line, at a place that's `behind` past its start and

@@ -1,11 +1,10 @@
 // The package's promises, each stated about the calls that a user makes. Users can't import this.
 // shape.stet and `allowed_load` have those that hold even for bytes that `pack` had no part in.
-import ./exact { is_nearest_half_below, order_is_kept }
+import ./exact { fits_in_half, is_nearest_half_below, order_is_kept }
 import ./ratings {
-  Point, Table, capped, encoding_is_read, is_nearly_reached, is_permitted, is_valid,
-  lookup_is_close, lookup_is_safe, pack,
+  Point, Table, encoding_is_read, is_nearly_reached, is_permitted, is_valid, lookup_is_close,
+  lookup_is_safe, pack, point_is_reached, stored_point_is_nearest,
 }
-import ./ticks { round_down_is_nearest }
 
 // Every table reads back from its bytes, with no change at all. So what's claimed below of the
 // table on a unit holds for the one that `pack` returned too.
@@ -40,11 +39,11 @@ pub fn deliver_and_read(points: [Point], at: Int) -> Point? {
       and is_nearest_half_below(stored.spacing, points[at].spacing)
   }
 
-  stored = try deliver(points).stored_point(at)
+  bridge = deliver(points)
+  stored = try bridge.stored_point(at)
   proof order_is_kept(0.0, stored.capacity)
   proof order_is_kept(stored.capacity, points[at].capacity)
-  proof round_down_is_nearest(points[at].capacity, capped(points[at].capacity))
-  proof round_down_is_nearest(points[at].spacing, points[at].spacing)
+  proof stored_point_is_nearest(bridge, points, at)
   stored
 }
 
@@ -77,6 +76,15 @@ pub fn deliver_and_look_up(points: [Point], spacing: F64) -> F64? {
     any at in 0..points.size - 1 { is_nearly_reached(load, points[at], points[at + 1], spacing) }
   }
 
+  // If every spacing fits in 16 bits, or there's only one, then the load at each of them is the
+  // nearest 16-bit float that isn't above the engineer's figure.
+  spec is_sharp = points.size == 1 or every point in points { fits_in_half(point.spacing) }
+  claim if succeeds and result is some(load) and is_sharp {
+    every point in points {
+      if spacing == point.spacing { is_nearest_half_below(load, point.capacity) }
+    }
+  }
+
   bridge = deliver(points)
   if points.size > 1 {
     proof lookup_is_close(bridge, points, spacing)
@@ -87,6 +95,14 @@ pub fn deliver_and_look_up(points: [Point], spacing: F64) -> F64? {
     if spacing == points[at].spacing { load <= points[at].capacity }
   } by {
     lookup_is_safe(bridge, points, at, spacing)
+  }
+
+  prove every at in 0..points.size {
+    if is_sharp and spacing == points[at].spacing {
+      is_nearest_half_below(load, points[at].capacity)
+    }
+  } by {
+    point_is_reached(bridge, points, at, spacing)
   }
 
   load

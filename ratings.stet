@@ -8,7 +8,8 @@ part bytes, shape, proofs/accuracy, proofs/bytes, proofs/lookup, proofs/shape
 
 import half { F16 }
 import ./exact {
-  is_finite_half, is_over_line, is_under_line, order_is_kept, value, value_of_half, value_of_ticks,
+  fits_in_half, is_finite_half, is_nearest_half_below, is_over_line, is_under_line, order_is_kept,
+  value, value_of_half, value_of_ticks,
 }
 import ./segment { Knot, load_is_close, load_is_safe, safe_load }
 import ./ticks {
@@ -211,6 +212,7 @@ pub spec fn Table.is_packed_from(self, points: [Point]) -> Bool {
   is_valid(points)
     and @rows.size == points.size
     and (every at, row in @rows { row.is_rounded_from(points[at]) })
+    and (@are_spacings_exact or any point in points { not is_stored_exactly(point.spacing) })
     and (not @are_spacings_exact or every at, row in @rows {
       value(points[at].spacing) == value_of_ticks(ticks.from_half(row.spacing))
     })
@@ -229,7 +231,7 @@ spec fn Row.is_rounded_from(self, point: Point) -> Bool {
 }
 
 // Returns as much of a capacity as 16 bits can hold.
-pub spec fn capped(capacity: F64) -> F64 {
+spec fn capped(capacity: F64) -> F64 {
   if capacity > 65_504.0 { 65_504.0 } else { capacity }
 }
 

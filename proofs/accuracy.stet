@@ -138,3 +138,61 @@ proof fn rows_increase(packed: Table, from: Size, to: Size) {
     prove packed.rows[to - 1].may_precede(packed.rows[to], packed.are_spacings_exact)
   }
 }
+
+// If no spacing was rounded, or there's only one, a lookup at a point gives its stored capacity.
+pub proof fn point_is_reached(packed: Table, points: [Point], at: Size, spacing: F64) {
+  require packed.is_packed_from(points), at < points.size, spacing == points[at].spacing
+  require points.size == 1 or every point in points { fits_in_half(point.spacing) }
+
+  claim if packed.allowed_load(spacing) is some(load) {
+    is_nearest_half_below(load, points[at].capacity)
+  }
+
+  load = packed.allowed_load(spacing) else return
+  truck = ticks.around(spacing)
+  if points.size > 1 {
+    prove every point in points { is_stored_exactly(point.spacing) } by {
+      ticks.round_down_is_nearest(point.spacing, point.spacing)
+    }
+
+    order_is_kept(spacing, points[at].spacing)
+    order_is_kept(points[at].spacing, spacing)
+    prove packed.are_spacings_exact
+    exact_point_is_found(packed, at, truck)
+  }
+
+  prove packed.lowest_load(truck) == packed.knot(at).capacity
+  prove packed.rows[at].is_rounded_from(points[at])
+  ticks.round_down_is_nearest(points[at].capacity, capped(points[at].capacity))
+}
+
+proof fn exact_point_is_found(packed: Table, at: Size, truck: Span) {
+  require packed.are_spacings_exact, at < packed.rows.size, truck == packed.knot(at).spacing
+
+  claim packed.lowest_load(truck) == packed.knot(at).capacity
+
+  last = packed.last_segment(truck)
+  if last < at { rows_increase(packed, last + 1, at) } else { rows_increase(packed, at, last) }
+  prove last == at
+  prove every earlier in 0..at { not packed.is_tried(earlier, truck) } by {
+    rows_increase(packed, earlier + 1, at)
+  }
+
+  if at + 1 < packed.rows.size { rows_increase(packed, at, at + 1) }
+  prove packed.segment_load(at, truck) == packed.knot(at).capacity
+}
+
+pub proof fn stored_point_is_nearest(packed: Table, points: [Point], at: Size) {
+  require packed.is_packed_from(points), at < points.size
+
+  claim packed.stored_point(at) is some(stored)
+    and is_nearest_half_below(stored.capacity, points[at].capacity)
+    and is_nearest_half_below(stored.spacing, points[at].spacing)
+
+  (row, point) = (packed.rows[at], points[at])
+  prove row.is_rounded_from(point)
+  prove ticks.from_half(row.capacity) == ticks.from_half(round_down(capped(point.capacity)))
+  prove ticks.from_half(row.spacing) == ticks.from_half(round_down(point.spacing))
+  ticks.round_down_is_nearest(point.capacity, capped(point.capacity))
+  ticks.round_down_is_nearest(point.spacing, point.spacing)
+}

@@ -18,6 +18,11 @@ test "a table of whole numbers gives the engineer's figure at each spacing" (cap
   for point in points { expect packed.allowed_load(point.spacing) == point.capacity }
 }
 
+test "a capacity that doesn't fit loses just its rounding, where the spacings do fit" {
+  expect table_of([(2.0, 1.0), (4.5, 39.99), (6.0, 1.0)]).allowed_load(4.5) == 39.96875
+  expect table_of([(1.2, 39.99)]).allowed_load(1.2) == 39.96875
+}
+
 test "a load that doesn't fit is rounded down" {
   // The nearest tick to two thirds is the one above.
   expect table_of([(0.0, 0.0), (3.0, 1.0)]).allowed_load(2.0) == 11_184_810.0 / 16_777_216.0
