@@ -58,6 +58,9 @@ pub type Table {
 pub fn pack(points: [Point]) -> Table fails Rejection {
   claim succeeds == is_valid(points)
   claim if succeeds { result.is_packed_from(points) }
+  claim if fails Rejection(reason) { reason.is_true_of(points) }
+  claim never panics
+  claim terminates
 
   check(points)
   rows = points.map(point => to_row(point))
@@ -72,6 +75,7 @@ pub fn pack(points: [Point]) -> Table fails Rejection {
 
 fn check(points: [Point]) fails Rejection {
   claim succeeds == is_valid(points)
+  claim if fails Rejection(reason) { reason.is_true_of(points) }
 
   for at, point in points {
     if not (-largest_half <= point.spacing <= largest_half) { fail :spacing_out_of_range(at) }
@@ -205,6 +209,22 @@ pub spec fn is_valid(points: [Point]) -> Bool {
   (every point in points {
     -65_504.0 <= point.spacing <= 65_504.0 and point.capacity.is_finite() and point.capacity >= 0.0
   }) and every at in 1..points.size { points[at - 1].spacing < points[at].spacing }
+}
+
+// Whether the point that's named has that fault, and none before it has any.
+pub spec fn Rejection.is_true_of(self, points: [Point]) -> Bool {
+  match self {
+    :spacing_out_of_range(at) =>
+      is_valid_before(points, at) and not (-65_504.0 <= points[at].spacing <= 65_504.0)
+    :spacing_not_increasing(at) =>
+      is_valid_before(points, at) and at > 0 and points[at].spacing <= points[at - 1].spacing
+    :capacity_not_finite(at) => is_valid_before(points, at) and not points[at].capacity.is_finite()
+    :capacity_negative(at) => is_valid_before(points, at) and points[at].capacity < 0.0
+  }
+}
+
+spec fn is_valid_before(points: [Point], at: Int) -> Bool {
+  0 <= at < points.size and is_valid(points[..at])
 }
 
 // All that a proof needs to know about how a table relates to the engineer's points.

@@ -66,6 +66,10 @@ test "a capacity can't be negative, and -0 isn't" {
   expect table_of([(1.0, -0.0)]).stored_point(0)?.capacity == 0.0
 }
 
+test "of several faulty points, the first is named" {
+  expect table_of([(1.0, 9.0), (2.0, -1.0), (2.0, F64.nan())]) fails :capacity_negative(1)
+}
+
 test "each rejection says what's wrong, and where" {
   expect "{Rejection.spacing_out_of_range(0)}"
     == "the spacing at index 0 isn't a number from -65504 to 65504"
