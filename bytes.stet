@@ -23,6 +23,8 @@ Damaged is Shown {
 // Returns 21 bytes, and 4 more for each point.
 pub fn Table.to_bytes(self) -> List<u8> {
   claim @is_encoded_by(result) and is_intact(result)
+  claim never panics
+  claim terminates
 
   var bytes = List<u8>()
   bytes.put_le64(@first_spacing.bits())
