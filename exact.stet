@@ -62,6 +62,7 @@ pub proof fn order_is_kept(a: F64, b: F64) {
   } else if b < a {
     less_is_kept(b, a)
   } else {
+    // Equal floats have the same bits, apart from the sign of 0.
     prove digits(a) == digits(b) and place(a) == place(b)
   }
 }

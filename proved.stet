@@ -42,7 +42,6 @@ pub fn deliver_and_read(points: [Point], at: Int) -> Point? {
   bridge = deliver(points)
   stored = try bridge.stored_point(at)
   proof order_is_kept(0.0, stored.capacity)
-  proof order_is_kept(stored.capacity, points[at].capacity)
   proof stored_point_is_nearest(bridge, points, at)
   stored
 }

@@ -137,6 +137,8 @@ fn Table.lowest_load(self, truck: Span) -> Ticks {
   var load = @segment_load(at, truck)
   while at > 0 and @may_be_before(at, truck) {
     invariant 0 <= at <= last and every seen in at..=last { load <= @segment_load(seen, truck) }
+
+    // The load is that of a segment that was tried, and never anything lower.
     invariant any seen in 0..=last {
       @is_tried(seen, truck) and load == @segment_load(seen, truck)
     }

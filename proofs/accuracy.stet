@@ -60,6 +60,8 @@ proof fn segment_is_close(packed: Table, points: [Point], at: Size, spacing: InR
     place - x0,
     x1 - place,
   )
+
+  // So the spacing that explains the load is the furthest downhill within reach.
   prove loses_little(load, left, right, place)
 }
 
@@ -84,6 +86,8 @@ proof fn end_is_close(packed: Table, points: [Point], at: Size, spacing: InRange
     999 * value(capped(right.capacity)),
     x1 - x0,
   )
+
+  // So the spacing that explains the load is the last point's own.
   prove loses_little(load, left, right, x1)
 }
 
@@ -156,8 +160,6 @@ pub proof fn point_is_reached(packed: Table, points: [Point], at: Size, spacing:
     }
 
     order_is_kept(spacing, points[at].spacing)
-    order_is_kept(points[at].spacing, spacing)
-    prove packed.are_spacings_exact
     exact_point_is_found(packed, at, truck)
   }
 
@@ -178,7 +180,6 @@ proof fn exact_point_is_found(packed: Table, at: Size, truck: Span) {
     rows_increase(packed, earlier + 1, at)
   }
 
-  if at + 1 < packed.rows.size { rows_increase(packed, at, at + 1) }
   prove packed.segment_load(at, truck) == packed.knot(at).capacity
 }
 
