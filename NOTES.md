@@ -18,3 +18,5 @@
 - A spacing of NaN gets no rating.
 - Spacings may be zero or negative, and a capacity of -0 counts as 0.
 - Spacings that are too close for 16 bits to tell apart are accepted. A lookup among them gets the lowest of their loads, and takes time in proportion to how many there are.
+- Bytes are also refused if they have a -0 in a row, an exactness flag that the rows or ends contradict, an empty table whose ends aren't 0, or one row with two different ends. `pack` makes none of those.
+- A unit doesn't count whether there are enough 64-bit floats for the rows that share an end's spacing. So it accepts three rows between ends that are neighboring floats, though `pack` can't make them. A lookup there gets the lowest of their loads.

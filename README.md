@@ -27,7 +27,7 @@ fn main() {
 | `pack(points)` | Returns a `Table`, or fails with a `Rejection` that names the first faulty point. |
 | `allowed_load(spacing)` | Returns the interpolated load, or none outside the table. |
 | `to_bytes()` | Returns 21 bytes, and 4 more for each point. bytes.stet has the layout. |
-| `Table.from_bytes(bytes)` | Reads them back, or fails with `Damaged`. Its checksum catches accidents, not forgery. |
+| `Table.from_bytes(bytes)` | Reads them back, or fails with `Damaged`. Its checksum catches accidents, not forgery. Unsound rows or ends are refused even if the checksum matches. |
 | `size()`, `stored_point(index)` | Show what's stored. |
 
 demo/main.stet checks a few trucks against a bridge. bench/main.stet times lookups, which take about 60 ns in a table of 8 to 32 points.
@@ -38,16 +38,29 @@ Choose units that keep your numbers within 65,504, the largest 16-bit float, suc
 Spacings and capacities are rounded downward, each by less than 0.1% (or 2^-24, for a tiny one). Rounding a spacing down would lift a rising line above the engineer's, so a lookup assumes the worst place that each spacing could have been. At worst, that's like misreading the truck's spacing by 0.1% of the larger of the two spacings around it. **Don't interpolate the stored points yourself.** If every figure fits in 16 bits, as whole numbers up to 2,048 do, a lookup at one of the table's spacings gives exactly the engineer's capacity.
 
 ## What's proved
+These hold for the table that a unit reads, after `pack`, `to_bytes` and `Table.from_bytes`. Every table is proved to read back unchanged, so they hold for the one that `pack` returned too. proved.stet states them.
 - A table is accepted exactly when its spacings strictly increase and are within ±65,504, and its capacities are finite and not negative.
-- No stored capacity is more than the engineer's figure.
-- No lookup is above the engineer's figure at one of their spacings, or above the straight line between two of them. That's the exact line, with no tolerance for rounding.
+- No stored capacity is more than the engineer's figure. Each stored capacity and spacing is the nearest finite 16-bit float that isn't above theirs.
 - A spacing gets a rating exactly when it's from the engineer's first spacing to their last.
-- A lookup never allocates or frees memory, never panics, and always ends.
+- No lookup is above the engineer's figure at one of their spacings, or above the straight line between two of them. That's the exact line, with no tolerance for rounding.
+- No lookup is needlessly low. It's at least 99.9% of what the engineer's line gives at some spacing close to the truck's, less 2^-23. Close means within 0.1% of the larger of the two table spacings that this part of the line joins, plus 2^-23. A capacity above 65,504 counts as 65,504 here.
+- If every spacing fits in 16 bits, or there's only one, a lookup at one of them gives the nearest 16-bit float that isn't above the engineer's capacity.
 
-The three in the middle are stated in proved.stet, for a table that `pack` returned.
+These hold for every table, even one from bytes that `pack` had no part in. shape.stet and `allowed_load` state them.
+- Every load and stored capacity is from 0 to 65,504, so none is negative, infinite or a NaN.
+- The stored spacings are finite and never decrease. No spacing is rated that's below the first of them, or that reaches a 16-bit float above the last.
+- A lookup never allocates or frees memory. That's checked in this package's native build, and not again in your program's.
+
+Also, a rejection names the first faulty point and a fault that it has. And `pack`, `to_bytes`, `Table.from_bytes` and `allowed_load` never panic and always end, unless memory runs out.
+
+**Where the proofs stop.** They compare a unit's loads with the engineer's only if it's given the bytes that `to_bytes` wrote. Another sound table with a matching checksum, such as a forged one or another bridge's, is accepted. The proofs also take as given the definitions in exact.stet of what a float's bits are worth, and the claims of Stet's standard library.
+
+## What's checked at run time
+`pack` checks the engineer's points. `Table.from_bytes` checks the size, the checksum, and the rows and ends (shape.stet), on every call. The rules for every table rest on that check, which is proved never to refuse what `to_bytes` wrote.
 
 ## What's only tested
-- That loads aren't needlessly low, as "Units and accuracy" describes. The tests compare them with exact fractions.
-- That the stored bits mean what standard 16-bit floats do. Every finite one is tried.
-- That a table reads back the same from its bytes, and that damaged bytes are refused.
-- Which reason and index a rejection gives.
+- That damage in transit is caught. In a sample table, every flipped bit and every cut is tried.
+- That the rest of what `pack` can't make is refused, such as a table that's marked as exact though its ends aren't. Every table of up to three rows is tried, from a few chosen spacings. NOTES.md has the one exception.
+- That other programs would read the bytes as documented. One sample is compared with Python's, and every finite 16-bit float with std's.
+- That the 0.1% in "Units and accuracy" can be measured by the two spacings around the truck's own. Right beside a point, the proof also allows the next pair. The tests compare loads with exact fractions.
+- The wording of the errors.
