@@ -21,3 +21,8 @@ prove_importer() {
   printf 'must not panic\n\n'
   sed -n '/^```stet$/,/^```$/p' README.md | sed '/^```/d'
 } | prove_importer "README.md's example"
+
+# Between them, these rely on every public function's claims.
+for program in test/importers/*.stet; do
+  sed 's|^import ratings|import bridge/ratings|' "$program" | prove_importer "$program"
+done

@@ -1,0 +1,24 @@
+// An importer that relies on what any accepted bytes promise. importers.sh proves it as one.
+must not panic
+
+import ratings { Table, ends_are_sound, rows_are_sound }
+
+fn look_up(bridge: Table, spacing: F64) -> F64? {
+  claim never allocates
+  claim never frees
+  claim terminates
+  claim if result is some(load) { 0.0 <= load <= 65_504.0 }
+  claim if result is not none {
+    bridge.stored_point(0) is some(first) and -65_504.0 <= first.spacing <= spacing
+  }
+
+  // These cite the package's own lemmas, so that those are proved too.
+  proof ends_are_sound(bridge, spacing)
+  proof rows_are_sound(bridge, 0)
+  bridge.allowed_load(spacing)
+}
+
+fn main() {
+  bridge = Table.from_bytes([])
+  Console.print("{look_up(bridge, 3.0) else 0.0}")
+}
