@@ -64,13 +64,11 @@ pub fn pack(points: [Point]) -> Table fails Rejection {
 
   check(points)
   rows = points.map(point => to_row(point))
-  proof rounding_keeps_shape(points, rows)
-  Table {
-    rows,
-    first_spacing: points.first()?.spacing else 0.0,  // An empty table's ends are 0.
-    last_spacing: points.last()?.spacing else 0.0,
-    are_spacings_exact: points.all(point => is_stored_exactly(point.spacing)),
-  }
+  first_spacing: InRange = points.first()?.spacing else 0.0  // An empty table's ends are 0.
+  last_spacing: InRange = points.last()?.spacing else 0.0
+  are_spacings_exact = points.all(point => is_stored_exactly(point.spacing))
+  proof rounding_keeps_shape(points, rows, first_spacing, last_spacing, are_spacings_exact)
+  Table { rows, first_spacing, last_spacing, are_spacings_exact }
 }
 
 fn check(points: [Point]) fails Rejection {

@@ -11,9 +11,12 @@ pub proof fn lookup_is_close(packed: Table, points: [Point], spacing: F64) {
 
   load = packed.allowed_load(spacing) else return
   truck = ticks.around(spacing)
-  tried = range_list(0, points.size).first_where(
-    at => packed.is_tried(at, truck) and packed.lowest_load(truck) == packed.segment_load(at, truck)
-  ) else never
+
+  // Inside the closure, this call would have to be proved not to panic.
+  lowest = packed.lowest_load(truck)
+  tried = range_list(0, points.size)
+      .first_where(at => packed.is_tried(at, truck) and lowest == packed.segment_load(at, truck))
+    else never
 
   order_is_kept(points[0].spacing, spacing)
   order_is_kept(spacing, points[points.size - 1].spacing)
