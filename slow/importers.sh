@@ -1,0 +1,10 @@
+#!/bin/sh
+# Proves programs that, between them, rely on every public claim. Run it after you change a proof,
+# and after `stet prove --prune`, which only knows what this folder's own proofs need.
+set -eu
+
+cd "$(dirname "$0")/.."
+for program in slow/importers/*.stet; do
+  echo "Proving $program as an importer"
+  test/importer.sh "$program"
+done
