@@ -43,7 +43,7 @@ These hold for the table that a unit reads, after `pack`, `to_bytes` and `Table.
 - No stored capacity is more than the engineer's figure. Each stored capacity and spacing is the nearest finite 16-bit float that isn't above theirs.
 - A spacing gets a rating exactly when it's from the engineer's first spacing to their last.
 - No lookup is above the engineer's figure at one of their spacings, or above the straight line between two of them. That's the exact line, with no tolerance for rounding.
-- No lookup is needlessly low. It's at least 99.9% of what the engineer's line gives at some spacing close to the truck's, less 2^-23. Close means within 0.1% of the larger of the two table spacings that this part of the line joins, plus 2^-23. A capacity above 65,504 counts as 65,504 here.
+- No lookup is needlessly low. It's at least 99.9% of what the engineer's line gives at some spacing close to the truck's, less 2^-23. That spacing is between two neighboring points, and the truck is between them too, or within 0.1% of one. Close means within 0.1% of the larger of their spacings. Each 0.1% here has 2^-23 added. A capacity above 65,504 counts as 65,504 here.
 - If every spacing fits in 16 bits, or there's only one, a lookup at one of them gives the nearest 16-bit float that isn't above the engineer's capacity.
 
 These hold for every table, even one from bytes that `pack` had no part in. shape.stet and `allowed_load` state them.

@@ -262,14 +262,20 @@ pub spec fn is_permitted(load: F64, left: Point, right: Point, spacing: F64) -> 
 }
 
 // Whether a load is as much as the line from `left` to `right` gives somewhere close to the
-// spacing, apart from rounding. Close means within 0.1% of the larger of their spacings, and two
-// ticks.
+// spacing, apart from rounding. Close means within the larger of their spacings' margins. The
+// spacing has to be between them or right beside one, so that a long line can't excuse a low load
+// on some other part of the table.
 pub spec fn is_nearly_reached(load: F64, left: Point, right: Point, spacing: F64) -> Bool {
   (start, end) = (value(left.spacing), value(right.spacing))
-  reach = max(start.abs(), end.abs()) / 1000 + value_of_ticks(2)
+  reach = max(margin(start), margin(end))
   (from, to) = (max(value(spacing) - reach, start), min(value(spacing) + reach, end))
-  from <= to and (loses_little(load, left, right, from) or loses_little(load, left, right, to))
+  start - margin(start) <= value(spacing) <= end + margin(end)
+    and from <= to
+    and (loses_little(load, left, right, from) or loses_little(load, left, right, to))
 }
+
+// Returns 0.1% of a spacing, and two ticks. Both are on the same scale as `value`.
+spec fn margin(spacing: Int) -> Int { spacing.abs() / 1000 + value_of_ticks(2) }
 
 // Whether a load is at least 99.9% of the line at a place, less two ticks.
 spec fn loses_little(load: F64, left: Point, right: Point, place: Int) -> Bool {

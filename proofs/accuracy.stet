@@ -46,16 +46,19 @@ proof fn segment_is_close(packed: Table, points: [Point], at: Size, spacing: InR
   (left, right) = (points[at], points[at + 1])
   (start, end) = (packed.knot(at), packed.knot(at + 1))
   (x0, x1, x) = (value(left.spacing), value(right.spacing), value(spacing))
-  reach = max(x0.abs(), x1.abs()) / 1000 + value_of_ticks(2)
+  reach = max(margin(x0), margin(x1))
   order_is_kept(left.spacing, right.spacing)
   knot_is_close(packed, points, at)
   knot_is_close(packed, points, at + 1)
-  prove x0 - reach <= x <= x1 + reach
+  prove x0 - margin(x0) <= x <= x1 + margin(x1)
+
+  // What follows is about these two knots alone, which keeps an importer's search short.
+  prove value(load) == value_of_ticks(safe_load(start, end, truck))
   load_is_close(start, end, truck, x0, x1, x, reach)
 
   place = if start.capacity <= end.capacity { max(x - reach, x0) } else { min(x + reach, x1) }
   rounding_loses_little(
-    packed.segment_load(at, truck),
+    safe_load(start, end, truck),
     start.capacity,
     end.capacity,
     value(capped(left.capacity)),
@@ -79,7 +82,7 @@ proof fn end_is_close(packed: Table, points: [Point], at: Size, spacing: InRange
 
   (left, right) = (points[at], points[at + 1])
   (x0, x1, x) = (value(left.spacing), value(right.spacing), value(spacing))
-  reach = max(x0.abs(), x1.abs()) / 1000 + value_of_ticks(2)
+  reach = max(margin(x0), margin(x1))
   order_is_kept(left.spacing, right.spacing)
   knot_is_close(packed, points, at + 1)
   prove x0 < x1 and min(x + reach, x1) == x1

@@ -55,6 +55,11 @@ test "a dip that's narrower than a rounding step is kept, and does no harm furth
   expect packed.allowed_load(each(1.99, 2.01)) == 40.0
 }
 
+test "a long last segment does no harm to the loads before it" {
+  packed = table_of([(1.2, 40.0), (2.0, 40.0), (3.0, 0.0), (9999.0, 0.0)])
+  expect packed.allowed_load(1.5) == 40.0
+}
+
 test "the widest and steepest segment doesn't overflow" {
   expect table_of([(-65_504.0, 0.0), (65_504.0, 65_504.0)]).allowed_load(0.0) == 32_752.0
   expect table_of([(-65_504.0, 1e308), (65_504.0, 0.0)]).allowed_load(0.0) == 32_752.0
