@@ -60,7 +60,7 @@ pub proof fn order_is_kept(a: F64, b: F64) {
   if a < b {
     less_is_kept(a, b)
   } else if b < a {
-    less_is_kept(b, a)
+    less_is_kept(b, a)  // The same, the other way round.
   } else {
     // Equal floats have the same bits, apart from the sign of 0.
     prove digits(a) == digits(b) and place(a) == place(b)

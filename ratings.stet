@@ -134,6 +134,7 @@ fn Table.lowest_load(self, truck: Span) -> Ticks {
   var at = @last_segment(truck)
   var load = @segment_load(at, truck)
   while at > 0 and @may_be_before(at, truck) {
+    // The load is safe for every segment that was tried.
     invariant 0 <= at <= last and every seen in at..=last { load <= @segment_load(seen, truck) }
 
     // The load is that of a segment that was tried, and never anything lower.

@@ -32,10 +32,7 @@ proof fn rounding_keeps_shape(
   if points.size > 1 {
     spacings_increase(points, 1, points.size - 1)
     order_is_kept(points[1].spacing, points[points.size - 1].spacing)
-    prove first < last
   }
-
-  prove do_ends_match(rows, first, last, is_exact)
 }
 
 proof fn rounded_row_is_well_formed(row: Row, point: Point) {

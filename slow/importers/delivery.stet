@@ -25,9 +25,9 @@ fn look_up(points: [Point], at: Size, spacing: F64) -> F64? {
   packed = ratings.pack(points)
   bytes = packed.to_bytes()
 
-  // These cite the package's own lemmas, so that those are proved too.
-  proof encoding_is_read(packed, bytes)
+  // No claim here needs this lemma. It's cited so that it's proved as an importer would prove it.
   proof stored_point_is_nearest(packed, points, at)
+  proof encoding_is_read(packed, bytes)
   proof lookup_is_safe(packed, points, at, spacing)
   proof lookup_is_close(packed, points, spacing)
   Table.from_bytes(bytes).allowed_load(spacing)
