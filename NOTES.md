@@ -1,8 +1,9 @@
 # Notes
 
 ## Open questions
-- **What about a capacity above 65,504,** the largest 16-bit float? Rounding it downward gives 65,504, so that's what is stored. That's safe, but a table in pounds or kilograms can lose a lot. Should it be rejected instead?
+- **What about a capacity above 65,504,** the largest 16-bit float? Rounding it downward gives 65,504, so that's what is stored. That's safe, but a table in pounds or kilograms can lose a lot, with no warning. Loads on the way up to such a point drop too: from 40,000 at 2 to 200,000 at 4, a lookup at 2.25 gives 43,188 and not 60,000. Should it be rejected instead?
 - **What about a spacing beyond ±65,504?** SPEC.md doesn't list it as a reason to reject a table, but no 16-bit float is near it. The table is rejected, as it is for a spacing that isn't finite.
+- **Should a unit know whose table it has?** It accepts any sound table with a matching checksum, so another bridge's table, or a forged one, can permit more than this bridge's engineer did. Stopping that takes a bridge id or a signature in the bytes, which SPEC.md doesn't ask for.
 
 ## Rules that must always hold
 1. No stored capacity is more than the engineer's figure.
@@ -17,6 +18,6 @@
 - An empty table is accepted, and rates nothing. A table of one point rates just that spacing.
 - A spacing of NaN gets no rating.
 - Spacings may be zero or negative, and a capacity of -0 counts as 0.
-- Spacings that are too close for 16 bits to tell apart are accepted. A lookup among them gets the lowest of their loads, and takes time in proportion to how many there are.
+- Spacings that are too close for 16 bits to tell apart are accepted. A lookup among them gets at most the lowest of their loads, and less if the line beside them is lower within a rounding step. It takes time in proportion to how many there are.
 - Bytes are also refused if they have a -0 in a row, an exactness flag that the rows or ends contradict, an empty table whose ends aren't 0, or one row with two different ends. `pack` makes none of those.
-- A unit doesn't count whether there are enough 64-bit floats for the rows that share an end's spacing. So it accepts three rows between ends that are neighboring floats, though `pack` can't make them. A lookup there gets the lowest of their loads.
+- A unit doesn't count whether there are enough 64-bit floats for the rows that share an end's spacing. So it accepts three rows between ends that are neighboring floats, though `pack` can't make them. A lookup there gets at most the lowest of their loads.

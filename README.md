@@ -35,7 +35,9 @@ demo/main.stet checks a few trucks against a bridge. bench/main.stet times looku
 ## Units and accuracy
 Choose units that keep your numbers within 65,504, the largest 16-bit float, such as tonnes or kips. **A larger capacity is stored as 65,504,** and a spacing beyond ±65,504 is rejected.
 
-Spacings and capacities are rounded downward, each by less than 0.1% (or 2^-24, for a tiny one). Rounding a spacing down would lift a rising line above the engineer's, so a lookup assumes the worst place that each spacing could have been. At worst, that's like misreading the truck's spacing by 0.1% of the larger of the two spacings around it. **Don't interpolate the stored points yourself.** If every figure fits in 16 bits, as whole numbers up to 2,048 do, a lookup at one of the table's spacings gives exactly the engineer's capacity.
+Spacings and capacities are rounded downward, each by less than 0.1% (or 2^-24, for a tiny one). Rounding a spacing down would lift a rising line above the engineer's, so a lookup assumes the worst place that each spacing could have been. At worst, that's like misreading the truck's spacing by 0.1% of the larger of the two spacings around it, plus 2^-23. **Don't interpolate the stored points yourself.**
+
+If every figure fits in 16 bits, as whole numbers up to 2,048 do, a lookup at one of the table's spacings gives exactly the engineer's capacity. If even one spacing doesn't fit, any point may give less, and much less where the line is steep. With 18 t at 2.4 m and 30 t at 2.401 m, a lookup at 2.401 m gives 21.7 t.
 
 ## What's proved
 These hold for the table that a unit reads, after `pack`, `to_bytes` and `Table.from_bytes`. Every table is proved to read back unchanged, so they hold for the one that `pack` returned too. proved.stet states them.
@@ -63,4 +65,5 @@ Also, a rejection names the first faulty point and a fault that it has. And `pac
 - That the rest of what `pack` can't make is refused, such as a table that's marked as exact though its ends aren't. Every table of up to three rows is tried, from a few chosen spacings. NOTES.md has the one exception.
 - That other programs would read the bytes as documented. One sample is compared with Python's, and every finite 16-bit float with std's.
 - That the 0.1% in "Units and accuracy" can be measured by the two spacings around the truck's own. Right beside a point, the proof also allows the next pair. The tests compare loads with exact fractions.
+- That a program which relies on these claims can prove them again, as its release has to. test/importer.sh tries the example above. slow/importers.sh tries the rest, so run it after you change a proof.
 - The wording of the errors.

@@ -55,6 +55,16 @@ test "a dip that's narrower than a rounding step is kept, and does no harm furth
   expect packed.allowed_load(each(1.99, 2.01)) == 40.0
 }
 
+test "a point beside a steep line gets less than its figure, if a spacing was rounded" {
+  expect table_of([(2.4, 18.0), (2.401, 30.0)]).allowed_load(2.401) == 21.7437744140625
+  expect table_of([(2.0001, 40.0), (2.0002, 30.0), (2.002, 0.0)]).allowed_load(2.0002)
+    == 26.927490234375
+}
+
+test "a capacity above 65,504 lowers the line that leads to it" {
+  expect table_of([(2.0, 40_000.0), (4.0, 200_000.0)]).allowed_load(2.25) == 43_188.0
+}
+
 test "a long last segment does no harm to the loads before it" {
   packed = table_of([(1.2, 40.0), (2.0, 40.0), (3.0, 0.0), (9999.0, 0.0)])
   expect packed.allowed_load(1.5) == 40.0
