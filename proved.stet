@@ -14,6 +14,19 @@ pub proof fn reads_back(packed: Table) {
   if packed.to_bytes() returns bytes { encoding_is_read(packed, bytes) }
 }
 
+// The office prepares a table for one bridge, and a unit that may be on another reads it.
+pub fn deliver_to(expected_id: Str, bridge_id: Str, points: [Point]) -> Table {
+  // A unit never accepts a table that was prepared for another id.
+  claim if expected_id != bridge_id { fails }
+
+  // It always accepts its own.
+  claim if expected_id == bridge_id and 1 <= bridge_id.size <= 32 and is_valid(points) { succeeds }
+
+  packed = pack(points)
+  proof reads_back(packed)
+  Table.from_bytes(packed.to_bytes())
+}
+
 // Returns the table that a unit holds: the office packs it and writes it, and the unit reads it.
 fn deliver(points: [Point]) -> Table {
   claim succeeds == is_valid(points)
