@@ -3,7 +3,6 @@
 ## Open questions
 - **What about a capacity above 65,504,** the largest 16-bit float? Rounding it downward gives 65,504, so that's what is stored. That's safe, but a table in pounds or kilograms can lose a lot, with no warning. Loads on the way up to such a point drop too: from 40,000 at 2 to 200,000 at 4, a lookup at 2.25 gives 43,188 and not 60,000. Should it be rejected instead?
 - **What about a spacing beyond ±65,504?** SPEC.md doesn't list it as a reason to reject a table, but no 16-bit float is near it. The table is rejected, as it is for a spacing that isn't finite.
-- **Should a unit know whose table it has?** It accepts any sound table with a matching checksum, so another bridge's table, or a forged one, can permit more than this bridge's engineer did. Stopping that takes a bridge id or a signature in the bytes, which SPEC.md doesn't ask for.
 
 ## Rules that must always hold
 1. No stored capacity is more than the engineer's figure.
@@ -13,9 +12,13 @@
 5. A lookup always answers: it never touches the heap, crashes or hangs. A load that it gives is finite and not negative.
 6. A unit refuses bytes whose capacities are negative or not finite, whose spacings are out of order, or whose ends don't match the rows, even if the checksum matches.
 7. Only rounding is lost: each figure is stored as the nearest 16-bit float below it, and a load is as close to the engineer's line as README.md's "Units and accuracy" says.
+8. A unit never accepts a table that was prepared for a different bridge id, and always accepts its own, unchanged. No way of reading skips the id.
 
 ## Other rules
 - An empty table is accepted, and rates nothing. A table of one point rates just that spacing.
+- An id is any text of 1 to 32 bytes, even blanks. Ids are compared byte for byte, so two Unicode spellings of "é" differ.
+- A unit may expect an id that no bridge can have, such as an empty one. It then refuses every intact table as another bridge's.
+- Bytes with unsound rows, ends or id are reported as damaged, whichever bridge they name.
 - A spacing of NaN gets no rating.
 - Spacings may be zero or negative, and a capacity of -0 counts as 0.
 - Spacings that are too close for 16 bits to tell apart are accepted. A lookup among them gets at most the lowest of their loads, and less if the line beside them is lower within a rounding step. It takes time in proportion to how many there are.

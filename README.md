@@ -9,10 +9,10 @@ import bridge/ratings { Point, Table }
 fn main() {
   // In the office:
   points = [Point { spacing: 2.0, capacity: 20.0 }, Point { spacing: 4.0, capacity: 30.0 }]
-  bytes = ratings.pack(points).to_bytes()
+  bytes = ratings.pack("B-1041", points).to_bytes()
 
   // On the unit:
-  bridge = Table.from_bytes(bytes)
+  bridge = Table.from_bytes("B-1041", bytes)  // Fails if they're damaged, or another bridge's.
   for spacing in [3.0, 4.5] {
     match bridge.allowed_load(spacing) {
       some(load) => Console.print("{spacing} m: up to {load} t")  // 3 m: up to 25 t
@@ -24,11 +24,13 @@ fn main() {
 
 | Call | What it does |
 |-|-|
-| `pack(points)` | Returns a `Table`, or fails with a `Rejection` that names the first faulty point. |
+| `pack(id, points)` | Returns a `Table` for the bridge with that id, which is text of 1 to 32 bytes. Or fails with a `Rejection` that names the first faulty point, or else the id. |
 | `allowed_load(spacing)` | Returns the interpolated load, or none outside the table. |
-| `to_bytes()` | Returns 21 bytes, and 4 more for each point. bytes.stet has the layout. |
-| `Table.from_bytes(bytes)` | Reads them back, or fails with `Damaged`. Its checksum catches accidents, not forgery. Unsound rows or ends are refused even if the checksum matches. |
-| `size()`, `stored_point(index)` | Show what's stored. |
+| `to_bytes()` | Returns 23 bytes, the id's own, and 4 more for each point. bytes.stet has the layout. |
+| `Table.from_bytes(expected_id, bytes)` | Reads them back. Fails with `OtherBridge`, which gives their `id`, if they're intact but not for exactly that id. Fails with `Damaged` if they aren't intact, even in the id. Its checksum catches accidents, not forgery. Unsound rows or ends are refused even if the checksum matches. |
+| `bridge_id`, `size()`, `stored_point(index)` | Show what's stored. |
+
+Bytes in the older layout, which named no bridge, are refused as `Damaged`. Pack those tables again.
 
 demo/main.stet checks a few trucks against a bridge. bench/main.stet times lookups, which take about 60 ns in a table of 8 to 32 points.
 
@@ -41,7 +43,8 @@ If every figure fits in 16 bits, as whole numbers up to 2,048 do, a lookup at on
 
 ## What's proved
 These hold for the table that a unit reads, after `pack`, `to_bytes` and `Table.from_bytes`. Every table is proved to read back unchanged, so they hold for the one that `pack` returned too. proved.stet states them.
-- A table is accepted exactly when its spacings strictly increase and are within ±65,504, and its capacities are finite and not negative.
+- A unit accepts a table that was prepared for the id that it expects. It refuses one for any other id as another bridge's, and the error gives that id.
+- A table is accepted in the office exactly when its id has 1 to 32 bytes, its spacings strictly increase and are within ±65,504, and its capacities are finite and not negative.
 - No stored capacity is more than the engineer's figure. Each stored capacity and spacing is the nearest finite 16-bit float that isn't above theirs.
 - A spacing gets a rating exactly when it's from the engineer's first spacing to their last.
 - No lookup is above the engineer's figure at one of their spacings, or above the straight line between two of them. That's the exact line, with no tolerance for rounding.
@@ -53,12 +56,12 @@ These hold for every table, even one from bytes that `pack` had no part in. shap
 - The stored spacings are finite and never decrease. No spacing is rated that's below the first of them, or that reaches a 16-bit float above the last.
 - A lookup never allocates or frees memory. That's checked in this package's native build, and not again in your program's.
 
-Also, a rejection names the first faulty point and a fault that it has. And `pack`, `to_bytes`, `Table.from_bytes` and `allowed_load` never panic and always end, unless memory runs out.
+Also, a rejection names the first faulty point and a fault that it has, or else a faulty id. A unit accepts no bytes but those that carry the id it expects. Bytes with a wrong checksum, or in the older layout, are refused as damaged. And `pack`, `to_bytes`, `Table.from_bytes` and `allowed_load` never panic and always end, unless memory runs out.
 
-**Where the proofs stop.** They compare a unit's loads with the engineer's only if it's given the bytes that `to_bytes` wrote. Another sound table with a matching checksum, such as a forged one or another bridge's, is accepted. The proofs also take as given the definitions in exact.stet of what a float's bits are worth, and the claims of Stet's standard library.
+**Where the proofs stop.** They compare a unit's loads with the engineer's only if it's given the bytes that `to_bytes` wrote. Deliberate forgery isn't caught: any sound table with the expected id and a matching checksum is accepted. The proofs also take as given the definitions in exact.stet of what a float's bits are worth, and the claims of Stet's standard library.
 
 ## What's checked at run time
-`pack` checks the engineer's points. `Table.from_bytes` checks the size, the checksum, and the rows and ends (shape.stet), on every call. The rules for every table rest on that check, which is proved never to refuse what `to_bytes` wrote.
+`pack` checks the engineer's points and the id. `Table.from_bytes` checks the layout, the size, the checksum, the rows and ends (shape.stet) and the id, on every call. The rules for every table rest on that check, which is proved never to refuse what `to_bytes` wrote for that bridge.
 
 ## What's only tested
 - That damage in transit is caught. In a sample table, every flipped bit and every cut is tried.

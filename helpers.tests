@@ -1,7 +1,9 @@
 import ./ratings { Point, Table, pack }
 
-pub fn table_of(pairs: [(F64, F64)]) -> Table {
-  pack(pairs.map(((spacing, capacity)) => Point { spacing, capacity }))
+pub const sample_id = "B-1041"
+
+pub fn table_of(pairs: [(F64, F64)], id: Str = sample_id) -> Table {
+  pack(id, pairs.map(((spacing, capacity)) => Point { spacing, capacity }))
 }
 
 // A valid table, in a form that tests can generate. It mixes ordinary points with ones that share a

@@ -2,43 +2,42 @@
 // shape.stet and `allowed_load` have those that hold even for bytes that `pack` had no part in.
 import ./exact { fits_in_half, is_nearest_half_below, order_is_kept }
 import ./ratings {
-  Point, Table, encoding_is_read, is_nearly_reached, is_permitted, is_valid, lookup_is_close,
-  lookup_is_safe, pack, point_is_reached, stored_point_is_nearest,
+  OtherBridge, Point, Table, encoding_is_read, is_valid_id, is_nearly_reached, is_permitted,
+  is_valid, lookup_is_close, lookup_is_safe, pack, point_is_reached, stored_point_is_nearest,
 }
 
 // Every table reads back from its bytes, with no change at all. So what's claimed below of the
 // table on a unit holds for the one that `pack` returned too.
 pub proof fn reads_back(packed: Table) {
-  claim identical(Table.from_bytes(packed.to_bytes()), packed)
+  claim identical(Table.from_bytes(packed.bridge_id, packed.to_bytes()), packed)
 
   if packed.to_bytes() returns bytes { encoding_is_read(packed, bytes) }
 }
 
-// The office prepares a table for one bridge, and a unit that may be on another reads it.
+// Returns the table that a unit holds. The office packs it for one bridge and writes it, and the
+// unit, which may be on another, reads it.
 pub fn deliver_to(expected_id: Str, bridge_id: Str, points: [Point]) -> Table {
+  spec is_packable = is_valid_id(bridge_id) and is_valid(points)
+
   // A unit never accepts a table that was prepared for another id.
   claim if expected_id != bridge_id { fails }
 
+  // It says whose table that is, and doesn't call it damaged.
+  claim if expected_id != bridge_id and is_packable {
+    fails OtherBridge(other) and other.id == bridge_id
+  }
+
   // It always accepts its own.
-  claim if expected_id == bridge_id and 1 <= bridge_id.size <= 32 and is_valid(points) { succeeds }
-
-  packed = pack(points)
-  proof reads_back(packed)
-  Table.from_bytes(packed.to_bytes())
-}
-
-// Returns the table that a unit holds: the office packs it and writes it, and the unit reads it.
-fn deliver(points: [Point]) -> Table {
-  claim succeeds == is_valid(points)
+  claim if expected_id == bridge_id { succeeds == is_packable }
   claim if succeeds { result.is_packed_from(points) }
 
-  packed = pack(points)
+  packed = pack(bridge_id, points)
   proof reads_back(packed)
-  Table.from_bytes(packed.to_bytes())
+  Table.from_bytes(expected_id, packed.to_bytes())
 }
 
-pub fn deliver_and_read(points: [Point], at: Int) -> Point? {
-  claim succeeds == is_valid(points)
+pub fn deliver_and_read(id: Str, points: [Point], at: Int) -> Point? {
+  claim succeeds == (is_valid_id(id) and is_valid(points))
   claim if succeeds { (result is not none) == (0 <= at < points.size) }
 
   // No stored capacity is more than the engineer's figure.
@@ -52,15 +51,15 @@ pub fn deliver_and_read(points: [Point], at: Int) -> Point? {
       and is_nearest_half_below(stored.spacing, points[at].spacing)
   }
 
-  bridge = deliver(points)
+  bridge = deliver_to(id, id, points)
   stored = try bridge.stored_point(at)
   proof order_is_kept(0.0, stored.capacity)
   proof stored_point_is_nearest(bridge, points, at)
   stored
 }
 
-pub fn deliver_and_look_up(points: [Point], spacing: F64) -> F64? {
-  claim succeeds == is_valid(points)
+pub fn deliver_and_look_up(id: Str, points: [Point], spacing: F64) -> F64? {
+  claim succeeds == (is_valid_id(id) and is_valid(points))
 
   // A spacing has a rating exactly when it's within the engineer's table.
   claim if succeeds {
@@ -97,7 +96,7 @@ pub fn deliver_and_look_up(points: [Point], spacing: F64) -> F64? {
     }
   }
 
-  bridge = deliver(points)
+  bridge = deliver_to(id, id, points)
   if points.size > 1 {
     proof lookup_is_close(bridge, points, spacing)
   }

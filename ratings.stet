@@ -19,12 +19,16 @@ import ./ticks {
 // The load that's allowed at one axle spacing, in any units.
 pub data Point { spacing: F64, capacity: F64 }
 
-// Why a table was rejected. Each case has the index of the first point that's at fault.
+// Says which bridge a table is for. Ids are compared byte for byte.
+pub type BridgeId = Text where 1 <= it.size <= 32
+
+// Why a table was rejected. A case with a number has the index of the first point that's at fault.
 pub type Rejection =
   | spacing_out_of_range(Int)
   | spacing_not_increasing(Int)
   | capacity_not_finite(Int)
   | capacity_negative(Int)
+  | id_size_out_of_range
 
 Rejection is Shown {
   fn text(self) -> Text {
@@ -33,6 +37,7 @@ Rejection is Shown {
       :spacing_not_increasing(at) => "the spacing at index {at} isn't more than the one before it"
       :capacity_not_finite(at) => "the capacity at index {at} isn't finite"
       :capacity_negative(at) => "the capacity at index {at} is negative"
+      :id_size_out_of_range => "the bridge's id isn't from 1 to 32 bytes long"
     }
   }
 }
@@ -42,6 +47,7 @@ Rejection is Shown {
 data Row { spacing: F16, capacity: F16 }
 
 pub type Table {
+  pub readonly bridge_id: BridgeId,
   rows: List<Row>,
 
   // The engineer's own ends. Rounded ones would either rate a spacing that's outside the table, or
@@ -54,26 +60,26 @@ pub type Table {
 }
   claim is_well_formed(@rows, @first_spacing, @last_spacing, @are_spacings_exact)
 
-// Packs the engineer's points into 4 bytes each. A capacity above 65,504 is stored as 65,504.
-pub fn pack(points: [Point]) -> Table fails Rejection {
-  claim succeeds == is_valid(points)
-  claim if succeeds { result.is_packed_from(points) }
-  claim if fails Rejection(reason) { reason.is_true_of(points) }
+// Packs one bridge's points into 4 bytes each. A capacity above 65,504 is stored as 65,504.
+pub fn pack(id: Str, points: [Point]) -> Table fails Rejection {
+  claim succeeds == (is_valid_id(id) and is_valid(points))
+  claim if succeeds { result.bridge_id == id and result.is_packed_from(points) }
+  claim if fails Rejection(reason) { reason.is_true_of(id, points) }
   claim never panics
   claim terminates
 
-  check(points)
+  check(id, points)
   rows = points.map(point => to_row(point))
   first_spacing: InRange = points.first()?.spacing else 0.0  // An empty table's ends are 0.
   last_spacing: InRange = points.last()?.spacing else 0.0
   are_spacings_exact = points.all(point => is_stored_exactly(point.spacing))
   proof rounding_keeps_shape(points, rows, first_spacing, last_spacing, are_spacings_exact)
-  Table { rows, first_spacing, last_spacing, are_spacings_exact }
+  Table { bridge_id: id, rows, first_spacing, last_spacing, are_spacings_exact }
 }
 
-fn check(points: [Point]) fails Rejection {
-  claim succeeds == is_valid(points)
-  claim if fails Rejection(reason) { reason.is_true_of(points) }
+fn check(id: Str, points: [Point]) fails Rejection {
+  claim succeeds == (is_valid_id(id) and is_valid(points))
+  claim if fails Rejection(reason) { reason.is_true_of(id, points) }
 
   for at, point in points {
     if not (-largest_half <= point.spacing <= largest_half) { fail :spacing_out_of_range(at) }
@@ -81,6 +87,8 @@ fn check(points: [Point]) fails Rejection {
     if not point.capacity.is_finite() { fail :capacity_not_finite(at) }
     if point.capacity < 0.0 { fail :capacity_negative(at) }
   }
+
+  if not (1 <= id.size <= 32) { fail :id_size_out_of_range }
 }
 
 fn to_row(point: Point) -> Row {
@@ -206,14 +214,17 @@ pub fn Table.stored_point(self, at: Int) -> Point? {
   }
 }
 
+pub spec fn is_valid_id(id: Str) -> Bool { 1 <= id.size <= 32 }
+
 pub spec fn is_valid(points: [Point]) -> Bool {
   (every point in points {
     -65_504.0 <= point.spacing <= 65_504.0 and point.capacity.is_finite() and point.capacity >= 0.0
   }) and every at in 1..points.size { points[at - 1].spacing < points[at].spacing }
 }
 
-// Whether the point that's named has that fault, and none before it has any.
-pub spec fn Rejection.is_true_of(self, points: [Point]) -> Bool {
+// Whether the point that's named has that fault, and none before it has any. The id is only
+// blamed if no point is at fault.
+pub spec fn Rejection.is_true_of(self, id: Str, points: [Point]) -> Bool {
   match self {
     :spacing_out_of_range(at) =>
       is_valid_before(points, at) and not (-65_504.0 <= points[at].spacing <= 65_504.0)
@@ -221,6 +232,7 @@ pub spec fn Rejection.is_true_of(self, points: [Point]) -> Bool {
       is_valid_before(points, at) and at > 0 and points[at].spacing <= points[at - 1].spacing
     :capacity_not_finite(at) => is_valid_before(points, at) and not points[at].capacity.is_finite()
     :capacity_negative(at) => is_valid_before(points, at) and points[at].capacity < 0.0
+    :id_size_out_of_range => is_valid(points) and not is_valid_id(id)
   }
 }
 

@@ -1,4 +1,4 @@
-import ./helpers { Steps, table_of }
+import ./helpers { Steps, sample_id, table_of }
 
 test "numbers that fit in 16 bits are stored as they are" {
   packed = table_of([(2.0, 20.0), (4.5, 0.0)])
@@ -21,7 +21,7 @@ test "a huge capacity becomes the largest 16-bit float, and not infinity" {
 
 test "a stored capacity is at most the engineer's, and within a step of it" (steps: Steps) {
   points = steps.points()
-  packed = pack(points)
+  packed = pack(sample_id, points)
   for at, point in points {
     stored = packed.stored_point(at) else panic("every point is stored")
     expect stored.capacity <= point.capacity
@@ -31,7 +31,7 @@ test "a stored capacity is at most the engineer's, and within a step of it" (ste
 
 test "by std's own 16-bit floats, none is between a stored capacity and the figure" (steps: Steps) {
   points = steps.points()
-  packed = pack(points)
+  packed = pack(sample_id, points)
   for at, point in points {
     stored = packed.stored_point(at) else panic("every point is stored")
     half = F16.from_f64(stored.capacity)
@@ -77,4 +77,5 @@ test "each rejection says what's wrong, and where" {
     == "the spacing at index 1 isn't more than the one before it"
   expect "{Rejection.capacity_not_finite(2)}" == "the capacity at index 2 isn't finite"
   expect "{Rejection.capacity_negative(3)}" == "the capacity at index 3 is negative"
+  expect "{Rejection.id_size_out_of_range}" == "the bridge's id isn't from 1 to 32 bytes long"
 }

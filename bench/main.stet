@@ -14,7 +14,7 @@ fn time_table(size: Size) {
   spacings = List.filled_by(lookups, _ => 1.2 + 20.0 * rng.float())
 
   start = Clock.monotonic()
-  bridge = ratings.pack(points)
+  bridge = ratings.pack("B-1041", points)
   packed = Clock.monotonic()
   var total = 0.0
   for spacing in spacings {

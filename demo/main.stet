@@ -11,7 +11,7 @@ fn publish() -> List<u8> {
     Point { spacing: 6.0, capacity: 33.3 },
     Point { spacing: 9.6, capacity: 44.0 },
   ]
-  ratings.pack(points).to_bytes()
+  ratings.pack("B-1041", points).to_bytes()
 }
 
 fn verdict(bridge: Table, truck: Truck) -> Str {
@@ -25,7 +25,7 @@ fn main() {
   bytes = publish()
   Console.print("The table takes {bytes.size} bytes.")
 
-  bridge = Table.from_bytes(bytes)
+  bridge = Table.from_bytes("B-1041", bytes)
   trucks = [
     Truck { spacing: 1.2, load: 18.0 },
     Truck { spacing: 4.8, load: 29.8 },

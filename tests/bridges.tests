@@ -1,15 +1,55 @@
-import ../helpers { table_of }
-import ../ratings { Table }
+import ../helpers { Steps, table_of }
+import ../ratings { BridgeId, Damaged, OtherBridge, Table, pack }
 
-// The package has no way to be told an id yet, so these two drop theirs.
-fn prepare(_id: Str, pairs: [(F64, F64)]) -> List<u8> { table_of(pairs).to_bytes() }
+fn weaker() -> List<u8> { table_of([(2.0, 20.0), (4.0, 30.0)], "B-1041").to_bytes() }
 
-fn load_on_unit(bytes: [u8], _id: Str, spacing: F64) -> F64? {
-  bridge = Table.from_bytes(bytes) catch _ { return none }
-  bridge.allowed_load(spacing)
+fn stronger() -> List<u8> { table_of([(2.0, 40.0), (4.0, 60.0)], "B-1042").to_bytes() }
+
+test "a unit takes its own bridge's table" {
+  bridge = Table.from_bytes("B-1041", weaker())
+  expect bridge.allowed_load(3.0) == 25.0
+  expect bridge.allowed_load(4.5) is none
+  expect weaker().size <= 42
 }
 
-test "a unit takes its own bridge's table, and not a stronger one's" {
-  expect load_on_unit(prepare("B-1041", [(2.0, 20.0), (4.0, 30.0)]), "B-1041", 3.0) == 25.0
-  expect load_on_unit(prepare("B-1042", [(2.0, 40.0), (4.0, 60.0)]), "B-1041", 3.0) is none
+test "a unit refuses another bridge's table, however alike their ids" {
+  id = each("B-1041", "b-1042", "B-104", "B-10420", "B-1042 ", " B-1042", "B-1042\u{0}", "")
+  expect Table.from_bytes(id, stronger()) fails OtherBridge { id: "B-1042" }
 }
+
+test "two spellings of one letter are different ids" {
+  bytes = table_of([], "\u{e9}").to_bytes()
+  expect Table.from_bytes("e\u{301}", bytes) fails OtherBridge { id: "\u{e9}" }
+}
+
+test "any table is read under its own id, and no other" (id: BridgeId, other: Text, steps: Steps) {
+  points = steps.points()
+  bytes = pack(id, points).to_bytes()
+  expect bytes.size <= 28 + id.size + 4 * points.size
+  expect Table.from_bytes(id, bytes).to_bytes() == bytes
+  if other != id {
+    expect Table.from_bytes(other, bytes) fails OtherBridge(refusal) and refusal.id == id
+  }
+}
+
+test "a flipped bit is damage, even if it makes the id that's expected" {
+  var bytes = stronger()
+  bytes[each(0..bytes.size)] ^= u8(1) << each(0..8)
+  expect Table.from_bytes(each("B-1042", "B-1043"), bytes) fails Damaged {}
+}
+
+test "an id may have from 1 to 32 bytes" {
+  id = each("a".repeat(1), "a".repeat(32), "é".repeat(16))
+  expect Table.from_bytes(id, table_of([(2.0, 20.0)], id).to_bytes()).bridge_id == id
+}
+
+test "any other id is rejected in the office" {
+  id = each("a".repeat(0), "a".repeat(33), "é".repeat(17))
+  expect table_of([(2.0, 20.0)], id) fails :id_size_out_of_range
+}
+
+test "a faulty point is named before a faulty id" {
+  expect table_of([(2.0, -1.0)], "") fails :capacity_negative(0)
+}
+
+expect "{OtherBridge { id: "B-1042 " }}" == `the table is for another bridge, "B-1042 "`

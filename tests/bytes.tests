@@ -1,23 +1,26 @@
 import codec
 import crc
 import half { F16 }
-import ../helpers { Steps, table_of }
+import ../helpers { Steps, sample_id, table_of }
 import ../ratings { Damaged, Table, pack }
+
+fn read_back(bytes: [u8]) -> Table { Table.from_bytes(sample_id, bytes) }
 
 fn sample() -> List<u8> { table_of([(2.0, 20.0), (4.0, 30.0)]).to_bytes() }
 
 test "the layout is as documented" {
   // Python's struct and zlib wrote these.
-  expect codec.hex(sample()) == "00000000000000400000000000001040010040004d0044804f10a16e3a"
+  expect codec.hex(sample())
+    == "000000000000004000000000000010400201060040004d0044804f422d31303431291d5970"
 }
 
 test "a table reads back the same, from 4 bytes a point" (steps: Steps) {
   points = steps.points()
-  packed = pack(points)
+  packed = pack(sample_id, points)
   bytes = packed.to_bytes()
-  expect bytes.size == 21 + 4 * points.size
+  expect bytes.size == 23 + sample_id.size + 4 * points.size
 
-  loaded = Table.from_bytes(bytes)
+  loaded = read_back(bytes)
   expect loaded.to_bytes() == bytes
   for point in points {
     expect loaded.allowed_load(point.spacing) == packed.allowed_load(point.spacing)
@@ -29,54 +32,90 @@ test "a table with every 16-bit spacing reads back, and gives each point's load"
   var pairs = spacings.filter(x => x.is_finite()).sorted_by(x => x).map(x => (x, x.abs()))
   pairs.dedup()  // 0 and -0 are one spacing.
 
-  loaded = Table.from_bytes(table_of(pairs).to_bytes())
+  loaded = read_back(table_of(pairs).to_bytes())
   expect loaded.size() == 63_487
   for (spacing, capacity) in pairs { expect loaded.allowed_load(spacing) == capacity }
 }
 
 test "every flipped bit is refused" {
   var bytes = sample()
-  bytes[each(0..29)] ^= u8(1) << each(0..8)
-  expect Table.from_bytes(bytes) fails Damaged {}
+  bytes[each(0..sample().size)] ^= u8(1) << each(0..8)
+  expect read_back(bytes) fails Damaged {}
 }
 
 test "a table that's cut short is refused" {
-  expect Table.from_bytes(sample()[..each(0..29)]) fails Damaged {}
+  expect read_back(sample()[..each(0..sample().size)]) fails Damaged {}
 }
 
 test "blank memory is refused" {
-  expect Table.from_bytes(List.filled(each(0..64), each(u8(0), 0xff))) fails Damaged {}
+  expect read_back(List.filled(each(0..64), each(u8(0), 0xff))) fails Damaged {}
 }
 
 test "bytes that end inside a row are refused, even with the right checksum" {
   var bytes = sample()
-  bytes.truncate(25)
-  bytes.grow_by(each(1..=3), 0)
-  bytes.put_le32(crc.crc32(0, bytes))
-  expect Table.from_bytes(bytes) fails Damaged {}
+  for _ in 0..each(1..=3) { bytes.insert(bytes.size - 4 - sample_id.size, 0) }
+  expect read_back(resealed(bytes)) fails Damaged {}
 }
 
 test "a header that no table has is refused, even with the right checksum" {
   var bytes = sample()
-  bytes.truncate(25)
-  bytes[each(7, 15, 16)] = 0x7f
-  bytes.put_le32(crc.crc32(0, bytes))
-  expect Table.from_bytes(bytes) fails Damaged {}
+  bytes[each(7, 15, 16, 17, 18)] = 0x7f
+  expect read_back(resealed(bytes)) fails Damaged {}
 }
+
+test "an id that no bridge has is damage, even with the right checksum" {
+  id = each(List<u8>(), List.filled(33, u8('B')), List.filled(6, u8(0xff)))
+  bytes = sealed(2.0, 4.0, true, [(two, twenty), (four, thirty)], id)
+  expect Table.from_bytes(id.utf8_lossy(), bytes) fails Damaged {}
+}
+
+test "another bridge's bytes are damaged if their rows are unsound" {
+  bytes = sealed(2.0, 4.0, true, [(two, twenty), (four, 0x7c00)], "B-1042")
+  expect read_back(bytes) fails Damaged {}
+}
+
+test "the layout that named no bridge is refused, whatever id is expected" {
+  bytes = codec.from_hex("00000000000000400000000000001040010040004d0044804f10a16e3a")
+    else panic("it's hex")
+  expect Table.from_bytes(each("B-1041", "", "O", "@"), bytes) fails Damaged {}
+}
+
+test "bytes that would be sound but for that layout's 0 or 1 are refused" {
+  var bytes = sample()
+  bytes[16] = each(u8(0), 1)
+  expect read_back(resealed(bytes)) fails Damaged {}
+}
+
+// Returns the same bytes, with their checksum made right.
+fn resealed(bytes: [u8]) -> List<u8> {
+  body = bytes[..bytes.size - 4]
+  body + crc.crc32(0, body).le_bytes()
+}
+
+expect resealed(sample()) == sample()
 
 expect "{Damaged {}}" == "the bytes aren't an intact rating table"
 
 // Returns a table's bytes, with the right checksum, whatever they hold. Rows are given as bits.
-fn sealed(first: F64, last: F64, is_exact: Bool, rows: [(u16, u16)]) -> List<u8> {
+fn sealed(
+  first: F64,
+  last: F64,
+  is_exact: Bool,
+  rows: [(u16, u16)],
+  id: [u8] = sample_id,
+) -> List<u8> {
   var bytes = List<u8>()
   bytes.put_le64(first.bits())
   bytes.put_le64(last.bits())
+  bytes.push(2)
   bytes.push(if is_exact { 1 } else { 0 })
+  bytes.push(u8(id.size))
   for (spacing, capacity) in rows {
     bytes.put_le16(spacing)
     bytes.put_le16(capacity)
   }
 
+  bytes.extend(id)
   bytes.put_le32(crc.crc32(0, bytes))
   bytes
 }
@@ -90,25 +129,25 @@ const thirty: u16 = 0x4f80
 expect sealed(2.0, 4.0, true, [(two, twenty), (four, thirty)]) == sample()
 
 test "a capacity that's infinite, a NaN or negative is refused" {
-  expect Table.from_bytes(sealed(2.0, 4.0, true, [(two, 0x7c00), (four, 0x7e00)])) fails Damaged {}
-  expect Table.from_bytes(sealed(2.0, 4.0, true, [(two, 0xcc00), (four, 0xcc00)])) fails Damaged {}
+  expect read_back(sealed(2.0, 4.0, true, [(two, 0x7c00), (four, 0x7e00)])) fails Damaged {}
+  expect read_back(sealed(2.0, 4.0, true, [(two, 0xcc00), (four, 0xcc00)])) fails Damaged {}
 
   var rows = [(two, twenty), (three, twenty), (four, twenty)]
   rows[each(0..3)].1 = each(u16(0x7c00), 0x7e00, 0x8000, 0x8001, 0xcc00, 0xfc00)
-  expect Table.from_bytes(sealed(2.0, 4.0, each(true, false), rows)) fails Damaged {}
+  expect read_back(sealed(2.0, 4.0, each(true, false), rows)) fails Damaged {}
 }
 
 test "a spacing that's out of order or not finite is refused" {
   middle = each(u16(0x3fff), 0x4401, 0xc200, 0x7c00, 0x7e00, 0xfc00)
   rows = [(two, twenty), (middle, twenty), (four, twenty)]
-  expect Table.from_bytes(sealed(2.0, 4.0, each(true, false), rows)) fails Damaged {}
-  expect Table.from_bytes(sealed(4.0, 2.0, true, [(four, twenty), (two, twenty)])) fails Damaged {}
+  expect read_back(sealed(2.0, 4.0, each(true, false), rows)) fails Damaged {}
+  expect read_back(sealed(4.0, 2.0, true, [(four, twenty), (two, twenty)])) fails Damaged {}
 }
 
 test "ends that don't match the rows are refused" {
   (first, last) = each((0.0, 400.0), (1.9999, 4.0), (2.002, 4.0), (2.0, 3.9999), (2.0, 4.004))
   rows = [(two, twenty), (three, twenty), (four, twenty)]
-  expect Table.from_bytes(sealed(first, last, each(true, false), rows)) fails Damaged {}
+  expect read_back(sealed(first, last, each(true, false), rows)) fails Damaged {}
 }
 
 test "in a small world, bytes are accepted exactly when pack can make them" {
@@ -134,7 +173,7 @@ test "in a small world, bytes are accepted exactly when pack can make them" {
 }
 
 fn is_accepted(bytes: [u8]) -> Bool {
-  _ = Table.from_bytes(bytes) catch _ { return false }
+  _ = read_back(bytes) catch _ { return false }
   true
 }
 

@@ -1,5 +1,5 @@
 import big { Integer }
-import ../helpers { Steps, table_of }
+import ../helpers { Steps, sample_id, table_of }
 import ../ratings { Point, pack }
 
 test "loads are exact where the figures and the answer fit" {
@@ -14,7 +14,7 @@ test "a table of whole numbers gives the engineer's figure at each spacing" (cap
     capacity: 8.0 * F64(capacities[at]),
   })
 
-  packed = pack(points)
+  packed = pack(sample_id, points)
   for point in points { expect packed.allowed_load(point.spacing) == point.capacity }
 }
 
@@ -77,7 +77,7 @@ test "the widest and steepest segment doesn't overflow" {
 
 test "no load is above the engineer's line" (steps: Steps, share: u16) {
   points = steps.points()
-  packed = pack(points)
+  packed = pack(sample_id, points)
   for spacing in spacings_to_try(points, share) {
     match engineers_load(points, spacing) {
       none => expect packed.allowed_load(spacing) is none
@@ -92,7 +92,7 @@ test "no load is above the engineer's line" (steps: Steps, share: u16) {
 
 test "no more is lost than a rounding step each way explains" (steps: Steps, share: u16) {
   points = steps.points().map(point => Point { ..point, capacity: min(point.capacity, 65_504.0) })
-  packed = pack(points)
+  packed = pack(sample_id, points)
   for spacing in spacings_to_try(points, share) {
     load = packed.allowed_load(spacing) else continue
     expect load >= lowest_near(points, spacing) * (1.0 - 1.0 / 1024.0) - 1.2e-7

@@ -22,7 +22,7 @@ fn look_up(points: [Point], at: Size, spacing: F64) -> F64? {
     }
   }
 
-  packed = ratings.pack(points)
+  packed = ratings.pack("B-1041", points)
   bytes = packed.to_bytes()
 
   // No claim here needs this lemma. It's cited so that it's proved as an importer would prove it.
@@ -30,7 +30,7 @@ fn look_up(points: [Point], at: Size, spacing: F64) -> F64? {
   proof encoding_is_read(packed, bytes)
   proof lookup_is_safe(packed, points, at, spacing)
   proof lookup_is_close(packed, points, spacing)
-  Table.from_bytes(bytes).allowed_load(spacing)
+  Table.from_bytes("B-1041", bytes).allowed_load(spacing)
 }
 
 // A table of one point rates just that spacing.
@@ -39,13 +39,24 @@ fn only_load(points: [Point]) -> F64? {
 
   claim if succeeds { result is some(load) and load <= points[0].capacity }
 
-  packed = ratings.pack(points)
+  packed = ratings.pack("B-1041", points)
   proof point_is_reached(packed, points, 0, points[0].spacing)
   packed.allowed_load(points[0].spacing)
+}
+
+// A unit takes a table's bytes exactly when it expects that table's bridge.
+fn reread(expected_id: Str, packed: Table) -> Table {
+  claim succeeds == (expected_id == packed.bridge_id)
+  claim if succeeds { identical(result, packed) }
+
+  bytes = packed.to_bytes()
+  proof encoding_is_read(packed, bytes)
+  Table.from_bytes(expected_id, bytes)
 }
 
 fn main() {
   points = [Point { spacing: 2.0, capacity: 20.0 }, Point { spacing: 4.0, capacity: 30.0 }]
   Console.print("{look_up(points, 0, 3.0) else 0.0}")
   Console.print("{only_load(points[..1]) else 0.0}")
+  Console.print("{reread("B-1041", ratings.pack("B-1041", points)).size()}")
 }

@@ -19,6 +19,6 @@ fn look_up(bridge: Table, spacing: F64) -> F64? {
 }
 
 fn main() {
-  bridge = Table.from_bytes([])
+  bridge = Table.from_bytes("B-1041", [])
   Console.print("{look_up(bridge, 3.0) else 0.0}")
 }
