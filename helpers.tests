@@ -12,7 +12,7 @@ pub data Steps { start: Start, steps: List<(Gap, Capacity)> }
 
 type Start = whole(i8) | tenths(u8) | far_below
 type Gap = whole(u8) | tenths(u8) | millionths(u16) | least
-type Capacity = whole(u8) | hundredths(u16) | billionths(u16) | thousands(u8)
+type Capacity = whole(u8) | hundredths(u16) | billionths(u16) | thousands(u8) | large(u16)
 
 pub fn Steps.points(self) -> List<Point> {
   var points = List<Point>()
@@ -31,6 +31,10 @@ pub fn Steps.points(self) -> List<Point> {
   points
 }
 
+pub fn has_large_capacity(points: [Point]) -> Bool {
+  points.any(point => point.capacity > 65_504.0)
+}
+
 fn Gap.after(self, spacing: F64) -> F64 {
   match self {
     :whole(n) => spacing + F64(n) + 1.0
@@ -46,5 +50,6 @@ fn Capacity.to_float(self) -> F64 {
     :hundredths(n) => F64(n) / 100.0
     :billionths(n) => F64(n) / 1e9
     :thousands(n) => F64(n) * 1000.0
+    :large(n) => 1e7 / (1.0 + F64(n) / 256.0)
   }
 }

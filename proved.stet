@@ -1,6 +1,6 @@
 // The package's promises, each stated about the calls that a user makes. Users can't import this.
 // shape.stet and `allowed_load` have those that hold even for bytes that `pack` had no part in.
-import ./exact { fits_in_half, is_nearest_half_below, order_is_kept }
+import ./exact { fits_in_half, is_nearest_half_below, order_is_kept, value }
 import ./ratings {
   OtherBridge, Point, Table, encoding_is_read, is_valid_id, is_nearly_reached, is_permitted,
   is_valid, lookup_is_close, lookup_is_safe, pack, point_is_reached, stored_point_is_nearest,
@@ -43,6 +43,11 @@ pub fn deliver_and_read(id: Str, points: [Point], at: Int) -> Point? {
   // No stored capacity is more than the engineer's figure.
   claim if succeeds and 0 <= at < points.size {
     result is some(stored) and 0.0 <= stored.capacity <= points[at].capacity
+  }
+
+  // Nor is it much less, however large: it's at least 99.9% of their figure, less 0.0001.
+  claim if succeeds and result is some(stored) {
+    10_000 * value(stored.capacity) >= 9_990 * value(points[at].capacity) - value(1.0)
   }
 
   // Each figure is stored as the nearest 16-bit float that isn't above it.

@@ -1,4 +1,4 @@
-import ./helpers { Steps, sample_id, table_of }
+import ./helpers { Steps, has_large_capacity, sample_id, table_of }
 
 test "numbers that fit in 16 bits are stored as they are" {
   packed = table_of([(2.0, 20.0), (4.5, 0.0)])
@@ -21,11 +21,12 @@ test "a huge capacity becomes the largest 16-bit float, and not infinity" {
 
 test "a stored capacity is at most the engineer's, and within a step of it" (steps: Steps) {
   points = steps.points()
+  slack = if has_large_capacity(points) { 0.0001 } else { 6e-8 }
   packed = pack(sample_id, points)
   for at, point in points {
     stored = packed.stored_point(at) else panic("every point is stored")
     expect stored.capacity <= point.capacity
-    expect stored.capacity >= min(point.capacity, 65_504.0) * (1.0 - 1.0 / 1024.0) - 6e-8
+    expect stored.capacity >= point.capacity * (1.0 - 1.0 / 1024.0) - slack
   }
 }
 

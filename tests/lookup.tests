@@ -1,5 +1,5 @@
 import big { Integer }
-import ../helpers { Steps, sample_id, table_of }
+import ../helpers { Steps, has_large_capacity, sample_id, table_of }
 import ../ratings { Point, pack }
 
 test "loads are exact where the figures and the answer fit" {
@@ -91,11 +91,12 @@ test "no load is above the engineer's line" (steps: Steps, share: u16) {
 }
 
 test "no more is lost than a rounding step each way explains" (steps: Steps, share: u16) {
-  points = steps.points().map(point => Point { ..point, capacity: min(point.capacity, 65_504.0) })
+  points = steps.points()
+  slack = if has_large_capacity(points) { 0.0001 } else { 1.2e-7 }
   packed = pack(sample_id, points)
   for spacing in spacings_to_try(points, share) {
     load = packed.allowed_load(spacing) else continue
-    expect load >= lowest_near(points, spacing) * (1.0 - 1.0 / 1024.0) - 1.2e-7
+    expect load >= lowest_near(points, spacing) * (1.0 - 1.0 / 1024.0) - slack
   }
 }
 
