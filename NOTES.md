@@ -1,17 +1,13 @@
 # Notes
 
-## Open questions
-- **What about a capacity above 65,504,** the largest 16-bit float? Rounding it downward gives 65,504, so that's what is stored. That's safe, but a table in pounds or kilograms can lose a lot, with no warning. Loads on the way up to such a point drop too: from 40,000 at 2 to 200,000 at 4, a lookup at 2.25 gives 43,188 and not 60,000. Should it be rejected instead?
-- **What about a spacing beyond ±65,504?** SPEC.md doesn't list it as a reason to reject a table, but no 16-bit float is near it. The table is rejected, as it is for a spacing that isn't finite.
-
 ## Rules that must always hold
-1. No stored capacity is more than the engineer's figure.
+1. In any units, no stored capacity is more than the engineer's figure.
 2. A unit never allows more than the straight line between the engineer's own figures, at the truck's exact spacing.
 3. A spacing outside the engineer's table gets no rating, and every spacing inside it gets one.
-4. A table is rejected if its spacings don't strictly increase, or a capacity is negative or not finite.
+4. A table is rejected if its spacings don't strictly increase, or a capacity is negative or not finite. So is one with a spacing beyond ±65,504 or a capacity above 10,000,000. Nothing is capped.
 5. A lookup always answers: it never touches the heap, crashes or hangs. A load that it gives is finite and not negative.
-6. A unit refuses bytes whose capacities are negative or not finite, whose spacings are out of order, or whose ends don't match the rows, even if the checksum matches.
-7. Only rounding is lost: each figure is stored as the nearest 16-bit float below it, and a load is as close to the engineer's line as README.md's "Units and accuracy" says.
+6. A unit refuses bytes whose capacities are negative, not finite or above 10,000,000, whose spacings are out of order, or whose ends don't match the rows, even if the checksum matches.
+7. Only rounding is lost, however large the capacities: each figure is stored as the nearest 16-bit float below it, at its table's scale, and a load is as close to the engineer's line as README.md's "Units and accuracy" says.
 8. A unit never accepts a table that was prepared for a different bridge id, and always accepts its own, unchanged. No way of reading skips the id.
 
 ## Other rules
@@ -22,5 +18,5 @@
 - A spacing of NaN gets no rating.
 - Spacings may be zero or negative, and a capacity of -0 counts as 0.
 - Spacings that are too close for 16 bits to tell apart are accepted. A lookup among them gets at most the lowest of their loads, and less if the line beside them is lower within a rounding step. It takes time in proportion to how many there are.
-- Bytes are also refused if they have a -0 in a row, an exactness flag that the rows or ends contradict, an empty table whose ends aren't 0, or one row with two different ends. `pack` makes none of those.
+- Bytes are also refused if they have a -0 in a row, an exactness flag that the rows or ends contradict, a scale of 256 with no capacity of 65,504 or more, an empty table whose ends aren't 0, or one row with two different ends. `pack` makes none of those.
 - A unit doesn't count whether there are enough 64-bit floats for the rows that share an end's spacing. So it accepts three rows between ends that are neighboring floats, though `pack` can't make them. A lookup there gets at most the lowest of their loads.

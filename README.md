@@ -26,7 +26,7 @@ fn main() {
 |-|-|
 | `pack(id, points)` | Returns a `Table` for the bridge with that id, which is text of 1 to 32 bytes. Or fails with a `Rejection` that names the first faulty point, or else the id. |
 | `allowed_load(spacing)` | Returns the interpolated load, or none outside the table. |
-| `to_bytes()` | Returns 23 bytes, the id's own, and 4 more for each point. bytes.stet has the layout. |
+| `to_bytes()` | Returns 24 bytes, the id's own, and 4 more for each point. bytes.stet has the layout. |
 | `Table.from_bytes(expected_id, bytes)` | Reads them back. Fails with `OtherBridge`, which gives their `id`, if they're intact but not for exactly that id. Fails with `Damaged` if they aren't intact, even in the id. Its checksum catches accidents, not forgery. Unsound rows or ends are refused even if the checksum matches. |
 | `bridge_id`, `size()`, `stored_point(index)` | Show what's stored. |
 
@@ -35,24 +35,26 @@ Bytes in the older layout, which named no bridge, are refused as `Damaged`. Pack
 demo/main.stet checks a few trucks against a bridge. bench/main.stet times lookups, which take about 60 ns in a table of 8 to 32 points.
 
 ## Units and accuracy
-Choose units that keep your numbers within 65,504, the largest 16-bit float, such as tonnes or kips. **A larger capacity is stored as 65,504,** and a spacing beyond ±65,504 is rejected.
+Use the engineer's own units, such as tonnes, pounds or kilograms. Loads and stored points come back in them. A capacity above 10,000,000 is rejected, and so is a spacing beyond ±65,504, the largest 16-bit float.
 
-Spacings and capacities are rounded downward, each by less than 0.1% (or 2^-24, for a tiny one). Rounding a spacing down would lift a rising line above the engineer's, so a lookup assumes the worst place that each spacing could have been. At worst, that's like misreading the truck's spacing by 0.1% of the larger of the two spacings around it, plus 2^-23. **Don't interpolate the stored points yourself.**
+If any capacity is above 65,504, the table is *scaled*: all of its capacities are stored divided by 256, and multiplied again for you.
+
+Spacings and capacities are rounded downward, each by less than 0.1% (or 2^-24, for a tiny one, and 2^-16 for a tiny capacity in a scaled table). Rounding a spacing down would lift a rising line above the engineer's, so a lookup assumes the worst place that each spacing could have been. At worst, that's like misreading the truck's spacing by 0.1% of the larger of the two spacings around it, plus 2^-23. **Don't interpolate the stored points yourself.**
 
 If every figure fits in 16 bits, as whole numbers up to 2,048 do, a lookup at one of the table's spacings gives exactly the engineer's capacity. If even one spacing doesn't fit, any point may give less, and much less where the line is steep. With 18 t at 2.4 m and 30 t at 2.401 m, a lookup at 2.401 m gives 21.7 t.
 
 ## What's proved
 These hold for the table that a unit reads, after `pack`, `to_bytes` and `Table.from_bytes`. Every table is proved to read back unchanged, so they hold for the one that `pack` returned too. proved.stet states them.
 - A unit accepts a table that was prepared for the id that it expects. It refuses one for any other id as another bridge's, and the error gives that id.
-- A table is accepted in the office exactly when its id has 1 to 32 bytes, its spacings strictly increase and are within ±65,504, and its capacities are finite and not negative.
-- No stored capacity is more than the engineer's figure. Each stored capacity and spacing is the nearest finite 16-bit float that isn't above theirs.
+- A table is accepted in the office exactly when its id has 1 to 32 bytes, its spacings strictly increase and are within ±65,504, and its capacities are from 0 to 10,000,000.
+- No stored capacity is more than the engineer's figure, or less than 99.9% of it, less 0.0001. Each stored capacity and spacing is the nearest finite 16-bit float that isn't above theirs. In a scaled table, a capacity is the nearest number that isn't above theirs and is 256 times a 16-bit float.
 - A spacing gets a rating exactly when it's from the engineer's first spacing to their last.
 - No lookup is above the engineer's figure at one of their spacings, or above the straight line between two of them. That's the exact line, with no tolerance for rounding.
-- No lookup is needlessly low. It's at least 99.9% of what the engineer's line gives at some spacing close to the truck's, less 2^-23. That spacing is between two neighboring points, and the truck is between them too, or within 0.1% of one. Close means within 0.1% of the larger of their spacings. Each 0.1% here has 2^-23 added. A capacity above 65,504 counts as 65,504 here.
-- If every spacing fits in 16 bits, or there's only one, a lookup at one of them gives the nearest 16-bit float that isn't above the engineer's capacity.
+- No lookup is needlessly low. It's at least 99.9% of what the engineer's line gives at some spacing close to the truck's, less 2^-23, or in a scaled table 2^-15, which is about 0.00003. That spacing is between two neighboring points, and the truck is between them too, or within 0.1% of one. Close means within 0.1% of the larger of their spacings. Each 0.1% here has 2^-23 added.
+- If every spacing fits in 16 bits, or there's only one, a lookup at one of them gives the nearest 16-bit float (times 256, in a scaled table) that isn't above the engineer's capacity.
 
 These hold for every table, even one from bytes that `pack` had no part in. shape.stet and `allowed_load` state them.
-- Every load and stored capacity is from 0 to 65,504, so none is negative, infinite or a NaN.
+- Every load and stored capacity is from 0 to 10,000,000, so none is negative, infinite or a NaN.
 - The stored spacings are finite and never decrease. No spacing is rated that's below the first of them, or that reaches a 16-bit float above the last.
 - A lookup never allocates or frees memory. That's checked in this package's native build, and not again in your program's.
 
@@ -66,7 +68,7 @@ Also, a rejection names the first faulty point and a fault that it has, or else 
 ## What's only tested
 - That damage in transit is caught. In a sample table, every flipped bit and every cut is tried.
 - That the rest of what `pack` can't make is refused, such as a table that's marked as exact though its ends aren't. Every table of up to three rows is tried, from a few chosen spacings. NOTES.md has the one exception.
-- That other programs would read the bytes as documented. One sample is compared with Python's, and every finite 16-bit float with std's.
+- That other programs would read the bytes as documented. Two samples, one of them scaled, are compared with Python's, and every finite 16-bit float with std's.
 - That the 0.1% in "Units and accuracy" can be measured by the two spacings around the truck's own. Right beside a point, the proof also allows the next pair. The tests compare loads with exact fractions.
 - That a program which relies on these claims can prove them again, as its release has to. test/importer.sh tries the example above. slow/importers.sh tries the rest, so run it after you change a proof.
 - The wording of the errors.

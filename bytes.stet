@@ -5,6 +5,7 @@
 //     1 byte    2, the number of this layout
 //     1 byte    1 if every stored spacing is exact, or else 0
 //     1 byte    n, the size of the bridge's id
+//     1 byte    1 if every stored capacity is to be multiplied by 256, or else 0
 //     4 bytes   for each point: its spacing and then its capacity, as F16s
 //     n bytes   the bridge's id, in UTF-8
 //     4 bytes   the CRC-32 of all of the above
@@ -16,7 +17,7 @@ part of ratings
 import crc
 
 const layout = 2
-const header_size = 19
+const header_size = 20
 const row_size = 4
 const checksum_size = 4
 
@@ -34,7 +35,7 @@ OtherBridge is Shown {
   fn text(self) -> Text { "the table is for another bridge, \"{@id}\"" }
 }
 
-// Returns 23 bytes, the id's own, and 4 more for each point.
+// Returns 24 bytes, the id's own, and 4 more for each point.
 pub fn Table.to_bytes(self) -> List<u8> {
   claim @is_encoded_by(result) and is_intact(result)
   claim never panics
@@ -46,6 +47,7 @@ pub fn Table.to_bytes(self) -> List<u8> {
   bytes.push(layout)
   bytes.push(if @are_spacings_exact { 1 } else { 0 })
   bytes.push(u8(@bridge_id.size))
+  bytes.push(if @scale == large_scale { 1 } else { 0 })
   for at, row in @rows {
     invariant bytes.size == header_size + at * row_size and @has_header(bytes)
     invariant every done in 0..at { is_row_at(bytes, done, @rows[done]) }
@@ -92,12 +94,16 @@ fn decode(bytes: [u8]) -> Table fails Damaged {
 
   first_spacing = InRange.of(F64.from_bits(bytes.load_le64(0))) else fail Damaged {}
   last_spacing = InRange.of(F64.from_bits(bytes.load_le64(8))) else fail Damaged {}
-  if bytes[17] > 1 { fail Damaged {} }
+  if bytes[17] > 1 or bytes[19] > 1 { fail Damaged {} }
 
   rows = read_rows(bytes[header_size..id_start])
   are_spacings_exact = bytes[17] == 1
-  if not is_well_formed(rows, first_spacing, last_spacing, are_spacings_exact) { fail Damaged {} }
-  Table { bridge_id, rows, first_spacing, last_spacing, are_spacings_exact }
+  scale: Scale = if bytes[19] == 1 { large_scale } else { 1 }
+  if not is_well_formed(rows, first_spacing, last_spacing, are_spacings_exact, scale) {
+    fail Damaged {}
+  }
+
+  Table { bridge_id, rows, first_spacing, last_spacing, are_spacings_exact, scale }
 }
 
 fn read_rows(bytes: [u8]) -> List<Row> {
@@ -127,8 +133,9 @@ spec fn Table.has_header(self, bytes: [u8]) -> Bool {
     and bytes.load_le64(0) == @first_spacing.bits()
     and bytes.load_le64(8) == @last_spacing.bits()
     and bytes[16] == layout
+    and bytes[17] == (if @are_spacings_exact { 1 } else { 0 })
     and bytes[18] == @bridge_id.size
-    and bytes[17] == if @are_spacings_exact { 1 } else { 0 }
+    and bytes[19] == (if @scale == 256 { 1 } else { 0 })
 }
 
 spec fn is_row_at(bytes: [u8], index: Int, row: Row) -> Bool {

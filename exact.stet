@@ -30,13 +30,18 @@ pub spec fn fits_in_half(x: F64) -> Bool {
   any bits: u16 { is_finite_half(bits) and value_of_half(bits) == value(x) }
 }
 
-// Whether `rounded` is a finite 16-bit float that's at most x, with no other between them.
-pub spec fn is_nearest_half_below(rounded: F64, x: F64) -> Bool {
+// Whether `rounded` is `scale` times a finite 16-bit float, and is at most x, with no other such
+// number between them.
+pub spec fn is_nearest_half_below(rounded: F64, x: F64, scale: Int) -> Bool {
   opaque
 
-  rounded <= x and fits_in_half(rounded) and every bits: u16 {
-    not (is_finite_half(bits) and value(rounded) < value_of_half(bits) <= value(x))
-  }
+  rounded <= x
+    and (any bits: u16 {
+      is_finite_half(bits) and value_of_half(bits) * scale == value(rounded)
+    })
+    and every bits: u16 {
+      not (is_finite_half(bits) and value(rounded) < value_of_half(bits) * scale <= value(x))
+    }
 }
 
 // Whether `load` is on or under a straight line, at a place that's `behind` past its start and

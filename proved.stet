@@ -3,7 +3,8 @@
 import ./exact { fits_in_half, is_nearest_half_below, order_is_kept, value }
 import ./ratings {
   OtherBridge, Point, Table, encoding_is_read, is_valid_id, is_nearly_reached, is_permitted,
-  is_valid, lookup_is_close, lookup_is_safe, pack, point_is_reached, stored_point_is_nearest,
+  is_valid, lookup_is_close, lookup_is_safe, pack, point_is_reached, scale_of,
+  stored_capacity_is_close, stored_point_is_nearest,
 }
 
 // Every table reads back from its bytes, with no change at all. So what's claimed below of the
@@ -50,16 +51,18 @@ pub fn deliver_and_read(id: Str, points: [Point], at: Int) -> Point? {
     10_000 * value(stored.capacity) >= 9_990 * value(points[at].capacity) - value(1.0)
   }
 
-  // Each figure is stored as the nearest 16-bit float that isn't above it.
+  // Each figure is stored as the nearest 16-bit float that isn't above it. In a table with a
+  // capacity above 65,504, the capacities are the nearest such float times 256.
   claim if succeeds and result is some(stored) {
-    is_nearest_half_below(stored.capacity, points[at].capacity)
-      and is_nearest_half_below(stored.spacing, points[at].spacing)
+    is_nearest_half_below(stored.capacity, points[at].capacity, scale_of(points))
+      and is_nearest_half_below(stored.spacing, points[at].spacing, 1)
   }
 
   bridge = deliver_to(id, id, points)
   stored = try bridge.stored_point(at)
   proof order_is_kept(0.0, stored.capacity)
   proof stored_point_is_nearest(bridge, points, at)
+  proof stored_capacity_is_close(bridge, points, at)
   stored
 }
 
@@ -89,15 +92,19 @@ pub fn deliver_and_look_up(id: Str, points: [Point], spacing: F64) -> F64? {
 
   // Nor is it needlessly low. It's nearly what their line gives, at nearly the same spacing.
   claim if succeeds and result is some(load) and points.size > 1 {
-    any at in 0..points.size - 1 { is_nearly_reached(load, points[at], points[at + 1], spacing) }
+    any at in 0..points.size - 1 {
+      is_nearly_reached(load, points[at], points[at + 1], spacing, scale_of(points))
+    }
   }
 
   // If every spacing fits in 16 bits, or there's only one, then the load at each of them is the
-  // nearest 16-bit float that isn't above the engineer's figure.
+  // nearest 16-bit float, at the table's scale, that isn't above the engineer's figure.
   spec is_sharp = points.size == 1 or every point in points { fits_in_half(point.spacing) }
   claim if succeeds and result is some(load) and is_sharp {
     every point in points {
-      if spacing == point.spacing { is_nearest_half_below(load, point.capacity) }
+      if spacing == point.spacing {
+        is_nearest_half_below(load, point.capacity, scale_of(points))
+      }
     }
   }
 
@@ -115,7 +122,7 @@ pub fn deliver_and_look_up(id: Str, points: [Point], spacing: F64) -> F64? {
 
   prove every at in 0..points.size {
     if is_sharp and spacing == points[at].spacing {
-      is_nearest_half_below(load, points[at].capacity)
+      is_nearest_half_below(load, points[at].capacity, scale_of(points))
     }
   } by {
     point_is_reached(bridge, points, at, spacing)

@@ -11,9 +11,10 @@ import ./exact {
   fits_in_half, is_finite_half, is_nearest_half_below, is_over_line, is_under_line, order_is_kept,
   value, value_of_half, value_of_ticks,
 }
-import ./segment { Knot, load_is_close, load_is_safe, safe_load }
+import ./segment { Knot, load_is_close, load_is_safe, safe_load, scaling_keeps_side }
 import ./ticks {
-  InRange, Span, Ticks, largest_half, largest_half_ticks, round_down, round_down_keeps_order,
+  InRange, Scale, Span, Ticks, large_scale, largest_figure, largest_figure_ticks, largest_half,
+  largest_half_ticks, round_down, round_down_keeps_order,
 }
 
 // The load that's allowed at one axle spacing, in any units.
@@ -28,6 +29,7 @@ pub type Rejection =
   | spacing_not_increasing(Int)
   | capacity_not_finite(Int)
   | capacity_negative(Int)
+  | capacity_too_large(Int)
   | id_size_out_of_range
 
 Rejection is Shown {
@@ -37,13 +39,14 @@ Rejection is Shown {
       :spacing_not_increasing(at) => "the spacing at index {at} isn't more than the one before it"
       :capacity_not_finite(at) => "the capacity at index {at} isn't finite"
       :capacity_negative(at) => "the capacity at index {at} is negative"
+      :capacity_too_large(at) => "the capacity at index {at} is more than 10000000"
       :id_size_out_of_range => "the bridge's id isn't from 1 to 32 bytes long"
     }
   }
 }
 
 // One of the engineer's points, with both numbers rounded downward. Neighbors that are very close
-// may have the same spacing here.
+// may have the same spacing here. The capacity is divided by its table's scale.
 data Row { spacing: F16, capacity: F16 }
 
 pub type Table {
@@ -57,10 +60,13 @@ pub type Table {
 
   // If this is false, each of the engineer's spacings may be up to a step more than its row's.
   are_spacings_exact: Bool,
-}
-  claim is_well_formed(@rows, @first_spacing, @last_spacing, @are_spacings_exact)
 
-// Packs one bridge's points into 4 bytes each. A capacity above 65,504 is stored as 65,504.
+  // This is 1, unless some capacity is beyond the largest 16-bit float.
+  scale: Scale,
+}
+  claim is_well_formed(@rows, @first_spacing, @last_spacing, @are_spacings_exact, @scale)
+
+// Packs one bridge's points into 4 bytes each.
 pub fn pack(id: Str, points: [Point]) -> Table fails Rejection {
   claim succeeds == (is_valid_id(id) and is_valid(points))
   claim if succeeds { result.bridge_id == id and result.is_packed_from(points) }
@@ -69,12 +75,13 @@ pub fn pack(id: Str, points: [Point]) -> Table fails Rejection {
   claim terminates
 
   check(id, points)
-  rows = points.map(point => to_row(point))
+  scale: Scale = if points.any(point => point.capacity > largest_half) { large_scale } else { 1 }
+  rows = points.map(point => to_row(point, scale))
   first_spacing: InRange = points.first()?.spacing else 0.0  // An empty table's ends are 0.
   last_spacing: InRange = points.last()?.spacing else 0.0
   are_spacings_exact = points.all(point => is_stored_exactly(point.spacing))
-  proof rounding_keeps_shape(points, rows, first_spacing, last_spacing, are_spacings_exact)
-  Table { bridge_id: id, rows, first_spacing, last_spacing, are_spacings_exact }
+  proof rounding_keeps_shape(points, rows, first_spacing, last_spacing, are_spacings_exact, scale)
+  Table { bridge_id: id, rows, first_spacing, last_spacing, are_spacings_exact, scale }
 }
 
 fn check(id: Str, points: [Point]) fails Rejection {
@@ -86,22 +93,24 @@ fn check(id: Str, points: [Point]) fails Rejection {
     if at > 0 and point.spacing <= points[at - 1].spacing { fail :spacing_not_increasing(at) }
     if not point.capacity.is_finite() { fail :capacity_not_finite(at) }
     if point.capacity < 0.0 { fail :capacity_negative(at) }
+    if point.capacity > largest_figure { fail :capacity_too_large(at) }
   }
 
   if not (1 <= id.size <= 32) { fail :id_size_out_of_range }
 }
 
-fn to_row(point: Point) -> Row {
-  require -largest_half <= point.spacing <= largest_half
-  require point.capacity.is_finite(), point.capacity >= 0.0
+fn to_row(point: Point, scale: Scale) -> Row {
+  require -largest_half <= point.spacing <= largest_half, 0.0 <= point.capacity <= largest_figure
+  require scale == large_scale or point.capacity <= largest_half
 
-  claim result.is_rounded_from(point)
+  claim result.is_rounded_from(point, scale)
 
-  capacity = if point.capacity > largest_half { largest_half } else { point.capacity }
-  proof order_is_kept(0.0, capacity)
-  proof order_is_kept(capacity, point.capacity)
-  Row { spacing: round_down(point.spacing), capacity: round_down(capacity) }
+  proof order_is_kept(0.0, point.capacity)
+  Row { spacing: round_down(point.spacing), capacity: round_down(point.capacity, scale) }
 }
+
+// Returns the capacity in the engineer's own units.
+fn Row.scaled_capacity(self, scale: Scale) -> Ticks { ticks.from_half(@capacity) * scale }
 
 fn is_stored_exactly(x: InRange) -> Bool {
   claim result == (value(x) == value_of_ticks(ticks.from_half(round_down(x))))
@@ -116,22 +125,25 @@ pub fn Table.allowed_load(self, spacing: F64) -> F64? {
   claim never panics
   claim terminates
   claim (result is not none) == (@rows.size > 0 and @first_spacing <= spacing <= @last_spacing)
-  claim if result is some(load) { 0.0 <= load <= 65_504.0 }
+  claim if result is some(load) { 0.0 <= load <= 10_000_000.0 }
 
   if @rows.is_empty() or not (@first_spacing <= spacing <= @last_spacing) { return none }
-  load = ticks.to_float(@lowest_load(ticks.around(spacing)))
+
+  // Scaling comes last, since interpolating between larger numbers takes a slower division.
+  load = ticks.to_float(@lowest_load(ticks.around(spacing)) * @scale)
   proof order_is_kept(0.0, load)
-  proof order_is_kept(load, 65_504.0)
+  proof order_is_kept(load, 10_000_000.0)
   load
 }
 
 // Returns the lowest load of all the segments that the truck may be on. That's just one, unless
-// it's within a rounding step of a point, and so could be on either side of it.
+// it's within a rounding step of a point, and so could be on either side of it. Like the rows'
+// capacities, the load is divided by the table's scale.
 fn Table.lowest_load(self, truck: Span) -> Ticks {
   require @rows.size > 0
 
   spec last = @last_segment(truck)
-  claim 0 <= result <= largest_half_ticks
+  claim 0 <= result * @scale <= largest_figure_ticks
   claim any at in 0..=last { @is_tried(at, truck) and result == @segment_load(at, truck) }
   claim every at in 0..=last {
     if every later in at + 1..=last { @may_be_before(later, truck) } {
@@ -187,7 +199,7 @@ fn Table.may_be_before(self, at: Size, truck: Span) -> Bool {
 fn Table.segment_load(self, at: Size, truck: Span) -> Ticks {
   require at < @rows.size
 
-  claim 0 <= result <= largest_half_ticks
+  claim 0 <= result * @scale <= largest_figure_ticks
 
   safe_load(@knot(at), @knot(min(at + 1, @rows.size - 1)), truck)
 }
@@ -210,7 +222,7 @@ pub fn Table.stored_point(self, at: Int) -> Point? {
   row = try @rows.get(at)
   Point {
     spacing: ticks.to_float(ticks.from_half(row.spacing)),
-    capacity: ticks.to_float(ticks.from_half(row.capacity)),
+    capacity: ticks.to_float(row.scaled_capacity(@scale)),
   }
 }
 
@@ -218,8 +230,13 @@ pub spec fn is_valid_id(id: Str) -> Bool { 1 <= id.size <= 32 }
 
 pub spec fn is_valid(points: [Point]) -> Bool {
   (every point in points {
-    -65_504.0 <= point.spacing <= 65_504.0 and point.capacity.is_finite() and point.capacity >= 0.0
+    -65_504.0 <= point.spacing <= 65_504.0 and 0.0 <= point.capacity <= 10_000_000.0
   }) and every at in 1..points.size { points[at - 1].spacing < points[at].spacing }
+}
+
+// Returns the scale that a table's capacities should be stored at.
+pub spec fn scale_of(points: [Point]) -> Int {
+  if every point in points { point.capacity <= 65_504.0 } { 1 } else { 256 }
 }
 
 // Whether the point that's named has that fault, and none before it has any. The id is only
@@ -232,6 +249,9 @@ pub spec fn Rejection.is_true_of(self, id: Str, points: [Point]) -> Bool {
       is_valid_before(points, at) and at > 0 and points[at].spacing <= points[at - 1].spacing
     :capacity_not_finite(at) => is_valid_before(points, at) and not points[at].capacity.is_finite()
     :capacity_negative(at) => is_valid_before(points, at) and points[at].capacity < 0.0
+    :capacity_too_large(at) => is_valid_before(points, at)
+      and points[at].capacity.is_finite()
+      and points[at].capacity > 10_000_000.0
     :id_size_out_of_range => is_valid(points) and not is_valid_id(id)
   }
 }
@@ -244,7 +264,8 @@ spec fn is_valid_before(points: [Point], at: Int) -> Bool {
 pub spec fn Table.is_packed_from(self, points: [Point]) -> Bool {
   is_valid(points)
     and @rows.size == points.size
-    and (every at, row in @rows { row.is_rounded_from(points[at]) })
+    and @scale == scale_of(points)
+    and (every at, row in @rows { row.is_rounded_from(points[at], @scale) })
     and (@are_spacings_exact or any point in points { not is_stored_exactly(point.spacing) })
     and (not @are_spacings_exact or every at, row in @rows {
       value(points[at].spacing) == value_of_ticks(ticks.from_half(row.spacing))
@@ -253,19 +274,16 @@ pub spec fn Table.is_packed_from(self, points: [Point]) -> Bool {
       or (@first_spacing == points[0].spacing and @last_spacing == points[points.size - 1].spacing))
 }
 
-spec fn Row.is_rounded_from(self, point: Point) -> Bool {
-  require -65_504.0 <= point.spacing <= 65_504.0, point.capacity >= 0.0
+spec fn Row.is_rounded_from(self, point: Point, scale: Scale) -> Bool {
+  require -65_504.0 <= point.spacing <= 65_504.0, 0.0 <= point.capacity <= 10_000_000.0
+  require scale == 256 or point.capacity <= 65_504.0
 
-  (spacing, capacity) = (ticks.from_half(@spacing), ticks.from_half(@capacity))
+  (spacing, capacity) = (ticks.from_half(@spacing), @scaled_capacity(scale))
   value_of_ticks(spacing) <= value(point.spacing) < value_of_ticks(spacing + ticks.step(@spacing))
     and 0 <= value_of_ticks(capacity) <= value(point.capacity)
+    and value(point.capacity) < value_of_ticks(capacity + ticks.step(@capacity) * scale)
     and @spacing.bits() == round_down(point.spacing).bits()
-    and @capacity.bits() == round_down(capped(point.capacity)).bits()
-}
-
-// Returns as much of a capacity as 16 bits can hold.
-spec fn capped(capacity: F64) -> F64 {
-  if capacity > 65_504.0 { 65_504.0 } else { capacity }
+    and @capacity.bits() == round_down(point.capacity, scale).bits()
 }
 
 // Whether a load is on or under the straight line from `left` to `right`, with no rounding.
@@ -278,24 +296,30 @@ pub spec fn is_permitted(load: F64, left: Point, right: Point, spacing: F64) -> 
 // spacing, apart from rounding. Close means within the larger of their spacings' margins. The
 // spacing has to be between them or right beside one, so that a long line can't excuse a low load
 // on some other part of the table.
-pub spec fn is_nearly_reached(load: F64, left: Point, right: Point, spacing: F64) -> Bool {
+pub spec fn is_nearly_reached(
+  load: F64,
+  left: Point,
+  right: Point,
+  spacing: F64,
+  scale: Int,
+) -> Bool {
   (start, end) = (value(left.spacing), value(right.spacing))
   reach = max(margin(start), margin(end))
   (from, to) = (max(value(spacing) - reach, start), min(value(spacing) + reach, end))
   start - margin(start) <= value(spacing) <= end + margin(end)
     and from <= to
-    and (loses_little(load, left, right, from) or loses_little(load, left, right, to))
+    and (loses_little(load, left, right, from, scale) or loses_little(load, left, right, to, scale))
 }
 
 // Returns 0.1% of a spacing, and two ticks. Both are on the same scale as `value`.
 spec fn margin(spacing: Int) -> Int { spacing.abs() / 1000 + value_of_ticks(2) }
 
-// Whether a load is at least 99.9% of the line at a place, less two ticks.
-spec fn loses_little(load: F64, left: Point, right: Point, place: Int) -> Bool {
+// Whether a load is at least 99.9% of the line at a place, less two ticks at the table's scale.
+spec fn loses_little(load: F64, left: Point, right: Point, place: Int, scale: Int) -> Bool {
   is_over_line(
-    1000 * (value(load) + value_of_ticks(2)),
-    999 * value(capped(left.capacity)),
-    999 * value(capped(right.capacity)),
+    1000 * (value(load) + value_of_ticks(2 * scale)),
+    999 * value(left.capacity),
+    999 * value(right.capacity),
     place - value(left.spacing),
     value(right.spacing) - place,
   )

@@ -14,9 +14,10 @@ test "numbers round downward, even when the nearest 16-bit float is above" {
   expect table_of([(-1.1, 5e-8)]).stored_point(0) == Point { spacing: -1.1005859375, capacity: 0.0 }
 }
 
-test "a huge capacity becomes the largest 16-bit float, and not infinity" {
-  capacity = each(65_504.0, 65_520.0, 80_000.0, F64.max_value())
-  expect table_of([(1.0, capacity)]).stored_point(0)?.capacity == 65_504.0
+test "a capacity at or past the largest 16-bit float rounds downward too" {
+  (capacity, stored) =
+    each((65_504.0, 65_504.0), (65_520.0, 65_504.0), (65_536.0, 65_536.0), (80_063.0, 80_000.0))
+  expect table_of([(1.0, capacity)]).stored_point(0)?.capacity == stored
 }
 
 test "a stored capacity is at most the engineer's, and within a step of it" (steps: Steps) {
@@ -33,11 +34,12 @@ test "a stored capacity is at most the engineer's, and within a step of it" (ste
 test "by std's own 16-bit floats, none is between a stored capacity and the figure" (steps: Steps) {
   points = steps.points()
   packed = pack(sample_id, points)
+  scale = if has_large_capacity(points) { 256.0 } else { 1.0 }
   for at, point in points {
     stored = packed.stored_point(at) else panic("every point is stored")
-    half = F16.from_f64(stored.capacity)
-    expect F64(half.to_f32()) == stored.capacity
-    expect F64(F16.from_bits(half.bits() + 1).to_f32()) > point.capacity
+    half = F16.from_f64(stored.capacity / scale)
+    expect F64(half.to_f32()) * scale == stored.capacity
+    expect F64(F16.from_bits(half.bits() + 1).to_f32()) * scale > point.capacity
   }
 }
 
@@ -67,8 +69,15 @@ test "a capacity can't be negative, and -0 isn't" {
   expect table_of([(1.0, -0.0)]).stored_point(0)?.capacity == 0.0
 }
 
+test "a capacity can't be more than 10,000,000" {
+  capacity = each(F64(1e7).nextafter(1e8), 10_000_001.0, F64.max_value())
+  expect table_of([(1.0, 0.5), (2.0, capacity)]) fails :capacity_too_large(1)
+}
+
 test "of several faulty points, the first is named" {
   expect table_of([(1.0, 9.0), (2.0, -1.0), (2.0, F64.nan())]) fails :capacity_negative(1)
+  expect table_of([(1.0, 2e7), (2.0, -1.0)]) fails :capacity_too_large(0)
+  expect table_of([(1.0, -1.0), (2.0, 2e7)]) fails :capacity_negative(0)
 }
 
 test "each rejection says what's wrong, and where" {
@@ -78,5 +87,6 @@ test "each rejection says what's wrong, and where" {
     == "the spacing at index 1 isn't more than the one before it"
   expect "{Rejection.capacity_not_finite(2)}" == "the capacity at index 2 isn't finite"
   expect "{Rejection.capacity_negative(3)}" == "the capacity at index 3 is negative"
+  expect "{Rejection.capacity_too_large(4)}" == "the capacity at index 4 is more than 10000000"
   expect "{Rejection.id_size_out_of_range}" == "the bridge's id isn't from 1 to 32 bytes long"
 }

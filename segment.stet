@@ -6,9 +6,10 @@
 part proofs/segment
 
 import ./exact { is_over_line, is_under_line, value, value_of_ticks }
-import ./ticks { Span, Ticks }
+import ./ticks { Scale, Span, Ticks }
 
-// What's known of one of the engineer's points. The real capacity is at least this one.
+// What's known of one of the engineer's points. The real capacity is at least this one, times
+// its table's scale.
 pub data Knot { spacing: Span, capacity: Ticks }
 
 // Returns a load that's on or under the line, provided that the truck's spacing is really between
@@ -33,7 +34,7 @@ pub fn safe_load(left: Knot, right: Knot, truck: Span) -> Ticks {
   }
 }
 
-type Distance = Int where -(1 << 43) <= it <= 1 << 43
+type Distance = Int where -(1 << 51) <= it <= 1 << 51
 
 // Returns the height, rounded down, at a place on a slope that has `behind` between it and the
 // bottom, and `ahead` between it and the top.
@@ -51,6 +52,6 @@ fn climb(bottom: Ticks, top: Ticks, behind: Distance, ahead: Distance) -> Ticks 
   bottom + ((top - bottom).mul_div(behind, behind + ahead, :floor) else never)
 }
 
-pub spec fn Knot.stands_for(self, spacing: F64, capacity: F64) -> Bool {
-  @spacing.encloses(spacing) and value_of_ticks(@capacity) <= value(capacity)
+pub spec fn Knot.stands_for(self, spacing: F64, capacity: F64, scale: Scale) -> Bool {
+  @spacing.encloses(spacing) and value_of_ticks(@capacity * scale) <= value(capacity)
 }

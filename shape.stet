@@ -2,15 +2,29 @@
 // they were written, so a table that's read has to pass this too.
 part of ratings
 
-fn is_well_formed(rows: [Row], first: InRange, last: InRange, is_exact: Bool) -> Bool {
-  rows.all(row => row.is_well_formed())
+fn is_well_formed(
+  rows: [Row],
+  first: InRange,
+  last: InRange,
+  is_exact: Bool,
+  scale: Scale,
+) -> Bool {
+  rows.all(row => row.is_well_formed(scale))
+    and is_scale_needed(rows, scale)
     and are_in_order(rows, is_exact)
     and do_ends_match(rows, first, last, is_exact)
 }
 
-// Both numbers are finite, and the capacity isn't negative. Rounding never gives -0.
-fn Row.is_well_formed(self) -> Bool {
-  (@spacing.bits() is 0..=0x7bff | 0x8001..=0xfbff) and @capacity.bits() <= 0x7bff
+// Both numbers are finite, and the capacity isn't negative or too large. Rounding never gives -0.
+fn Row.is_well_formed(self, scale: Scale) -> Bool {
+  (@spacing.bits() is 0..=0x7bff | 0x8001..=0xfbff)
+    and @capacity.bits() <= 0x7bff
+    and @scaled_capacity(scale) <= largest_figure_ticks
+}
+
+// A table is only scaled for a capacity above 65,504, which can round down to just that.
+fn is_scale_needed(rows: [Row], scale: Scale) -> Bool {
+  scale == 1 or rows.any(row => row.scaled_capacity(scale) >= largest_half_ticks)
 }
 
 // Two rows can only have the same spacing if one of them was rounded.
@@ -52,17 +66,17 @@ fn do_ends_match(rows: [Row], first: InRange, last: InRange, is_exact: Bool) -> 
 // Capacities are finite and not negative, and spacings are finite and in order.
 pub proof fn rows_are_sound(bridge: Table, at: Size) {
   claim if bridge.stored_point(at) is some(point) {
-    0.0 <= point.capacity <= 65_504.0
+    0.0 <= point.capacity <= 10_000_000.0
       and -65_504.0 <= point.spacing <= 65_504.0
       and if bridge.stored_point(at + 1) is some(next) { point.spacing <= next.spacing }
   }
 
   point = bridge.stored_point(at) else return
-  prove bridge.rows[at].is_well_formed()
-  prove 0 <= ticks.from_half(bridge.rows[at].capacity) <= largest_half_ticks
+  prove bridge.rows[at].is_well_formed(bridge.scale)
+  prove 0 <= bridge.rows[at].scaled_capacity(bridge.scale) <= largest_figure_ticks
   prove ticks.from_half(bridge.rows[at].spacing).abs() <= largest_half_ticks
   order_is_kept(0.0, point.capacity)
-  order_is_kept(point.capacity, 65_504.0)
+  order_is_kept(point.capacity, 10_000_000.0)
   order_is_kept(-65_504.0, point.spacing)
   order_is_kept(point.spacing, 65_504.0)
   if bridge.stored_point(at + 1) is some(next) {
@@ -83,8 +97,8 @@ pub proof fn ends_are_sound(bridge: Table, spacing: F64) {
   }
 
   if bridge.allowed_load(spacing) is not none {
-    ticks.round_down_is_nearest(bridge.first_spacing, bridge.first_spacing)
-    ticks.round_down_is_nearest(bridge.last_spacing, bridge.last_spacing)
+    ticks.round_down_is_nearest(bridge.first_spacing, 1)
+    ticks.round_down_is_nearest(bridge.last_spacing, 1)
     order_is_kept(spacing, bridge.last_spacing)
   }
 }

@@ -11,11 +11,24 @@ import ./exact {
 pub const largest_half = 65_504.0
 pub const largest_half_ticks = 65_504 << 24
 
+pub const largest_figure = 10_000_000.0
+pub const largest_figure_ticks = 10_000_000 << 24
+
 // An F64 within the range of 16-bit floats.
 pub type InRange = F64 where -largest_half <= it <= largest_half
 
-// This has room for a rounding step beyond the largest 16-bit float.
-pub type Ticks = Int where -(1 << 42) <= it <= 1 << 42
+// An F64 that may only be within that range once it's divided by `large_scale`.
+pub type Figure = F64 where -largest_figure <= it <= largest_figure
+
+// The least power of two that brings every Figure within range. Dividing by a power of two only
+// changes a float's exponent, so it costs no digits, unless the float is tiny.
+pub const large_scale = 256
+
+// What a 16-bit float is multiplied by, to get the number that it stands for.
+pub type Scale = Int where it == 1 or it == large_scale
+
+// This has room for any 16-bit float at either scale, and a rounding step beyond it.
+pub type Ticks = Int where -(1 << 50) <= it <= 1 << 50
 
 // A number that's only known to be from `low` to `high`.
 pub data Span { low: Ticks, high: Ticks }
@@ -30,10 +43,11 @@ pub spec fn Span.is_near(self, x: Int, slack: Int) -> Bool {
 }
 
 // Returns x rounded down and rounded up to whole ticks.
-pub fn around(x: InRange) -> Span {
+pub fn around(x: Figure) -> Span {
   claim value_of_ticks(result.low) <= value(x) < value_of_ticks(result.low + 1)
   claim value_of_ticks(result.high - 1) < value(x) <= value_of_ticks(result.high)
-  claim -largest_half_ticks <= result.low <= largest_half_ticks
+  claim -largest_figure_ticks <= result.low <= largest_figure_ticks
+  claim if -largest_half <= x <= largest_half { result.low.abs() <= largest_half_ticks }
 
   exponent = Int((x.bits() >> 52) & 0x7ff)
   magnitude = Int(x.bits() & ((1 << 52) - 1)) + if exponent == 0 { 0 } else { 1 << 52 }
@@ -105,5 +119,9 @@ pub fn to_half_downward(ticks: Ticks) -> F16 {
   F16.from_bits(u16(if ticks < 0 { 0x8000 + magnitude } else { magnitude }))
 }
 
-// Returns the largest 16-bit float that's at most x.
-pub fn round_down(x: InRange) -> F16 { to_half_downward(around(x).low) }
+// Returns the largest 16-bit float that's at most x divided by the scale.
+pub fn round_down(x: Figure, scale: Scale = 1) -> F16 {
+  require scale == large_scale or -largest_half <= x <= largest_half
+
+  to_half_downward(around(x).low.floor_div(scale))
+}

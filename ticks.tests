@@ -17,7 +17,8 @@ test "every 16-bit float is kept, and a number just below it gets the one before
   }
 }
 
-test "a number is rounded both ways" (x: InRange) {
+test "a number is rounded both ways" (small: InRange, large: Figure) {
+  x = each(F64(small), F64(large))
   span = around(x)
   expect F64(span.low) == (x * ticks_in_one).floor()
   expect F64(span.high) == (x * ticks_in_one).ceil()

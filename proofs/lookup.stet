@@ -22,7 +22,7 @@ pub proof fn lookup_is_safe(packed: Table, points: [Point], at: Size, spacing: F
   if at + 1 < points.size { spacings_increase(points, at, at + 1) }
 
   segment_is_tried(packed, points, at, spacing)
-  prove value(load) <= value_of_ticks(packed.segment_load(at, truck))
+  prove value(load) <= value_of_ticks(packed.segment_load(at, truck) * packed.scale)
   knot_is_true(packed, points, at)
   order_is_kept(load, points[at].capacity)
   if at + 1 < points.size {
@@ -36,10 +36,11 @@ pub proof fn lookup_is_safe(packed: Table, points: [Point], at: Size, spacing: F
       right.spacing,
       right.capacity,
       spacing,
+      packed.scale,
     )
     lowering_is_safe(
       value(load),
-      value_of_ticks(packed.segment_load(at, truck)),
+      value_of_ticks(safe_load(packed.knot(at), packed.knot(at + 1), truck) * packed.scale),
       value(left.capacity),
       value(right.capacity),
       value(spacing) - value(left.spacing),
@@ -80,7 +81,7 @@ proof fn segment_is_tried(packed: Table, points: [Point], at: Size, spacing: InR
 proof fn knot_is_true(packed: Table, points: [Point], at: Size) {
   require packed.is_packed_from(points), at < points.size
 
-  claim packed.knot(at).stands_for(points[at].spacing, points[at].capacity)
+  claim packed.knot(at).stands_for(points[at].spacing, points[at].capacity, packed.scale)
 }
 
 proof fn spacings_increase(points: [Point], from: Size, to: Size) {

@@ -11,11 +11,12 @@ pub proof fn load_is_safe(
   x1: F64,
   y1: F64,
   x: F64,
+  scale: Scale,
 ) {
-  require left.stands_for(x0, y0), right.stands_for(x1, y1), truck.encloses(x)
+  require left.stands_for(x0, y0, scale), right.stands_for(x1, y1, scale), truck.encloses(x)
   require value(x0) <= value(x) < value(x1)
 
-  spec load = value_of_ticks(safe_load(left, right, truck))
+  spec load = value_of_ticks(safe_load(left, right, truck) * scale)
   claim is_under_line(load, value(y0), value(y1), value(x) - value(x0), value(x1) - value(x))
 
   (behind, ahead) = (value(x) - value(x0), value(x1) - value(x))
@@ -42,7 +43,24 @@ pub proof fn load_is_safe(
 
   prove is_under_line(safe_load(left, right, truck), start, end, behind, ahead)
 
-  raising_is_safe(safe_load(left, right, truck), start, end, value(y0), value(y1), behind, ahead)
+  height = safe_load(left, right, truck)
+  scaling_keeps_side(height, start, end, behind, ahead, scale)
+  raising_is_safe(height * scale, start * scale, end * scale, value(y0), value(y1), behind, ahead)
+}
+
+// Scaling a load and both ends of a line leaves the load on the same side of it.
+pub proof fn scaling_keeps_side(
+  load: Int,
+  start: Int,
+  end: Int,
+  behind: Int,
+  ahead: Int,
+  scale: Scale,
+) {
+  claim is_under_line(load * scale, start * scale, end * scale, behind, ahead)
+    == is_under_line(load, start, end, behind, ahead)
+  claim is_over_line(load * scale, start * scale, end * scale, behind, ahead)
+    == is_over_line(load, start, end, behind, ahead)
 }
 
 // A climb stays under the line if it's really further from the bottom and closer to the top.

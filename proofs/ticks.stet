@@ -1,23 +1,21 @@
 // Why rounding down gives the nearest 16-bit float below.
 part of ticks
 
-// x may be beyond the largest 16-bit float, and then `within` is that float.
-pub proof fn round_down_is_nearest(x: F64, within: InRange) {
-  require x.is_finite(), identical(within, x) or within == largest_half < x
+pub proof fn round_down_is_nearest(x: Figure, scale: Scale) {
+  require scale == large_scale or -largest_half <= x <= largest_half
 
-  claim is_nearest_half_below(to_float(from_half(round_down(within))), x)
+  claim is_nearest_half_below(to_float(from_half(round_down(x, scale)) * scale), x, scale)
 
-  half = round_down(within)
-  rounded = to_float(from_half(half))
-  order_is_kept(within, x)
+  half = round_down(x, scale)
+  rounded = to_float(from_half(half) * scale)
   order_is_kept(rounded, x)
   from_half_is_standard(half)
-  prove is_finite_half(half.bits()) and value_of_half(half.bits()) == value(rounded)
+  prove is_finite_half(half.bits()) and value_of_half(half.bits()) * scale == value(rounded)
   prove every bits: u16 {
-    not (is_finite_half(bits) and value(rounded) < value_of_half(bits) <= value(x))
+    not (is_finite_half(bits) and value(rounded) < value_of_half(bits) * scale <= value(x))
   } by {
     from_half_is_standard(F16.from_bits(bits))
-    no_half_is_skipped(around(within).low, F16.from_bits(bits))
+    no_half_is_skipped(around(x).low.floor_div(scale), F16.from_bits(bits))
   }
 }
 
@@ -41,6 +39,15 @@ pub proof fn round_down_keeps_order(a: InRange, b: InRange) {
 
   order_is_kept(a, b)
   no_half_is_skipped(around(b).low, round_down(a))
+}
+
+pub proof fn large_figure_stays_large(x: Figure) {
+  require x > largest_half
+
+  claim from_half(round_down(x, large_scale)) * large_scale >= largest_half_ticks
+
+  order_is_kept(largest_half, x)
+  no_half_is_skipped(around(x).low.floor_div(large_scale), F16.from_bits(0x5bff))  // 65,504 / 256
 }
 
 pub proof fn step_is_small(half: F16) {

@@ -11,14 +11,16 @@ fn sample() -> List<u8> { table_of([(2.0, 20.0), (4.0, 30.0)]).to_bytes() }
 test "the layout is as documented" {
   // Python's struct and zlib wrote these.
   expect codec.hex(sample())
-    == "000000000000004000000000000010400201060040004d0044804f422d31303431291d5970"
+    == "00000000000000400000000000001040020106000040004d0044804f422d313034315f9761a0"
+  expect codec.hex(table_of([(2.0, 40_000.0), (4.0, 80_000.0)]).to_bytes())
+    == "00000000000000400000000000001040020106010040e2580044e25c422d31303431dc986da6"
 }
 
 test "a table reads back the same, from 4 bytes a point" (steps: Steps) {
   points = steps.points()
   packed = pack(sample_id, points)
   bytes = packed.to_bytes()
-  expect bytes.size == 23 + sample_id.size + 4 * points.size
+  expect bytes.size == 24 + sample_id.size + 4 * points.size
 
   loaded = read_back(bytes)
   expect loaded.to_bytes() == bytes
@@ -59,7 +61,7 @@ test "bytes that end inside a row are refused, even with the right checksum" {
 
 test "a header that no table has is refused, even with the right checksum" {
   var bytes = sample()
-  bytes[each(7, 15, 16, 17, 18)] = 0x7f
+  bytes[each(7, 15, 16, 17, 18, 19)] = 0x7f
   expect read_back(resealed(bytes)) fails Damaged {}
 }
 
@@ -110,6 +112,7 @@ fn sealed(
   bytes.push(2)
   bytes.push(if is_exact { 1 } else { 0 })
   bytes.push(u8(id.size))
+  bytes.push(0)
   for (spacing, capacity) in rows {
     bytes.put_le16(spacing)
     bytes.put_le16(capacity)
@@ -135,6 +138,21 @@ test "a capacity that's infinite, a NaN or negative is refused" {
   var rows = [(two, twenty), (three, twenty), (four, twenty)]
   rows[each(0..3)].1 = each(u16(0x7c00), 0x7e00, 0x8000, 0x8001, 0xcc00, 0xfc00)
   expect read_back(sealed(2.0, 4.0, each(true, false), rows)) fails Damaged {}
+}
+
+test "scaled bytes are accepted exactly when their largest capacity is one that pack scales" {
+  for bits in 0..=0xffff {
+    var bytes = sealed(2.0, 4.0, true, [(two, 0), (four, u16(bits))])
+    bytes[19] = 1
+    capacity = 256.0 * F64(F16.from_bits(u16(bits)).to_f32())
+    expect is_accepted(resealed(bytes)) == (65_504.0 <= capacity <= 10_000_000.0)
+  }
+}
+
+test "an empty table isn't scaled" {
+  var bytes = table_of([]).to_bytes()
+  bytes[19] = 1
+  expect read_back(resealed(bytes)) fails Damaged {}
 }
 
 test "a spacing that's out of order or not finite is refused" {

@@ -4,7 +4,7 @@ must not panic
 
 import ratings {
   Point, Table, encoding_is_read, is_nearly_reached, is_permitted, is_valid, lookup_is_close,
-  lookup_is_safe, point_is_reached, stored_point_is_nearest,
+  lookup_is_safe, point_is_reached, scale_of, stored_capacity_is_close, stored_point_is_nearest,
 }
 
 // The spacing is between the point `at` and the next.
@@ -18,15 +18,16 @@ fn look_up(points: [Point], at: Size, spacing: F64) -> F64? {
 
   claim if succeeds and result is some(load) {
     any near in 0..points.size - 1 {
-      is_nearly_reached(load, points[near], points[near + 1], spacing)
+      is_nearly_reached(load, points[near], points[near + 1], spacing, scale_of(points))
     }
   }
 
   packed = ratings.pack("B-1041", points)
   bytes = packed.to_bytes()
 
-  // No claim here needs this lemma. It's cited so that it's proved as an importer would prove it.
+  // No claim here needs these two lemmas. They're cited so that an importer has to prove them.
   proof stored_point_is_nearest(packed, points, at)
+  proof stored_capacity_is_close(packed, points, at)
   proof encoding_is_read(packed, bytes)
   proof lookup_is_safe(packed, points, at, spacing)
   proof lookup_is_close(packed, points, spacing)

@@ -7,7 +7,7 @@ fn look_up(bridge: Table, spacing: F64) -> F64? {
   claim never allocates
   claim never frees
   claim terminates
-  claim if result is some(load) { 0.0 <= load <= 65_504.0 }
+  claim if result is some(load) { 0.0 <= load <= 10_000_000.0 }
   claim if result is not none {
     bridge.stored_point(0) is some(first) and -65_504.0 <= first.spacing <= spacing
   }
