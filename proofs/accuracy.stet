@@ -187,7 +187,6 @@ proof fn exact_point_is_found(packed: Table, at: Size, truck: Span) {
 
   last = packed.last_segment(truck)
   if last < at { rows_increase(packed, last + 1, at) } else { rows_increase(packed, at, last) }
-  prove last == at
   prove every earlier in 0..at { not packed.is_tried(earlier, truck) } by {
     rows_increase(packed, earlier + 1, at)
   }
@@ -204,7 +203,6 @@ pub proof fn stored_point_is_nearest(packed: Table, points: [Point], at: Size) {
 
   (row, point) = (packed.rows[at], points[at])
   prove row.is_rounded_from(point, packed.scale)
-  prove ticks.from_half(row.capacity) == ticks.from_half(round_down(point.capacity, packed.scale))
   prove ticks.from_half(row.spacing) == ticks.from_half(round_down(point.spacing))
   ticks.round_down_is_nearest(point.capacity, packed.scale)
   ticks.round_down_is_nearest(point.spacing, 1)

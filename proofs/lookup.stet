@@ -18,7 +18,6 @@ pub proof fn lookup_is_safe(packed: Table, points: [Point], at: Size, spacing: F
 
   load = packed.allowed_load(spacing) else return
   truck = ticks.around(spacing)
-  order_is_kept(points[at].spacing, spacing)
   if at + 1 < points.size { spacings_increase(points, at, at + 1) }
 
   segment_is_tried(packed, points, at, spacing)

@@ -44,6 +44,8 @@ pub proof fn load_is_safe(
   prove is_under_line(safe_load(left, right, truck), start, end, behind, ahead)
 
   height = safe_load(left, right, truck)
+
+  // That's in stored units, and it stays under the line in the engineer's.
   scaling_keeps_side(height, start, end, behind, ahead, scale)
   raising_is_safe(height * scale, start * scale, end * scale, value(y0), value(y1), behind, ahead)
 }

@@ -47,9 +47,7 @@ proof fn scale_is_needed(points: [Point], rows: [Row], scale: Scale) {
   claim is_scale_needed(rows, scale)
 
   at = points.find_where(point => point.capacity > 65_504.0) else return
-  prove rows[at].is_rounded_from(points[at], scale)
   ticks.large_figure_stays_large(points[at].capacity)
-  prove rows[at].scaled_capacity(scale) >= largest_half_ticks
 }
 
 proof fn rounded_row_is_well_formed(row: Row, point: Point, scale: Scale) {
@@ -58,8 +56,6 @@ proof fn rounded_row_is_well_formed(row: Row, point: Point, scale: Scale) {
 
   claim row.is_well_formed(scale)
 
-  order_is_kept(0.0, point.capacity)
-  order_is_kept(point.capacity, 10_000_000.0)
   prove row.scaled_capacity(scale) <= largest_figure_ticks
   prove row.capacity.bits() <= 0x7bff
 }

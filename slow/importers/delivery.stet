@@ -25,9 +25,9 @@ fn look_up(points: [Point], at: Size, spacing: F64) -> F64? {
   packed = ratings.pack("B-1041", points)
   bytes = packed.to_bytes()
 
-  // No claim here needs these two lemmas. They're cited so that an importer has to prove them.
+  // No claim here needs this lemma. It's cited so that it's proved as an importer would prove it.
   proof stored_point_is_nearest(packed, points, at)
-  proof stored_capacity_is_close(packed, points, at)
+  proof stored_capacity_is_close(packed, points, at)  // The same goes for this one.
   proof encoding_is_read(packed, bytes)
   proof lookup_is_safe(packed, points, at, spacing)
   proof lookup_is_close(packed, points, spacing)
