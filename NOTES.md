@@ -3,12 +3,17 @@
 ## Rules that must always hold
 1. In any units, no stored capacity is more than the engineer's figure.
 2. A unit never allows more than the straight line between the engineer's own figures, at the truck's exact spacing.
-3. A spacing outside the engineer's table gets no rating, and every spacing inside it gets one.
+3. A spacing outside the engineer's table gets no rating, and every spacing inside it gets one. The one exception is a sum of several gaps that aren't all whole numbers, which may lose its rating within 0.00001 of an end.
 4. A table is rejected if its spacings don't strictly increase, or a capacity is negative or not finite. So is one with a spacing beyond ±65,504 or a capacity above 10,000,000. Nothing is capped.
 5. A lookup always answers: it never touches the heap, crashes or hangs. A load that it gives is finite and not negative.
 6. A unit refuses bytes whose capacities are negative, not finite or above 10,000,000, whose spacings are out of order, or whose ends don't match the rows, even if the checksum matches.
 7. Only rounding is lost, however large the capacities: each figure is stored as the nearest 16-bit float below it, at its table's scale, and a load is as close to the engineer's line as README.md's "Units and accuracy" says.
 8. A unit never accepts a table that was prepared for a different bridge id, and always accepts its own, unchanged. No way of reading skips the id.
+9. Each table in a rating set is checked, stored and looked up as it would be alone, and each limit like the capacity of a one-point table.
+10. A unit accepts a set only whole, sound and for its own bridge, and always accepts its own, unchanged. A set's bytes are never read as a lone table, or the other way round.
+11. A truck never passes if any group of neighboring axles is unrated, or above the engineer's line or limits, going by the exact sums of its readings.
+12. A truck whose groups are all rated and within their allowed loads passes. A single reading, or a sum of whole numbers, is used exactly. Any other sum may be up to 0.00001 off, but only on the safe side.
+13. A check always answers: it never touches the heap, crashes or hangs, and its time grows only in proportion to the number of axles.
 
 ## Other rules
 - An empty table is accepted, and rates nothing. A table of one point rates just that spacing.
@@ -20,3 +25,11 @@
 - Spacings that are too close for 16 bits to tell apart are accepted. A lookup among them gets at most the lowest of their loads, and less if the line beside them is lower within a rounding step. It takes time in proportion to how many there are.
 - Bytes are also refused if they have a -0 in a row, an exactness flag that the rows or ends contradict, a scale of 256 with no capacity of 65,504 or more, an empty table whose ends aren't 0, or one row with two different ends. `pack` makes none of those.
 - A unit doesn't count whether there are enough 64-bit floats for the rows that share an end's spacing. So it accepts three rows between ends that are neighboring floats, though `pack` can't make them. A lookup there gets at most the lowest of their loads.
+- A set's table may be empty. It rates no group of that many axles, and the tables after it still apply.
+- A truck with no axles, or with the wrong number of gaps, is a bad reading that names no axle, whatever its weights and gaps are.
+- A weight of -0 counts as 0.
+- Of several unrated groups, the frontmost is named, and then the one with the fewest axles.
+- A group with no rating is never overweight, even if it's above the gross limit.
+- A group's weight is given as it was judged, so a sum that isn't exact is a little high. Groups are ranked by the weights and allowed loads that would be given for them.
+- Where a sum of gaps isn't exact, the group gets the lowest load that its table gives at any spacing that the sum could be.
+- A set's bytes are also refused if they have more than 19 tables, anything left over, or a limit that `pack_set` wouldn't have stored.
