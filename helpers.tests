@@ -1,10 +1,24 @@
-import ./ratings { Point, Table, pack }
+import ./ratings { Point, RatingSet, Table, pack, pack_set }
 
 pub const sample_id = "B-1041"
 
-pub fn table_of(pairs: [(F64, F64)], id: Str = sample_id) -> Table {
-  pack(id, pairs.map(((spacing, capacity)) => Point { spacing, capacity }))
+pub fn points_of(pairs: [(F64, F64)]) -> List<Point> {
+  pairs.map(((spacing, capacity)) => Point { spacing, capacity })
 }
+
+pub fn table_of(pairs: [(F64, F64)], id: Str = sample_id) -> Table { pack(id, points_of(pairs)) }
+
+// Tables for 2 to 5 axles, in feet and pounds.
+pub fn sample_tables() -> List<List<Point>> {
+  [
+    points_of([(4.0, 34_000.0), (8.0, 34_000.0), (10.0, 40_000.0), (60.0, 40_000.0)]),
+    points_of([(8.0, 42_000.0), (32.0, 60_000.0), (60.0, 60_000.0)]),
+    points_of([(12.0, 50_000.0), (57.0, 80_000.0), (70.0, 80_000.0)]),
+    points_of([(16.0, 58_000.0), (64.0, 88_000.0)]),
+  ]
+}
+
+pub fn sample_set() -> RatingSet { pack_set(sample_id, 20_000.0, 80_000.0, sample_tables()) }
 
 // A valid table, in a form that tests can generate. It mixes ordinary points with ones that share a
 // 16-bit spacing, and with tiny and huge numbers.

@@ -4,7 +4,7 @@ pub module
 
 must not panic
 
-part bytes, shape, proofs/accuracy, proofs/bytes, proofs/lookup, proofs/shape
+part bytes, set, shape, proofs/accuracy, proofs/bytes, proofs/lookup, proofs/shape
 
 import half { F16 }
 import ./exact {
@@ -74,7 +74,15 @@ pub fn pack(id: Str, points: [Point]) -> Table fails Rejection {
   claim never panics
   claim terminates
 
-  check(id, points)
+  check_points(points)
+  pack_checked(BridgeId.of(id) else fail :id_size_out_of_range, points)
+}
+
+fn pack_checked(id: BridgeId, points: [Point]) -> Table {
+  proved require is_valid(points)
+
+  claim result.bridge_id == id and result.is_packed_from(points)
+
   scale: Scale = if points.any(point => point.capacity > largest_half) { large_scale } else { 1 }
   rows = points.map(point => to_row(point, scale))
   first_spacing: InRange = points.first()?.spacing else 0.0  // An empty table's ends are 0.
@@ -84,9 +92,9 @@ pub fn pack(id: Str, points: [Point]) -> Table fails Rejection {
   Table { bridge_id: id, rows, first_spacing, last_spacing, are_spacings_exact, scale }
 }
 
-fn check(id: Str, points: [Point]) fails Rejection {
-  claim succeeds == (is_valid_id(id) and is_valid(points))
-  claim if fails Rejection(reason) { reason.is_true_of(id, points) }
+fn check_points(points: [Point]) fails Rejection {
+  claim succeeds == is_valid(points)
+  claim if fails Rejection(reason) { reason.names_first_fault(points) }
 
   for at, point in points {
     if not (-largest_half <= point.spacing <= largest_half) { fail :spacing_out_of_range(at) }
@@ -95,8 +103,6 @@ fn check(id: Str, points: [Point]) fails Rejection {
     if point.capacity < 0.0 { fail :capacity_negative(at) }
     if point.capacity > largest_figure { fail :capacity_too_large(at) }
   }
-
-  if not (1 <= id.size <= 32) { fail :id_size_out_of_range }
 }
 
 fn to_row(point: Point, scale: Scale) -> Row {
@@ -239,9 +245,14 @@ pub spec fn scale_of(points: [Point]) -> Int {
   if every point in points { point.capacity <= 65_504.0 } { 1 } else { 256 }
 }
 
-// Whether the point that's named has that fault, and none before it has any. The id is only
-// blamed if no point is at fault.
+// The id is only blamed if no point is at fault.
 pub spec fn Rejection.is_true_of(self, id: Str, points: [Point]) -> Bool {
+  @names_first_fault(points)
+    or (self is :id_size_out_of_range and is_valid(points) and not is_valid_id(id))
+}
+
+// Whether a point is named that has that fault, and none before it has any.
+spec fn Rejection.names_first_fault(self, points: [Point]) -> Bool {
   match self {
     :spacing_out_of_range(at) =>
       is_valid_before(points, at) and not (-65_504.0 <= points[at].spacing <= 65_504.0)
@@ -252,7 +263,7 @@ pub spec fn Rejection.is_true_of(self, id: Str, points: [Point]) -> Bool {
     :capacity_too_large(at) => is_valid_before(points, at)
       and points[at].capacity.is_finite()
       and points[at].capacity > 10_000_000.0
-    :id_size_out_of_range => is_valid(points) and not is_valid_id(id)
+    :id_size_out_of_range => false
   }
 }
 
