@@ -1,3 +1,4 @@
+import crc
 import ./ratings { Point, RatingSet, Table, pack, pack_set }
 
 pub const sample_id = "B-1041"
@@ -19,6 +20,12 @@ pub fn sample_tables() -> List<List<Point>> {
 }
 
 pub fn sample_set() -> RatingSet { pack_set(sample_id, 20_000.0, 80_000.0, sample_tables()) }
+
+// Returns the same bytes, with their checksum made right.
+pub fn resealed(bytes: [u8]) -> List<u8> {
+  body = bytes[..bytes.size - 4]
+  body + crc.crc32(0, body).le_bytes()
+}
 
 // A valid table, in a form that tests can generate. It mixes ordinary points with ones that share a
 // 16-bit spacing, and with tiny and huge numbers.

@@ -1,7 +1,7 @@
 import codec
 import crc
 import half { F16 }
-import ../helpers { Steps, sample_id, table_of }
+import ../helpers { Steps, resealed, sample_id, table_of }
 import ../ratings { Damaged, Table, pack }
 
 fn read_back(bytes: [u8]) -> Table { Table.from_bytes(sample_id, bytes) }
@@ -86,12 +86,6 @@ test "bytes that would be sound but for that layout's 0 or 1 are refused" {
   var bytes = sample()
   bytes[16] = each(u8(0), 1)
   expect read_back(resealed(bytes)) fails Damaged {}
-}
-
-// Returns the same bytes, with their checksum made right.
-fn resealed(bytes: [u8]) -> List<u8> {
-  body = bytes[..bytes.size - 4]
-  body + crc.crc32(0, body).le_bytes()
 }
 
 expect resealed(sample()) == sample()
