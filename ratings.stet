@@ -142,6 +142,24 @@ pub fn Table.allowed_load(self, spacing: F64) -> F64? {
   load
 }
 
+// Returns the lowest load that `allowed_load` gives anywhere in a span of spacings, or none if any
+// of them is outside the table. Trying just the span's ends would miss a dip between them.
+fn Table.allowed_throughout(self, span: Span) -> Load? {
+  require span.low <= span.high
+
+  (shortest, longest) = (ticks.to_float(span.low), ticks.to_float(span.high))
+  if @rows.is_empty() or shortest < @first_spacing or longest > @last_spacing { return none }
+
+  // `lowest_load` stops at the last segment that the shortest spacing may be on.
+  var load = @lowest_load(span)
+  for at in @last_segment(span) + 1..@rows.size {
+    if @knot(at).spacing.low > span.high { break }
+    load = min(load, @segment_load(at, span))
+  }
+
+  ticks.to_float(load * @scale)
+}
+
 // Returns the lowest load of all the segments that the truck may be on. That's just one, unless
 // it's within a rounding step of a point, and so could be on either side of it. Like the rows'
 // capacities, the load is divided by the table's scale.
