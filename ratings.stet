@@ -4,7 +4,7 @@ pub module
 
 must not panic
 
-part bytes, set, set_bytes, shape, proofs/accuracy, proofs/bytes, proofs/lookup, proofs/shape
+part bytes, set, set_bytes, shape, truck, proofs/accuracy, proofs/bytes, proofs/lookup, proofs/shape
 
 import half { F16 }
 import ./exact {

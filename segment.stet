@@ -34,7 +34,7 @@ pub fn safe_load(left: Knot, right: Knot, truck: Span) -> Ticks {
   }
 }
 
-type Distance = Int where -(1 << 51) <= it <= 1 << 51
+type Distance = Int where -(1 << 53) <= it <= 1 << 53
 
 // Returns the height, rounded down, at a place on a slope that has `behind` between it and the
 // bottom, and `ahead` between it and the top.

@@ -41,7 +41,7 @@ SetRejection is Shown {
   }
 }
 
-// A weight or a limit, in the engineer's units.
+// An allowed load or a limit, in the engineer's units.
 pub type Load = F64 where 0.0 <= it <= largest_figure
 
 pub type RatingSet {

@@ -20,6 +20,9 @@ pub type InRange = F64 where -largest_half <= it <= largest_half
 // An F64 that may only be within that range once it's divided by `large_scale`.
 pub type Figure = F64 where -largest_figure <= it <= largest_figure
 
+// An F64 that may be the sum of 20 Figures.
+pub type Total = F64 where -20.0 * largest_figure <= it <= 20.0 * largest_figure
+
 // The least power of two that brings every Figure within range. Dividing by a power of two only
 // changes a float's exponent, so it costs no digits, unless the float is tiny.
 pub const large_scale = 256
@@ -27,8 +30,8 @@ pub const large_scale = 256
 // What a 16-bit float is multiplied by, to get the number that it stands for.
 pub type Scale = Int where it == 1 or it == large_scale
 
-// This has room for any 16-bit float at either scale, and a rounding step beyond it.
-pub type Ticks = Int where -(1 << 50) <= it <= 1 << 50
+// This has room for a Total, and so for any 16-bit float at either scale and a step beyond it.
+pub type Ticks = Int where -(1 << 52) <= it <= 1 << 52
 
 // A number that's only known to be from `low` to `high`.
 pub data Span { low: Ticks, high: Ticks }
@@ -43,10 +46,10 @@ pub spec fn Span.is_near(self, x: Int, slack: Int) -> Bool {
 }
 
 // Returns x rounded down and rounded up to whole ticks.
-pub fn around(x: Figure) -> Span {
+pub fn around(x: Total) -> Span {
   claim value_of_ticks(result.low) <= value(x) < value_of_ticks(result.low + 1)
   claim value_of_ticks(result.high - 1) < value(x) <= value_of_ticks(result.high)
-  claim -largest_figure_ticks <= result.low <= largest_figure_ticks
+  claim if -largest_figure <= x <= largest_figure { result.low.abs() <= largest_figure_ticks }
   claim if -largest_half <= x <= largest_half { result.low.abs() <= largest_half_ticks }
 
   exponent = Int((x.bits() >> 52) & 0x7ff)
@@ -72,6 +75,21 @@ proof fn shift_rounds_down(digits: Int, place: Int) {
   prove ticks * (1 << shift) <= digits < (ticks + 1) * (1 << shift)
   shift_of_sum(shift, place)
   shift_of_sum(shift + place, 1050 - place - shift)
+}
+
+// Returns bounds on the exact sum of some readings. They're equal if every reading is a whole
+// number of ticks, and otherwise at most a tick apart for each reading.
+pub fn add_up(readings: [F64]) -> Span {
+  require readings.size <= 20, every x in readings { 0.0 <= x <= largest_figure }
+
+  var low = 0, high = 0
+  for x in readings {
+    span = around(x)
+    low += span.low
+    high += span.high
+  }
+
+  Span { low, high }
 }
 
 // Returns the same number as an F64.

@@ -17,8 +17,8 @@ test "every 16-bit float is kept, and a number just below it gets the one before
   }
 }
 
-test "a number is rounded both ways" (small: InRange, large: Figure) {
-  x = each(F64(small), F64(large))
+test "a number is rounded both ways" (small: InRange, large: Figure, total: Total) {
+  x = each(F64(small), F64(large), F64(total))
   span = around(x)
   expect F64(span.low) == (x * ticks_in_one).floor()
   expect F64(span.high) == (x * ticks_in_one).ceil()
@@ -28,3 +28,6 @@ expect around(5e-324) == Span { low: 0, high: 1 }
 expect around(-5e-324) == Span { low: -1, high: 0 }
 expect around(-0.0) == Span { low: 0, high: 0 }
 expect around(65_504.0) == Span { low: 65_504 << 24, high: 65_504 << 24 }
+
+expect add_up(List.filled(20, 1e7)) == Span { low: 200_000_000 << 24, high: 200_000_000 << 24 }
+expect add_up([18.0, 1e-20, 5e-324]) == Span { low: 18 << 24, high: (18 << 24) + 2 }

@@ -1,0 +1,152 @@
+import ../helpers { points_of, sample_id, sample_set }
+import ../ratings { Group, Point, RatedGroup, RatingSet, Verdict, pack_set }
+
+fn delivered(packed: RatingSet) -> RatingSet { RatingSet.from_bytes(sample_id, packed.to_bytes()) }
+
+fn set_of(axle_limit: F64, gross_limit: F64, tables: [List<Point>]) -> RatingSet {
+  delivered(pack_set(sample_id, axle_limit, gross_limit, tables))
+}
+
+fn check(weights: [F64], gaps: [F64]) -> Verdict { delivered(sample_set()).check(weights, gaps) }
+
+fn in_tonnes() -> RatingSet {
+  set_of(20.0, 100.0, [
+    points_of([(0.0, 18.0), (4.0, 18.0)]),
+    points_of([(2.0, 30.0), (4.0, 30.0)]),
+  ])
+}
+
+fn rated(axles: Size, first_axle: Size, weight: F64, allowed: F64) -> RatedGroup {
+  RatedGroup { group: Group { first_axle, axles }, weight, allowed }
+}
+
+fn unrated(axles: Size, first_axle: Size) -> Verdict { :no_rating(Group { first_axle, axles }) }
+
+fn semi(front: F64, others: F64) -> List<F64> { [front, others, others, others, others] }
+
+test "a pass names the frontmost of the groups with the least to spare" {
+  expect check(semi(12_000.0, 16_000.0), [12.0, 4.0, 32.0, 4.0])
+    == :pass(rated(2, 1, 32_000.0, 33_984.0))
+}
+
+test "of several overweight groups, the one that's furthest over is named" {
+  expect check(semi(12_000.0, 16_000.0), [12.0, 4.0, 20.0, 4.0])
+    == :overweight(rated(4, 1, 64_000.0, 60_656.355545043945))
+}
+
+test "the gross limit caps a table, and may be reached exactly" {
+  gaps = [18.0, 4.0, 36.0, 4.0]
+  expect check(semi(13_000.0, 16_750.0), gaps) == :pass(rated(5, 0, 80_000.0, 80_000.0))
+  expect check(semi(13_020.0, 16_750.0), gaps) == :overweight(rated(5, 0, 80_020.0, 80_000.0))
+}
+
+test "the gross limit caps a single axle too" {
+  expect set_of(20.0, 15.0, []).check([16.0], []) == :overweight(rated(1, 0, 16.0, 15.0))
+}
+
+test "a group outside its table has no rating, but an overweight one comes first" {
+  gaps = [12.0, 3.0, 32.0, 4.0]
+  expect check(semi(12_000.0, 16_000.0), gaps) == unrated(2, 1)
+  expect check(semi(21_000.0, 12_000.0), gaps) == :overweight(rated(1, 0, 21_000.0, 20_000.0))
+}
+
+test "a group with no table has no rating, however long the truck" {
+  axles = each(6, 100_000)
+  expect check(List.filled(axles, 5000.0), List.filled(axles - 1, 10.0)) == unrated(6, 0)
+}
+
+test "an overweight axle is found at the far end of a long truck" {
+  var weights = List.filled(100_000, 5000.0)
+  weights[99_999] = 20_001.0
+  expect check(weights, List.filled(99_999, 10.0))
+    == :overweight(rated(1, 99_999, 20_001.0, 20_000.0))
+}
+
+test "a group with no rating isn't overweight, whatever the gross limit" {
+  expect set_of(20.0, 30.0, []).check([20.0, 20.0], [1.0]) == unrated(2, 0)
+}
+
+test "the tables after an empty one still apply" {
+  set = set_of(20.0, 100.0, [[], points_of([(2.0, 30.0)])])
+  expect set.check([10.0, 10.0, 10.0], [1.0, 1.0]) == unrated(2, 0)
+  expect set.check([10.0, 10.0, 11.0], [1.0, 1.0]) == :overweight(rated(3, 0, 31.0, 30.0))
+}
+
+test "a set with no tables rates just a lone axle" {
+  set = set_of(20_000.0, 80_000.0, [])
+  expect set.check([20_000.0], []) == :pass(rated(1, 0, 20_000.0, 20_000.0))
+  expect set.check([5000.0, 5000.0], [10.0]) == unrated(2, 0)
+}
+
+test "a bad reading names the first faulty axle, and a gap belongs to the axle behind it" {
+  expect check([30_000.0, 16_000.0, F64.nan()], [12.0, 4.0]) == :bad_reading(:faulty_axle(2))
+  expect check([30_000.0, 16_000.0, 16_000.0], [0.0, 4.0]) == :bad_reading(:faulty_axle(1))
+
+  weight = each(F64.nan(), F64.infinity(), -5e-324, F64(1e7).nextafter(1e8))
+  gap = each(F64.nan(), F64.infinity(), -0.0, -1.0, F64(65_504.0).nextafter(1e8))
+  expect check([weight, 1.0], [gap]) == :bad_reading(:faulty_axle(0))
+  expect check([1.0, 1.0, weight], [gap, 4.0]) == :bad_reading(:faulty_axle(1))
+  expect check([1.0, weight, 1.0], [4.0, gap]) == :bad_reading(:faulty_axle(1))
+}
+
+test "a truck needs an axle, and one gap fewer than it has axles" {
+  expect check([], List.filled(each(0, 1), 4.0)) == :bad_reading(:no_axles)
+  expect check([1.0, F64.nan()], List.filled(each(0, 2), 4.0))
+    == :bad_reading(:wrong_number_of_gaps)
+}
+
+test "the least and the largest readings are judged" {
+  expect check([-0.0], []) == :pass(rated(1, 0, 0.0, 20_000.0))
+  expect in_tonnes().check([0.0, 0.0], [5e-324]) == :pass(rated(2, 0, 0.0, 18.0))
+
+  set = set_of(1e7, 1e7, List.filled(19, points_of([(0.0, 8.0), (65_504.0, 8.0)])))
+  weights = List.filled(21, 1e7)
+  expect set.check(weights, List.filled(20, 1.0)) == :overweight(rated(20, 0, 2e8, 8.0))
+  expect set.check(weights, List.filled(20, 65_504.0)) == :overweight(rated(2, 0, 2e7, 8.0))
+}
+
+test "a sum that a float would round is taken on the safe side" {
+  set = in_tonnes()
+  expect set.check([9.0, 9.0], [1.2]) == :pass(rated(2, 0, 18.0, 18.0))
+  expect set.check([18.0, 1e-20], [1.2]) is :overweight(over) and 18.0 < over.weight <= 18.00001
+  expect set.check([5.0, 5.0, 5.0], [1.3, 1.4]) is :pass(_)
+  expect set.check([5.0, 5.0, 5.0], [4.0, 1e-20]) == unrated(3, 0)
+  expect set.check([5.0, 5.0, 5.0], [1.0, F64(1.0).nextafter(0.0)]) == unrated(3, 0)
+}
+
+test "a sum of whole numbers reaches the ends of its table" {
+  expect in_tonnes().check([5.0, 5.0, 5.0], [1.0, each(1.0, 3.0)]) is :pass(_)
+}
+
+test "a single gap reaches the ends of its table, and no further" {
+  set = set_of(20.0, 100.0, [points_of([(1.2, 18.0), (9.6, 18.0)])])
+  expect set.check([9.0, 9.0], [each(1.2, 9.6)]) == :pass(rated(2, 0, 18.0, 18.0))
+  expect set.check([9.0, 9.0], [each(F64(1.2).nextafter(0.0), F64(9.6).nextafter(99.0))])
+    == unrated(2, 0)
+}
+
+test "single axles are ranked by their exact weights" {
+  heavier = F64(20.1).nextafter(99.0)
+  expect set_of(20.0, 100.0, []).check([20.1, heavier], [1.0])
+    == :overweight(rated(1, 1, heavier, 20.0))
+
+  // Each of these is 20 less than its limit, to a float.
+  set = set_of(20.0, 100.0, [points_of([(1.0, 50.0)])])
+  expect set.check([1e-30, 2e-30], [1.0]) == :pass(rated(1, 1, 2e-30, 20.0))
+}
+
+test "a single axle is ranked exactly against a larger group" {
+  // The last two axles are 1 over, and the first is just more or less than that.
+  (above, below) = (F64(21.0).nextafter(99.0), F64(21.0).nextafter(0.0))
+  gaps = [9.0, 1.0]
+  expect in_tonnes().check([below, 9.0, 10.0], gaps) == :overweight(rated(2, 1, 19.0, 18.0))
+  expect in_tonnes().check([21.0, 9.0, 10.0], gaps) == :overweight(rated(1, 0, 21.0, 20.0))
+  expect in_tonnes().check([10.0, 9.0, above], gaps.reversed())
+    == :overweight(rated(1, 2, above, 20.0))
+}
+
+test "of equal groups with the same first axle, the smaller is named" {
+  set = set_of(20.0, 100.0, [points_of([(1.0, 30.0)])])
+  expect set.check([19.0, 10.0], [1.0]) == :pass(rated(1, 0, 19.0, 20.0))
+  expect set.check([10.0, 19.0], [1.0]) == :pass(rated(2, 0, 29.0, 30.0))
+}

@@ -1,0 +1,99 @@
+// Checks a whole truck against a rating set, one group of neighboring axles at a time.
+part of ratings
+
+// A run of neighboring axles. The front axle is number 0.
+pub data Group { first_axle: Size, axles: Size }
+
+// This has room for 20 axles, which is the largest group that can have a rating.
+pub type Weight = F64 where 0.0 <= it <= 20.0 * largest_figure
+
+// A group that has a rating. If its weight couldn't be added up exactly, it's a little high.
+pub data RatedGroup { group: Group, weight: Weight, allowed: Load }
+
+// A gap belongs to the axle behind it.
+pub type BadReading = no_axles | wrong_number_of_gaps | faulty_axle(Int)
+
+// A truck gets the first of these that applies. Among equal groups, the frontmost is named, and
+// then the one with the fewest axles.
+pub type Verdict =
+  | bad_reading(BadReading)
+  | overweight(RatedGroup)  // The group that's furthest over.
+  | no_rating(Group)
+  | pass(RatedGroup)  // The group with the least weight to spare.
+
+// Checks a truck, given its axles' weights from front to back, and the gaps between them.
+pub fn RatingSet.check(self, weights: [F64], gaps: [F64]) -> Verdict {
+  claim never allocates
+  claim never frees
+  claim never panics
+  claim terminates
+
+  if bad_reading(weights, gaps) is some(fault) { return :bad_reading(fault) }
+
+  var worst = @rate_axle(weights, 0)
+  var unrated: Group? = none
+  for first_axle in 0..weights.size {
+    // The first group that has no table stands for all the longer ones, so the time is linear.
+    most_axles = min(weights.size - first_axle, @tables.size + fewest_axles)
+    for axles in 1..=most_axles {
+      group = Group { first_axle, axles }
+      match @rate(weights, gaps, group) {
+        some(rated) => if rated.is_further_over(worst) { worst = rated }
+        none => if unrated is none { unrated = group }
+      }
+    }
+  }
+
+  if worst.weight > worst.allowed { return :overweight(worst) }
+  if unrated is some(group) { :no_rating(group) } else { :pass(worst) }
+}
+
+fn bad_reading(weights: [F64], gaps: [F64]) -> BadReading? {
+  if weights.is_empty() { return :no_axles }
+  if gaps.size != weights.size - 1 { return :wrong_number_of_gaps }
+  for axle, weight in weights {
+    if not (0.0 <= weight <= largest_figure) { return :faulty_axle(axle) }
+    if axle > 0 and not (0.0 < gaps[axle - 1] <= largest_half) { return :faulty_axle(axle) }
+  }
+
+  none
+}
+
+// Returns a group's weight and allowed load, or none if it has no rating.
+fn RatingSet.rate(self, weights: [F64], gaps: [F64], group: Group) -> RatedGroup? {
+  (start, end) = (group.first_axle, group.first_axle + group.axles)
+  if group.axles == 1 { return @rate_axle(weights, start) }
+
+  packed = try @tables.get(group.axles - fewest_axles)
+  rating = try packed.allowed_for(gaps[start..end - 1])
+  weight = ticks.to_float(ticks.add_up(weights[start..end]).high)
+  RatedGroup { group, weight, allowed: @capped(rating) }
+}
+
+fn RatingSet.rate_axle(self, weights: [F64], axle: Size) -> RatedGroup {
+  group = Group { first_axle: axle, axles: 1 }
+  RatedGroup { group, weight: weights[axle], allowed: @capped(@axle_limit) }
+}
+
+fn RatingSet.capped(self, rating: Load) -> Load {
+  if rating <= @gross_limit { rating } else { @gross_limit }
+}
+
+// Returns the load that's allowed at the sum of some gaps. A single gap needs no rounding.
+fn Table.allowed_for(self, gaps: [F64]) -> Load? {
+  if gaps.size > 1 { return @allowed_throughout(ticks.add_up(gaps)) }
+  try @allowed_load(gaps[0])
+}
+
+// Subtracting floats would round, and so could make a tie of two groups that differ.
+fn RatedGroup.is_further_over(self, other: RatedGroup) -> Bool {
+  if @allowed == other.allowed { @weight > other.weight } else { @excess() > other.excess() }
+}
+
+// Returns the weight less the allowed load, in half ticks. Only a single axle's weight can be
+// between two ticks, and then it counts as halfway. That ranks it properly against any larger
+// group, and other single axles have the same allowed load.
+fn RatedGroup.excess(self) -> Int {
+  weight = ticks.around(@weight)
+  weight.low + weight.high - 2 * ticks.around(@allowed).low
+}
