@@ -1,3 +1,4 @@
+import big { Integer }
 import crc
 import ./ratings { Point, RatingSet, Table, pack, pack_set }
 
@@ -25,6 +26,15 @@ pub fn sample_set() -> RatingSet { pack_set(sample_id, 20_000.0, 80_000.0, sampl
 pub fn resealed(bytes: [u8]) -> List<u8> {
   body = bytes[..bytes.size - 4]
   body + crc.crc32(0, body).le_bytes()
+}
+
+pub const scale_bits = 1200
+
+// Returns x times 2^scale_bits, which is a whole number.
+pub fn whole(x: F64) -> Integer {
+  (fraction, exponent) = x.frexp()
+  digits = Integer.from_float(fraction.ldexp(53)) else panic("it's finite")
+  digits.shl(scale_bits - 53 + exponent)
 }
 
 // A valid table, in a form that tests can generate. It mixes ordinary points with ones that share a

@@ -1,5 +1,5 @@
 import big { Integer }
-import ../helpers { Steps, has_large_capacity, sample_id, table_of }
+import ../helpers { Steps, has_large_capacity, sample_id, scale_bits, table_of, whole }
 import ../ratings { Point, pack }
 
 test "loads are exact where the figures and the answer fit" {
@@ -145,15 +145,6 @@ fn engineers_load(points: [Point], spacing: F64) -> Fraction? {
 
 // The numerator is scaled as by `whole`.
 data Fraction { numerator: Integer, denominator: Integer }
-
-const scale_bits = 1200
-
-// Returns x times 2^scale_bits, which is a whole number.
-fn whole(x: F64) -> Integer {
-  (fraction, exponent) = x.frexp()
-  digits = Integer.from_float(fraction.ldexp(53)) else panic("it's finite")
-  digits.shl(scale_bits - 53 + exponent)
-}
 
 fn Fraction.to_float(self) -> F64 {
   @numerator.divide_to_float(@denominator.shl(scale_bits)) else panic("it's within range")
