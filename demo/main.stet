@@ -1,38 +1,56 @@
-// An office packs a bridge's table, and a roadside unit checks trucks against it.
-import ratings { Point, Table }
+// An office packs a bridge's rating set, and a roadside unit checks whole trucks against it.
+import ratings { Group, Point, RatedGroup, RatingSet, Verdict }
 
-data Truck { spacing: F64, load: F64 }
+data Truck { weights: List<F64>, gaps: List<F64> }
 
-// Spacings are in meters, and loads are in tonnes.
+// Spacings are in feet, and loads are in pounds.
 fn publish() -> List<u8> {
-  points = [
-    Point { spacing: 1.2, capacity: 18.0 },
-    Point { spacing: 3.6, capacity: 26.5 },
-    Point { spacing: 6.0, capacity: 33.3 },
-    Point { spacing: 9.6, capacity: 44.0 },
+  tables = [
+    points([(4.0, 34_000.0), (8.0, 34_000.0), (10.0, 40_000.0), (60.0, 40_000.0)]),  // 2 axles
+    points([(8.0, 42_000.0), (32.0, 60_000.0), (60.0, 60_000.0)]),
+    points([(12.0, 50_000.0), (57.0, 80_000.0), (70.0, 80_000.0)]),
+    points([(16.0, 58_000.0), (64.0, 88_000.0)]),  // 5 axles
   ]
-  ratings.pack("B-1041", points).to_bytes()
+  ratings.pack_set("B-1041", axle_limit: 20_000.0, gross_limit: 80_000.0, tables: tables).to_bytes()
 }
 
-fn verdict(bridge: Table, truck: Truck) -> Str {
-  allowed = bridge.allowed_load(truck.spacing) else return "stop, no rating"
+fn points(pairs: [(F64, F64)]) -> List<Point> {
+  pairs.map(((spacing, capacity)) => Point { spacing, capacity })
+}
 
-  // This way round, a faulty reading of NaN stops the truck.
-  if truck.load <= allowed { "pass" } else { "stop, too heavy" }
+fn describe(verdict: Verdict) -> Text {
+  match verdict {
+    :bad_reading(:no_axles) => "stop, no axles were read"
+    :bad_reading(:wrong_number_of_gaps) => "stop, the gaps don't match the axles"
+    :bad_reading(:faulty_axle(axle)) => "stop, bad reading at axle {axle}"
+    :overweight(rated) => "stop, too heavy: {figures(rated)}"
+    :no_rating(group) => "stop, no rating for {name(group)}"
+    :pass(rated) => "pass, least to spare: {figures(rated)}"
+  }
+}
+
+fn name(group: Group) -> Text {
+  "{group.axles.with_noun("axle", "axles")} from axle {group.first_axle}"
+}
+
+fn figures(rated: RatedGroup) -> Text {
+  "{name(rated.group)}, {rated.weight} lb with {rated.allowed} allowed"
 }
 
 fn main() {
   bytes = publish()
-  Console.print("The table takes {bytes.size} bytes.")
+  Console.print("The set takes {bytes.size} bytes.")
 
-  bridge = Table.from_bytes("B-1041", bytes)
+  bridge = RatingSet.from_bytes("B-1041", bytes)
+  laden = [12_000.0, 16_000.0, 16_000.0, 16_000.0, 16_000.0]
   trucks = [
-    Truck { spacing: 1.2, load: 18.0 },
-    Truck { spacing: 4.8, load: 29.8 },
-    Truck { spacing: 4.8, load: 30.0 },
-    Truck { spacing: 9.7, load: 10.0 },
+    Truck { weights: laden, gaps: [12.0, 4.0, 32.0, 4.0] },
+    Truck { weights: laden, gaps: [12.0, 4.0, 20.0, 4.0] },
+    Truck { weights: laden, gaps: [12.0, 3.0, 32.0, 4.0] },
+    Truck { weights: [30_000.0, 16_000.0, F64.nan()], gaps: [12.0, 4.0] },
   ]
   for truck in trucks {
-    Console.print("{truck.load} t on {truck.spacing} m: {verdict(bridge, truck)}")
+    Console.print("{truck.weights} lb, {truck.gaps} ft apart")
+    Console.print("  {describe(bridge.check(truck.weights, truck.gaps))}")
   }
 }

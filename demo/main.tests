@@ -1,14 +1,18 @@
 import system { FakeLog, FakeStdout }
 
-test "only the trucks within their rating pass" {
+test "only the truck whose groups are all within their ratings passes" {
   var stdout = FakeStdout.new()
   code = with Console = edit stdout, Log = FakeLog.new() { main() }
   expect code == 0
   expect stdout.out.utf8_lossy().lines() == [
-    "The table takes 46 bytes.",
-    "18 t on 1.2 m: pass",
-    "29.8 t on 4.8 m: pass",
-    "30 t on 4.8 m: stop, too heavy",
-    "10 t on 9.7 m: stop, no rating",
+    "The set takes 173 bytes.",
+    "[12000, 16000, 16000, 16000, 16000] lb, [12, 4, 32, 4] ft apart",
+    "  pass, least to spare: 2 axles from axle 1, 32000 lb with 33984 allowed",
+    "[12000, 16000, 16000, 16000, 16000] lb, [12, 4, 20, 4] ft apart",
+    "  stop, too heavy: 4 axles from axle 1, 64000 lb with 60656.355545043945 allowed",
+    "[12000, 16000, 16000, 16000, 16000] lb, [12, 3, 32, 4] ft apart",
+    "  stop, no rating for 2 axles from axle 1",
+    "[30000, 16000, NaN] lb, [12, 4] ft apart",
+    "  stop, bad reading at axle 2",
   ]
 }
