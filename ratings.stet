@@ -4,7 +4,16 @@ pub module
 
 must not panic
 
-part bytes, set, set_bytes, shape, truck, proofs/accuracy, proofs/bytes, proofs/lookup, proofs/shape
+part bytes
+part set
+part set_bytes
+part shape
+part truck
+part proofs/accuracy
+part proofs/bytes
+part proofs/lookup
+part proofs/set
+part proofs/shape
 
 import half { F16 }
 import ./exact {
@@ -136,7 +145,15 @@ pub fn Table.allowed_load(self, spacing: F64) -> F64? {
   if @rows.is_empty() or not (@first_spacing <= spacing <= @last_spacing) { return none }
 
   // Scaling comes last, since interpolating between larger numbers takes a slower division.
-  load = ticks.to_float(@lowest_load(ticks.around(spacing)) * @scale)
+  to_load(@lowest_load(ticks.around(spacing)) * @scale)
+}
+
+fn to_load(amount: Ticks) -> Load {
+  proved require 0 <= amount <= largest_figure_ticks
+
+  claim result.bits() == ticks.to_float(amount).bits() and value(result) == value_of_ticks(amount)
+
+  load = ticks.to_float(amount)
   proof order_is_kept(0.0, load)
   proof order_is_kept(load, 10_000_000.0)
   load
@@ -157,7 +174,7 @@ fn Table.allowed_throughout(self, span: Span) -> Load? {
     load = min(load, @segment_load(at, span))
   }
 
-  ticks.to_float(load * @scale)
+  to_load(load * @scale)
 }
 
 // Returns the lowest load of all the segments that the truck may be on. That's just one, unless

@@ -60,6 +60,12 @@ pub type RatingSet {
 // Packs one bridge's limits and tables. The first table is for 2 axles, the next for 3, and so on.
 pub fn pack_set(id: Str, axle_limit: F64, gross_limit: F64, tables: [List<Point>]) -> RatingSet
     fails SetRejection {
+  claim succeeds == (is_valid_id(id) and is_valid_set(axle_limit, gross_limit, tables))
+  claim if succeeds {
+    result.bridge_id == id and result.is_packed_from(axle_limit, gross_limit, tables)
+  }
+
+  claim if fails SetRejection(reason) { reason.is_true_of(id, axle_limit, gross_limit, tables) }
   claim never panics
   claim terminates
 
@@ -67,12 +73,16 @@ pub fn pack_set(id: Str, axle_limit: F64, gross_limit: F64, tables: [List<Point>
   if limit_fault(gross_limit) is some(fault) { fail :gross_limit(fault) }
   if tables.size > max_tables { fail :too_many_tables }
   for at, points in tables {
+    invariant every done in 0..at { is_valid(tables[done]) }
+
     check_points(points) catch reason {
       fail :faulty_table(TableFault { axles: at + fewest_axles, reason })
     }
   }
 
   bridge_id = BridgeId.of(id) else fail :id_size_out_of_range
+  proof rounding_again_changes_nothing(axle_limit)
+  proof rounding_again_changes_nothing(gross_limit)
   RatingSet {
     bridge_id,
     axle_limit: round_limit(axle_limit),
@@ -90,8 +100,78 @@ fn limit_fault(limit: F64) -> LimitFault? {
 
 // Returns the capacity that a table of one point would store.
 fn round_limit(limit: Load) -> Load {
-  scale: Scale = if limit > largest_half { large_scale } else { 1 }
-  ticks.to_float(ticks.from_half(round_down(limit, scale)) * scale)
+  claim is_stored_limit(result, limit) and identical(result, to_load(limit_in_ticks(limit)))
+
+  proof ticks.round_down_is_nearest(limit, limit_scale(limit))
+  to_load(limit_in_ticks(limit))
+}
+
+fn limit_in_ticks(limit: Load) -> Ticks {
+  claim 0 <= result <= largest_figure_ticks
+
+  proof order_is_kept(0.0, limit)
+  ticks.from_half(round_down(limit, limit_scale(limit))) * limit_scale(limit)
+}
+
+fn limit_scale(limit: Load) -> Scale {
+  if limit > largest_half { large_scale } else { 1 }
 }
 
 fn is_rounded(limit: Load) -> Bool { round_limit(limit).bits() == limit.bits() }
+
+pub spec fn is_valid_limit(limit: F64) -> Bool { 0.0 <= limit <= 10_000_000.0 }
+
+pub spec fn is_valid_set(axle_limit: F64, gross_limit: F64, tables: [List<Point>]) -> Bool {
+  is_valid_limit(axle_limit)
+    and is_valid_limit(gross_limit)
+    and tables.size <= 19
+    and every points in tables { is_valid(points) }
+}
+
+// Whether the fault that's named is real, and nothing that comes before it has any.
+pub spec fn SetRejection.is_true_of(
+  self,
+  id: Str,
+  axle_limit: F64,
+  gross_limit: F64,
+  tables: [List<Point>],
+) -> Bool {
+  are_limits_valid = is_valid_limit(axle_limit) and is_valid_limit(gross_limit)
+  match self {
+    :axle_limit(fault) => fault.is_true_of(axle_limit)
+    :gross_limit(fault) => is_valid_limit(axle_limit) and fault.is_true_of(gross_limit)
+    :too_many_tables => are_limits_valid and tables.size > 19
+    :faulty_table(fault) => are_limits_valid
+      and 0 <= fault.axles - 2 < tables.size <= 19
+      and (every at in 0..fault.axles - 2 { is_valid(tables[at]) })
+      and fault.reason.names_first_fault(tables[fault.axles - 2])
+    :id_size_out_of_range => is_valid_set(axle_limit, gross_limit, tables) and not is_valid_id(id)
+  }
+}
+
+spec fn LimitFault.is_true_of(self, limit: F64) -> Bool {
+  match self {
+    :not_finite => not limit.is_finite()
+    :negative => limit < 0.0
+    :too_large => limit.is_finite() and limit > 10_000_000.0
+  }
+}
+
+// All that a proof needs to know about how a set relates to the engineer's figures.
+pub spec fn RatingSet.is_packed_from(
+  self,
+  axle_limit: F64,
+  gross_limit: F64,
+  tables: [List<Point>],
+) -> Bool {
+  is_stored_limit(@axle_limit, axle_limit)
+    and is_stored_limit(@gross_limit, gross_limit)
+    and @tables.size == tables.size
+    and every at, packed in @tables { packed.is_packed_from(tables[at]) }
+}
+
+// This is what's claimed of a stored capacity, in a table with no other.
+pub spec fn is_stored_limit(stored: F64, limit: F64) -> Bool {
+  0.0 <= stored <= limit <= 10_000_000.0
+    and is_nearest_half_below(stored, limit, if limit <= 65_504.0 { 1 } else { 256 })
+}

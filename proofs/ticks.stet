@@ -41,6 +41,14 @@ pub proof fn round_down_keeps_order(a: InRange, b: InRange) {
   no_half_is_skipped(around(b).low, round_down(a))
 }
 
+pub proof fn half_is_kept(half: F16) {
+  require -largest_half_ticks <= from_half(half) <= largest_half_ticks
+
+  claim from_half(to_half_downward(from_half(half))) == from_half(half)
+
+  no_half_is_skipped(from_half(half), half)
+}
+
 pub proof fn large_figure_stays_large(x: Figure) {
   require x > largest_half
 
