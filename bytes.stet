@@ -69,8 +69,9 @@ pub fn Table.from_bytes(expected_id: Str, bytes: [u8]) -> Table fails Damaged | 
     result.bridge_id == expected_id and result.is_encoded_by(bytes) and is_intact(bytes)
   }
 
-  // Damage is never taken for another bridge's table, and nor is the layout that named no bridge.
-  claim if not is_intact(bytes) or bytes.get(16) is some(0 | 1) { fails Damaged }
+  // Damage is never taken for another bridge's table, and nor is a set, or the layout that named no
+  // bridge.
+  claim if not is_intact(bytes) or bytes.get(16) is some(0 | 1 | 3) { fails Damaged }
 
   // The id is compared last, since it means nothing until the bytes are known to be intact.
   found = decode(bytes)

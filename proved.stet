@@ -2,9 +2,10 @@
 // shape.stet and `allowed_load` have those that hold even for bytes that `pack` had no part in.
 import ./exact { fits_in_half, is_nearest_half_below, order_is_kept, value }
 import ./ratings {
-  OtherBridge, Point, Table, encoding_is_read, is_valid_id, is_nearly_reached, is_permitted,
-  is_valid, lookup_is_close, lookup_is_safe, pack, point_is_reached, scale_of,
-  stored_capacity_is_close, stored_point_is_nearest,
+  Damaged, OtherBridge, Point, RatingSet, Table, is_valid_set, pack_set, set_encoding_is_read,
+  encoding_is_read, is_valid_id, is_nearly_reached, is_permitted, is_valid, lookup_is_close,
+  lookup_is_safe, pack, point_is_reached, scale_of, stored_capacity_is_close,
+  stored_point_is_nearest,
 }
 
 // Every table reads back from its bytes, with no change at all. So what's claimed below of the
@@ -129,4 +130,51 @@ pub fn deliver_and_look_up(id: Str, points: [Point], spacing: F64) -> F64? {
   }
 
   load
+}
+
+// Every set reads back from its bytes too, with no change at all.
+pub proof fn set_reads_back(packed: RatingSet) {
+  claim identical(RatingSet.from_bytes(packed.bridge_id, packed.to_bytes()), packed)
+
+  if packed.to_bytes() returns bytes { set_encoding_is_read(packed, bytes) }
+}
+
+// Returns the set that a unit holds, as `deliver_to` does a table.
+pub fn deliver_set_to(
+  expected_id: Str,
+  bridge_id: Str,
+  axle_limit: F64,
+  gross_limit: F64,
+  tables: [List<Point>],
+) -> RatingSet {
+  spec is_packable = is_valid_id(bridge_id) and is_valid_set(axle_limit, gross_limit, tables)
+
+  claim succeeds == (is_packable and expected_id == bridge_id)
+  claim if expected_id != bridge_id and is_packable {
+    fails OtherBridge(other) and other.id == bridge_id
+  }
+
+  claim if succeeds { result.is_packed_from(axle_limit, gross_limit, tables) }
+
+  // Each table is just what it would be alone, so all that's claimed above holds for it.
+  claim if succeeds {
+    every at, packed in result.tables { identical(packed, pack(bridge_id, tables[at])) }
+  }
+
+  packed = pack_set(bridge_id, axle_limit, gross_limit, tables)
+  proof set_reads_back(packed)
+  RatingSet.from_bytes(expected_id, packed.to_bytes())
+}
+
+// Either kind of bytes, read as the other, is refused as damaged.
+pub fn read_set_as_table(expected_id: Str, packed: RatingSet) -> Table {
+  claim fails Damaged
+
+  Table.from_bytes(expected_id, packed.to_bytes())
+}
+
+pub fn read_table_as_set(expected_id: Str, packed: Table) -> RatingSet {
+  claim fails Damaged
+
+  RatingSet.from_bytes(expected_id, packed.to_bytes())
 }

@@ -65,6 +65,10 @@ pub fn pack_set(id: Str, axle_limit: F64, gross_limit: F64, tables: [List<Point>
     result.bridge_id == id and result.is_packed_from(axle_limit, gross_limit, tables)
   }
 
+  claim if succeeds {
+    every at, packed in result.tables { identical(packed, pack(id, tables[at])) }
+  }
+
   claim if fails SetRejection(reason) { reason.is_true_of(id, axle_limit, gross_limit, tables) }
   claim never panics
   claim terminates

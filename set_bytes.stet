@@ -23,9 +23,12 @@ const section_header_size = 24
 
 // Returns 23 bytes, the id's own, 24 for each table and 4 for each point.
 pub fn RatingSet.to_bytes(self) -> List<u8> {
+  claim @is_encoded_by(result) and is_intact(result)
+  claim result.size == 23 + @bridge_id.size + @tables.sum(packed => 24 + 4 * packed.size())
   claim never panics
   claim terminates
 
+  sections = write_sections(@tables)
   var bytes = List<u8>()
   bytes.put_le64(@axle_limit.bits())
   bytes.put_le64(@gross_limit.bits())
@@ -33,19 +36,40 @@ pub fn RatingSet.to_bytes(self) -> List<u8> {
   bytes.push(u8(@tables.size))
   bytes.push(u8(@bridge_id.size))
   bytes.extend(@bridge_id)
-  for packed in @tables { bytes.extend(packed.to_section()) }
+  bytes.extend(sections)
   bytes.put_le32(crc.crc32(0, bytes))
+  prove bytes[set_header_size + @bridge_id.size..bytes.size - checksum_size] == sections
+  bytes
+}
+
+fn write_sections(tables: [Table]) -> List<u8> {
+  claim are_sections(tables, result)
+
+  var bytes = List<u8>()
+  for at, packed in tables {
+    invariant are_sections(tables[..at], bytes)
+
+    section = packed.to_section()
+    proof section_is_added(tables, at, bytes, section)
+    bytes.extend(section)
+  }
+
   bytes
 }
 
 // Returns a table's part of a set's bytes.
 fn Table.to_section(self) -> List<u8> {
+  claim @is_section(result)
+
   var bytes = List<u8>()
   bytes.put_le64(@first_spacing.bits())
   bytes.put_le64(@last_spacing.bits())
   flags = (if @scale == large_scale { 2 } else { 0 }) + (if @are_spacings_exact { 1 } else { 0 })
   bytes.put_le64(u64(4 * @rows.size + flags))
-  for row in @rows {
+  for at, row in @rows {
+    invariant bytes.size == section_header_size + at * row_size and @has_section_header(bytes)
+    invariant every done in 0..at { is_section_row_at(bytes, done, @rows[done]) }
+
     bytes.put_le16(row.spacing.bits())
     bytes.put_le16(row.capacity.bits())
   }
@@ -58,6 +82,12 @@ pub fn RatingSet.from_bytes(expected_id: Str, bytes: [u8]) -> RatingSet
     fails Damaged | OtherBridge {
   claim never panics
   claim terminates
+  claim if succeeds {
+    result.bridge_id == expected_id and result.is_encoded_by(bytes) and is_intact(bytes)
+  }
+
+  // Damage is never taken for another bridge's set, and nor is any layout of a lone table.
+  claim if not is_intact(bytes) or bytes.get(16) is some(0 | 1 | 2) { fails Damaged }
 
   // The id is compared last, since it means nothing until the bytes are known to be intact.
   found = decode_set(bytes)
@@ -66,6 +96,8 @@ pub fn RatingSet.from_bytes(expected_id: Str, bytes: [u8]) -> RatingSet
 }
 
 fn decode_set(bytes: [u8]) -> RatingSet fails Damaged {
+  claim if succeeds { result.is_encoded_by(bytes) and is_intact(bytes) }
+
   end = bytes.size - checksum_size
   if end < set_header_size or bytes[16] != set_layout { fail Damaged {} }
   if crc.crc32(0, bytes[..end]) != bytes.load_le32(end) { fail Damaged {} }
@@ -91,9 +123,41 @@ fn read_limit(bits: u64) -> Load fails Damaged {
 
 // Reads that many tables, which have to take up all of the bytes.
 fn read_sections(id: BridgeId, count: u8, bytes: [u8]) -> List<Table> fails Damaged {
+  claim if succeeds {
+    result.size == count and are_for(result, id) and are_sections(result, bytes)
+  }
+
+  claim every sent: List<Table> {
+    if sent.size == count and are_for(sent, id) and are_sections(sent, bytes) {
+      succeeds and identical(result, sent)
+    }
+  }
+
   var tables = List<Table>(), start = 0
-  for _ in 0..count {
+  for at in 0..Int(count) {
+    invariant tables.size == at and 0 <= start <= bytes.size and are_for(tables, id)
+    invariant are_sections(tables, bytes[..start])
+    invariant every sent: List<Table> {
+      if sent.size == count and are_for(sent, id) and are_sections(sent, bytes) {
+        identical(tables, sent[..at]) and start == sections_size(sent[..at])
+      }
+    }
+
+    prove every sent: List<Table> {
+      if sent.size == count and are_for(sent, id) and are_sections(sent, bytes) {
+        sent[at].starts(bytes[start..])
+      }
+    } by {
+      section_is_found(sent, at, bytes)
+    }
+
     packed = read_section(id, bytes[start..])
+    proof section_is_added(
+      tables + [packed],
+      at,
+      bytes[..start],
+      bytes[start..][..packed.section_size()],
+    )
     start += packed.section_size()
     tables.push(packed)
   }
@@ -104,6 +168,11 @@ fn read_sections(id: BridgeId, count: u8, bytes: [u8]) -> List<Table> fails Dama
 
 // Reads the table that the bytes start with.
 fn read_section(id: BridgeId, bytes: [u8]) -> Table fails Damaged {
+  claim if succeeds { result.bridge_id == id and result.starts(bytes) }
+  claim every sent: Table {
+    if sent.bridge_id == id and sent.starts(bytes) { succeeds and identical(result, sent) }
+  }
+
   if bytes.size < section_header_size { fail Damaged {} }
   first_spacing = InRange.of(F64.from_bits(bytes.load_le64(0))) else fail Damaged {}
   last_spacing = InRange.of(F64.from_bits(bytes.load_le64(8))) else fail Damaged {}
@@ -121,3 +190,58 @@ fn read_section(id: BridgeId, bytes: [u8]) -> Table fails Damaged {
 }
 
 fn Table.section_size(self) -> Int { section_header_size + @rows.size * row_size }
+
+// Whether the bytes hold this set, in the layout above. This leaves out the checksum's value.
+spec fn RatingSet.is_encoded_by(self, bytes: [u8]) -> Bool {
+  id_end = set_header_size + @bridge_id.size
+  bytes.size >= id_end + checksum_size
+    and bytes.load_le64(0) == @axle_limit.bits()
+    and bytes.load_le64(8) == @gross_limit.bits()
+    and bytes[16] == set_layout
+    and bytes[17] == @tables.size
+    and bytes[18] == @bridge_id.size
+    and bytes[set_header_size..id_end] == @bridge_id.bytes
+    and are_sections(@tables, bytes[id_end..bytes.size - checksum_size])
+}
+
+// Whether the bytes are these tables' sections, end to end, and nothing else.
+spec fn are_sections(tables: [Table], bytes: [u8]) -> Bool {
+  claim if result { bytes.size == sections_size(tables) }
+
+  last = tables.last() else return bytes.size == 0
+  start = bytes.size - last.section_size()
+  start >= 0
+    and last.is_section(bytes[start..])
+    and are_sections(tables[..tables.size - 1], bytes[..start])
+}
+
+spec fn sections_size(tables: [Table]) -> Int { tables.sum(packed => 24 + 4 * packed.rows.size) }
+
+spec fn are_for(tables: [Table], id: Str) -> Bool {
+  every packed in tables { packed.bridge_id == id }
+}
+
+spec fn Table.starts(self, bytes: [u8]) -> Bool {
+  @section_size() <= bytes.size and @is_section(bytes[..@section_size()])
+}
+
+spec fn Table.is_section(self, bytes: [u8]) -> Bool {
+  opaque
+
+  bytes.size == @section_size()
+    and @has_section_header(bytes)
+    and every at, row in @rows { is_section_row_at(bytes, at, row) }
+}
+
+spec fn Table.has_section_header(self, bytes: [u8]) -> Bool {
+  flags = (if @scale == 256 { 2 } else { 0 }) + (if @are_spacings_exact { 1 } else { 0 })
+  bytes.size >= section_header_size
+    and bytes.load_le64(0) == @first_spacing.bits()
+    and bytes.load_le64(8) == @last_spacing.bits()
+    and bytes.load_le64(16) == 4 * @rows.size + flags
+}
+
+// A section's header is one row longer than a lone table's.
+spec fn is_section_row_at(bytes: [u8], index: Int, row: Row) -> Bool {
+  is_row_at(bytes, index + 1, row)
+}
