@@ -14,6 +14,8 @@ spec fn place(x: F64) -> Int { max(Int((x.bits() >> 52) & 0x7ff), 1) - 1 }
 // Returns a number of ticks, each of which is 2^-24, on the same scale as `value`.
 pub spec fn value_of_ticks(ticks: Int) -> Int { ticks * (1 << 1050) }
 
+pub spec fn is_whole_ticks(x: F64) -> Bool { value(x) % value_of_ticks(1) == 0 }
+
 // Whether these are the bits of a 16-bit float that's neither infinite nor a NaN.
 pub spec fn is_finite_half(bits: u16) -> Bool { Int(bits) / 1024 % 32 != 31 }
 

@@ -13,14 +13,16 @@ part proofs/accuracy
 part proofs/bytes
 part proofs/lookup
 part proofs/set
-part proofs/shape
+part proofs/shape, proofs/span
 
 import half { F16 }
 import ./exact {
-  fits_in_half, is_finite_half, is_nearest_half_below, is_over_line, is_under_line, order_is_kept,
-  value, value_of_half, value_of_ticks,
+  fits_in_half, is_finite_half, is_nearest_half_below, is_over_line, is_under_line, is_whole_ticks,
+  order_is_kept, value, value_of_half, value_of_ticks,
 }
-import ./segment { Knot, load_is_close, load_is_safe, safe_load, scaling_keeps_side }
+import ./segment {
+  Knot, load_is_close, load_is_safe, safe_load, wider_is_lower, scaling_keeps_side,
+}
 import ./ticks {
   InRange, Scale, Span, Ticks, large_scale, largest_figure, largest_figure_ticks, largest_half,
   largest_half_ticks, round_down, round_down_keeps_order,
@@ -140,7 +142,7 @@ pub fn Table.allowed_load(self, spacing: F64) -> F64? {
   claim never panics
   claim terminates
   claim (result is not none) == (@rows.size > 0 and @first_spacing <= spacing <= @last_spacing)
-  claim if result is some(load) { 0.0 <= load <= 10_000_000.0 }
+  claim if result is some(load) { 0.0 <= load <= 10_000_000.0 and is_whole_ticks(load) }
 
   if @rows.is_empty() or not (@first_spacing <= spacing <= @last_spacing) { return none }
 
@@ -162,19 +164,77 @@ fn to_load(amount: Ticks) -> Load {
 // Returns the lowest load that `allowed_load` gives anywhere in a span of spacings, or none if any
 // of them is outside the table. Trying just the span's ends would miss a dip between them.
 fn Table.allowed_throughout(self, span: Span) -> Load? {
-  require span.low <= span.high
+  proved require span.low <= span.high
+
+  claim never panics
+  claim terminates
+  claim (result is not none) == @covers(span)
+  claim if result is some(load) { is_whole_ticks(load) and @is_lowest_in(load, span) }
 
   (shortest, longest) = (ticks.to_float(span.low), ticks.to_float(span.high))
+  proof order_is_kept(shortest, @first_spacing)
+  proof order_is_kept(@last_spacing, longest)
   if @rows.is_empty() or shortest < @first_spacing or longest > @last_spacing { return none }
+
+  load = to_load(@lowest_load_throughout(span) * @scale)
+  proof span_load_is_lowest(self, span, load)
+  load
+}
+
+fn Table.lowest_load_throughout(self, span: Span) -> Ticks {
+  require @rows.size > 0, span.low <= span.high
+
+  claim 0 <= result * @scale <= largest_figure_ticks
+  claim any at in 0..@rows.size { @touches(at, span) and result == @segment_load(at, span) }
+  claim every at in 0..@rows.size {
+    if @touches(at, span) { result <= @segment_load(at, span) }
+  }
 
   // `lowest_load` stops at the last segment that the shortest spacing may be on.
   var load = @lowest_load(span)
+  proof touched_segments_are_tried(self, span)
   for at in @last_segment(span) + 1..@rows.size {
+    invariant any seen in 0..@rows.size {
+      @touches(seen, span) and load == @segment_load(seen, span)
+    }
+
+    invariant every seen in 0..at {
+      if @touches(seen, span) { load <= @segment_load(seen, span) }
+    }
+
+    prove every later in at..@rows.size { @knot(at).spacing.low <= @knot(later).spacing.low } by {
+      rows_increase(self, at, later)
+    }
+
     if @knot(at).spacing.low > span.high { break }
+    proof rows_increase(self, @last_segment(span) + 1, min(at + 1, @rows.size - 1))
+    prove @touches(at, span)
     load = min(load, @segment_load(at, span))
   }
 
-  to_load(load * @scale)
+  load
+}
+
+// Whether some spacing in the span may be on the segment that starts at the point `at`.
+spec fn Table.touches(self, at: Size, span: Span) -> Bool {
+  require at < @rows.size
+
+  (at == 0 or @knot(at).spacing.low <= span.high)
+    and (at == @rows.size - 1 or span.low < @knot(at + 1).spacing.high)
+}
+
+spec fn Table.covers(self, span: Span) -> Bool {
+  @rows.size > 0
+    and value(@first_spacing) <= value_of_ticks(span.low)
+    and value_of_ticks(span.high) <= value(@last_spacing)
+}
+
+spec fn Table.is_lowest_in(self, load: F64, span: Span) -> Bool {
+  opaque
+
+  (any x: InRange { span.encloses(x) and @allowed_load(x) == load }) and every x: InRange {
+    if span.encloses(x) { @allowed_load(x) is some(other) and load <= other }
+  }
 }
 
 // Returns the lowest load of all the segments that the truck may be on. That's just one, unless

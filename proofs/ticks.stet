@@ -61,3 +61,9 @@ pub proof fn large_figure_stays_large(x: Figure) {
 pub proof fn step_is_small(half: F16) {
   claim step(half) == 1 or 1024 * step(half) <= from_half(half).abs()
 }
+
+pub proof fn steps_keep_order(a: F16, b: F16) {
+  require from_half(a) <= from_half(b)
+
+  claim from_half(a) + step(a) <= from_half(b) + step(b)
+}
