@@ -16,6 +16,16 @@ pub spec fn value_of_ticks(ticks: Int) -> Int { ticks * (1 << 1050) }
 
 pub spec fn is_whole_ticks(x: F64) -> Bool { value(x) % value_of_ticks(1) == 0 }
 
+// Returns the exact sum of some readings, on the same scale as `value`.
+pub spec fn total(readings: [F64]) -> Int { readings.sum(x => value(x)) }
+
+// Returns how far off their sum may be taken: not at all if there's one reading or they're all
+// whole numbers, and otherwise 0.00001.
+pub spec fn leeway(readings: [F64]) -> Int {
+  is_exact = readings.size == 1 or every x in readings { value(x) % (1 << 1074) == 0 }
+  if is_exact { 0 } else { (1 << 1074) / 100_000 }
+}
+
 // Whether these are the bits of a 16-bit float that's neither infinite nor a NaN.
 pub spec fn is_finite_half(bits: u16) -> Bool { Int(bits) / 1024 % 32 != 31 }
 

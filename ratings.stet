@@ -4,21 +4,19 @@ pub module
 
 must not panic
 
-part bytes
-part set
-part set_bytes
-part shape
-part truck
+part bytes, set, set_bytes, shape, truck, truck_rules
 part proofs/accuracy
 part proofs/bytes
 part proofs/lookup
 part proofs/set
-part proofs/shape, proofs/span
+part proofs/shape
+part proofs/span
+part proofs/truck
 
 import half { F16 }
 import ./exact {
   fits_in_half, is_finite_half, is_nearest_half_below, is_over_line, is_under_line, is_whole_ticks,
-  order_is_kept, value, value_of_half, value_of_ticks,
+  leeway, total, order_is_kept, value, value_of_half, value_of_ticks,
 }
 import ./segment {
   Knot, load_is_close, load_is_safe, safe_load, wider_is_lower, scaling_keeps_side,

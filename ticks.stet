@@ -5,7 +5,8 @@ part proofs/ticks
 
 import half { F16 }
 import ./exact {
-  is_finite_half, is_nearest_half_below, order_is_kept, value, value_of_half, value_of_ticks,
+  is_finite_half, is_nearest_half_below, leeway, order_is_kept, total, value, value_of_half,
+  value_of_ticks,
 }
 
 pub const largest_half = 65_504.0
@@ -80,10 +81,23 @@ proof fn shift_rounds_down(digits: Int, place: Int) {
 // Returns bounds on the exact sum of some readings. They're equal if every reading is a whole
 // number of ticks, and otherwise at most a tick apart for each reading.
 pub fn add_up(readings: [F64]) -> Span {
-  require readings.size <= 20, every x in readings { 0.0 <= x <= largest_figure }
+  proved require 2 <= readings.size <= 20, every x in readings { 0.0 <= x <= largest_figure }
 
+  claim never panics
+  claim terminates
+  claim 0 <= result.low <= result.high <= 20 * largest_figure_ticks
+  claim value_of_ticks(result.low) <= total(readings) <= value_of_ticks(result.high)
+  claim value_of_ticks(result.high - result.low) <= leeway(readings)
+
+  spec are_whole = every x in readings { value(x) % (1 << 1074) == 0 }
   var low = 0, high = 0
-  for x in readings {
+  for at, x in readings {
+    invariant 0 <= low <= high <= at * largest_figure_ticks
+    invariant value_of_ticks(low) <= total(readings[..at]) <= value_of_ticks(high)
+    invariant high - low <= if are_whole { 0 } else { at }
+
+    proof order_is_kept(0.0, x)
+    proof order_is_kept(x, largest_figure)
     span = around(x)
     low += span.low
     high += span.high

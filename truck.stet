@@ -27,52 +27,87 @@ pub fn RatingSet.check(self, weights: [F64], gaps: [F64]) -> Verdict {
   claim never frees
   claim never panics
   claim terminates
+  claim if is_well_read(weights, gaps) {
+    @is_verdict(result, weights, gaps)
+  } else {
+    result is :bad_reading(fault) and fault.is_true_of(weights, gaps)
+  }
 
   if bad_reading(weights, gaps) is some(fault) { return :bad_reading(fault) }
 
-  var worst = @rate_axle(weights, 0)
+  var worst = @rate(weights, gaps, Group { first_axle: 0, axles: 1 }) else never
   var unrated: Group? = none
   for first_axle in 0..weights.size {
+    invariant @is_judged_up_to(Group { first_axle, axles: 1 }, worst, unrated, weights, gaps)
+
     // The first group that has no table stands for all the longer ones, so the time is linear.
     most_axles = min(weights.size - first_axle, @tables.size + fewest_axles)
-    for axles in 1..=most_axles {
+    for axles in 1..most_axles + 1 {
+      invariant @is_judged_up_to(Group { first_axle, axles }, worst, unrated, weights, gaps)
+
       group = Group { first_axle, axles }
+      proof group_is_judged(self, group, worst, unrated, weights, gaps)
       match @rate(weights, gaps, group) {
         some(rated) => if rated.is_further_over(worst) { worst = rated }
         none => if unrated is none { unrated = group }
       }
     }
+
+    proof longer_groups_are_judged(
+      self,
+      Group { first_axle, axles: most_axles + 1 },
+      worst,
+      unrated,
+      weights,
+      gaps,
+    )
   }
 
+  proof overload_has_sign(worst)
   if worst.weight > worst.allowed { return :overweight(worst) }
   if unrated is some(group) { :no_rating(group) } else { :pass(worst) }
 }
 
 fn bad_reading(weights: [F64], gaps: [F64]) -> BadReading? {
+  claim (result is none) == is_well_read(weights, gaps)
+  claim if result is some(fault) { fault.is_true_of(weights, gaps) }
+
   if weights.is_empty() { return :no_axles }
   if gaps.size != weights.size - 1 { return :wrong_number_of_gaps }
   for axle, weight in weights {
+    invariant every earlier in 0..axle { not is_faulty(earlier, weights, gaps) }
+
     if not (0.0 <= weight <= largest_figure) { return :faulty_axle(axle) }
     if axle > 0 and not (0.0 < gaps[axle - 1] <= largest_half) { return :faulty_axle(axle) }
   }
 
+  prove every at in 0..gaps.size { not is_faulty(at + 1, weights, gaps) }
   none
 }
 
 // Returns a group's weight and allowed load, or none if it has no rating.
 fn RatingSet.rate(self, weights: [F64], gaps: [F64], group: Group) -> RatedGroup? {
+  proved require is_well_read(weights, gaps), group.is_on(weights)
+
+  claim never panics
+  claim terminates
+  claim if group.axles == 1 { result is not none }
+  claim if group.axles >= @tables.size + fewest_axles { result is none }
+  claim if result is some(rated) { rated.group == group and @can_rank(rated) }
+
   (start, end) = (group.first_axle, group.first_axle + group.axles)
-  if group.axles == 1 { return @rate_axle(weights, start) }
+  if group.axles == 1 {
+    proof limits_are_whole_ticks(self)
+    return RatedGroup { group, weight: weights[start], allowed: @capped(@axle_limit) }
+  }
 
   packed = try @tables.get(group.axles - fewest_axles)
   rating = try packed.allowed_for(gaps[start..end - 1])
   weight = ticks.to_float(ticks.add_up(weights[start..end]).high)
+  proof order_is_kept(0.0, weight)
+  proof order_is_kept(weight, 20.0 * largest_figure)
+  proof limits_are_whole_ticks(self)
   RatedGroup { group, weight, allowed: @capped(rating) }
-}
-
-fn RatingSet.rate_axle(self, weights: [F64], axle: Size) -> RatedGroup {
-  group = Group { first_axle: axle, axles: 1 }
-  RatedGroup { group, weight: weights[axle], allowed: @capped(@axle_limit) }
 }
 
 fn RatingSet.capped(self, rating: Load) -> Load {
@@ -81,6 +116,12 @@ fn RatingSet.capped(self, rating: Load) -> Load {
 
 // Returns the load that's allowed at the sum of some gaps. A single gap needs no rounding.
 fn Table.allowed_for(self, gaps: [F64]) -> Load? {
+  proved require 1 <= gaps.size <= 20, every gap in gaps { 0.0 < gap <= largest_half }
+
+  claim never panics
+  claim terminates
+  claim if result is some(load) { is_whole_ticks(load) }
+
   if gaps.size > 1 { return @allowed_throughout(ticks.add_up(gaps)) }
   try @allowed_load(gaps[0])
 }

@@ -1,0 +1,155 @@
+// Why a check names the right group: it goes through them in order, and ranks them exactly.
+part of ratings
+
+// What a check knows, once it has been through all the groups that precede `next`.
+spec fn RatingSet.is_judged_up_to(
+  self,
+  next: Group,
+  worst: RatedGroup,
+  unrated: Group?,
+  weights: [F64],
+  gaps: [F64],
+) -> Bool {
+  opaque
+
+  require is_well_read(weights, gaps)
+
+  worst.group.is_on(weights)
+    and @can_rank(worst)
+    and not next.precedes(worst.group)
+    and identical(@rate(weights, gaps, worst.group), some(worst))
+    and (if unrated is some(first) { @is_first_unrated(first, weights, gaps) })
+    and every group: Group {
+      if group.is_on(weights) and group.precedes(next) {
+        match @rate(weights, gaps, group) {
+          some(rated) => worst.outranks(rated)
+          none => unrated is not none
+        }
+      }
+    }
+}
+
+proof fn group_is_judged(
+  set: RatingSet,
+  group: Group,
+  worst: RatedGroup,
+  unrated: Group?,
+  weights: [F64],
+  gaps: [F64],
+) {
+  require is_well_read(weights, gaps), group.is_on(weights)
+  require set.is_judged_up_to(group, worst, unrated, weights, gaps)
+
+  spec next = Group { ..group, axles: group.axles + 1 }
+  claim match set.rate(weights, gaps, group) {
+    some(rated) => if rated.is_further_over(worst) {
+      set.is_judged_up_to(next, rated, unrated, weights, gaps)
+    } else {
+      set.is_judged_up_to(next, worst, unrated, weights, gaps)
+    }
+    none => set.is_judged_up_to(next, worst, unrated else group, weights, gaps)
+  }
+
+  prove every other: Group {
+    if other.precedes(next) { other.precedes(group) or other == group }
+  }
+
+  if set.rate(weights, gaps, group) is some(rated) {
+    ranking_is_exact(set, rated, worst)
+    if rated.is_further_over(worst) {
+      prove set.is_judged_up_to(next, rated, unrated, weights, gaps)
+    } else {
+      prove set.is_judged_up_to(next, worst, unrated, weights, gaps)
+    }
+  } else {
+    prove set.is_first_unrated(unrated else group, weights, gaps)
+    prove set.is_judged_up_to(next, worst, unrated else group, weights, gaps)
+  }
+}
+
+// A check can go on to the next axle at the truck's end, or after a group that has no table.
+proof fn longer_groups_are_judged(
+  set: RatingSet,
+  next: Group,
+  worst: RatedGroup,
+  unrated: Group?,
+  weights: [F64],
+  gaps: [F64],
+) {
+  require is_well_read(weights, gaps), next.first_axle < weights.size
+  require next.axles == min(weights.size - next.first_axle, set.tables.size + fewest_axles) + 1
+  require set.is_judged_up_to(next, worst, unrated, weights, gaps)
+
+  claim set.is_judged_up_to(
+    Group { first_axle: next.first_axle + 1, axles: 1 },
+    worst,
+    unrated,
+    weights,
+    gaps,
+  )
+
+  if next.is_on(weights) {
+    prove set.rate(weights, gaps, Group { ..next, axles: next.axles - 1 }) is none
+    prove unrated is not none
+  }
+}
+
+// What `excess` relies on.
+spec fn RatingSet.can_rank(self, rated: RatedGroup) -> Bool {
+  opaque
+
+  is_whole_ticks(rated.allowed)
+    and (is_whole_ticks(rated.weight) or identical(rated.allowed, @capped(@axle_limit)))
+}
+
+proof fn ranking_is_exact(set: RatingSet, a: RatedGroup, b: RatedGroup) {
+  require set.can_rank(a), set.can_rank(b)
+
+  claim a.is_further_over(b) == (a.overload() > b.overload())
+
+  order_is_kept(a.allowed, b.allowed)
+  order_is_kept(b.weight, a.weight)
+  excess_is_close(a)
+  excess_is_close(b)
+}
+
+proof fn excess_is_close(rated: RatedGroup) {
+  require is_whole_ticks(rated.allowed)
+
+  spec (excess, twice) = (rated.excess(), 2 * rated.overload())
+  claim if is_whole_ticks(rated.weight) {
+    excess % 2 == 0 and value_of_ticks(excess) == twice
+  } else {
+    excess % 2 != 0 and value_of_ticks(excess - 1) < twice < value_of_ticks(excess + 1)
+  }
+
+  (weight, allowed) = (ticks.around(rated.weight), ticks.around(rated.allowed))
+  whole_ticks_are_exact(value(rated.allowed), allowed)
+  whole_ticks_are_exact(value(rated.weight), weight)
+  prove rated.overload() == value(rated.weight) - value_of_ticks(allowed.low)
+  prove excess == weight.low + weight.high - 2 * allowed.low
+}
+
+proof fn whole_ticks_are_exact(x: Int, span: Span) {
+  require value_of_ticks(span.low) <= x < value_of_ticks(span.low + 1)
+  require value_of_ticks(span.high - 1) < x <= value_of_ticks(span.high)
+
+  claim if x % value_of_ticks(1) == 0 {
+    span.high == span.low and x == value_of_ticks(span.low)
+  } else {
+    span.high == span.low + 1 and x > value_of_ticks(span.low)
+  }
+}
+
+proof fn overload_has_sign(rated: RatedGroup) {
+  claim (rated.weight > rated.allowed) == (rated.overload() > 0)
+
+  order_is_kept(rated.allowed, rated.weight)
+}
+
+proof fn limits_are_whole_ticks(set: RatingSet) {
+  claim is_whole_ticks(set.axle_limit) and is_whole_ticks(set.gross_limit)
+
+  prove value(set.axle_limit) == value_of_ticks(limit_in_ticks(set.axle_limit))
+  prove value(set.gross_limit) == value_of_ticks(limit_in_ticks(set.gross_limit))
+}
