@@ -2,9 +2,10 @@
 // shape.stet and `allowed_load` have those that hold even for bytes that `pack` had no part in.
 import ./exact { fits_in_half, is_nearest_half_below, order_is_kept, value }
 import ./ratings {
-  Damaged, OtherBridge, Point, RatingSet, Table, is_valid_set, pack_set, set_encoding_is_read,
-  encoding_is_read, is_valid_id, is_nearly_reached, is_permitted, is_valid, lookup_is_close,
-  lookup_is_safe, pack, point_is_reached, scale_of, stored_capacity_is_close,
+  Damaged, Group, OtherBridge, Point, RatingSet, Table, Verdict, clear_truck_passes,
+  encoding_is_read, is_legal, is_nearly_reached, is_permitted, is_valid, is_valid_id, is_valid_set,
+  is_well_read, lookup_is_close, lookup_is_safe, pack, pack_set, passed_group_is_legal,
+  point_is_reached, scale_of, set_encoding_is_read, stored_capacity_is_close,
   stored_point_is_nearest,
 }
 
@@ -177,4 +178,40 @@ pub fn read_table_as_set(expected_id: Str, packed: Table) -> RatingSet {
   claim fails Damaged
 
   RatingSet.from_bytes(expected_id, packed.to_bytes())
+}
+
+pub fn deliver_and_check(
+  id: Str,
+  axle_limit: F64,
+  gross_limit: F64,
+  tables: [List<Point>],
+  weights: [F64],
+  gaps: [F64],
+) -> (RatingSet, Verdict) {
+  claim succeeds == (is_valid_id(id) and is_valid_set(axle_limit, gross_limit, tables))
+
+  // A truck never passes if any group is unrated, or above the engineer's line or limits.
+  claim if succeeds and result.1 is :pass(_) {
+    is_well_read(weights, gaps) and every group: Group {
+      if group.is_on(weights) {
+        is_legal(group.weights_in(weights), group.gaps_in(gaps), axle_limit, gross_limit, tables)
+      }
+    }
+  }
+
+  // A truck whose groups are all rated and within their allowed loads passes.
+  claim if succeeds and result.0.clears(weights, gaps) { result.1 is :pass(_) }
+
+  bridge = deliver_set_to(id, id, axle_limit, gross_limit, tables)
+  verdict = bridge.check(weights, gaps)
+  prove every group: Group {
+    if verdict is :pass(_) and is_well_read(weights, gaps) and group.is_on(weights) {
+      is_legal(group.weights_in(weights), group.gaps_in(gaps), axle_limit, gross_limit, tables)
+    }
+  } by {
+    passed_group_is_legal(bridge, axle_limit, gross_limit, tables, weights, gaps, group)
+  }
+
+  proof clear_truck_passes(bridge, weights, gaps)
+  (bridge, verdict)
 }

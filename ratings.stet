@@ -7,6 +7,7 @@ must not panic
 part bytes, set, set_bytes, shape, truck, truck_rules
 part proofs/accuracy
 part proofs/bytes
+part proofs/groups
 part proofs/lookup
 part proofs/set
 part proofs/shape
@@ -16,10 +17,10 @@ part proofs/truck
 import half { F16 }
 import ./exact {
   fits_in_half, is_finite_half, is_nearest_half_below, is_over_line, is_under_line, is_whole_ticks,
-  leeway, total, order_is_kept, value, value_of_half, value_of_ticks,
+  leeway, order_is_kept, total, value, value_of_half, value_of_ticks,
 }
 import ./segment {
-  Knot, load_is_close, load_is_safe, safe_load, wider_is_lower, scaling_keeps_side,
+  Knot, load_is_close, load_is_safe, safe_load, scaling_keeps_side, wider_is_lower,
 }
 import ./ticks {
   InRange, Scale, Span, Ticks, large_scale, largest_figure, largest_figure_ticks, largest_half,

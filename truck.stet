@@ -46,8 +46,9 @@ pub fn RatingSet.check(self, weights: [F64], gaps: [F64]) -> Verdict {
       invariant @is_judged_up_to(Group { first_axle, axles }, worst, unrated, weights, gaps)
 
       group = Group { first_axle, axles }
+      found = @rate(weights, gaps, group)
       proof group_is_judged(self, group, worst, unrated, weights, gaps)
-      match @rate(weights, gaps, group) {
+      match found {
         some(rated) => if rated.is_further_over(worst) { worst = rated }
         none => if unrated is none { unrated = group }
       }

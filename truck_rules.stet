@@ -27,6 +27,111 @@ spec fn is_faulty(axle: Int, weights: [F64], gaps: [F64]) -> Bool {
     or (axle > 0 and not (0.0 < gaps[axle - 1] <= 65_504.0))
 }
 
+// Whether a truck's readings are good, and each of its groups is clear.
+pub spec fn RatingSet.clears(self, weights: [F64], gaps: [F64]) -> Bool {
+  is_well_read(weights, gaps) and every group: Group {
+    if group.is_on(weights) { @is_clear(group.weights_in(weights), group.gaps_in(gaps)) }
+  }
+}
+
+// The next three are about one group, and are given just its weights and the gaps within it.
+
+// Whether the engineer's own figures rate a group and allow its weight, going by exact sums.
+pub spec fn is_legal(
+  weights: [F64],
+  gaps: [F64],
+  axle_limit: F64,
+  gross_limit: F64,
+  tables: [List<Point>],
+) -> Bool {
+  weight = total(weights)
+  weight <= value(gross_limit)
+    and if weights.size == 1 {
+      weight <= value(axle_limit)
+    } else {
+      0 <= weights.size - 2 < tables.size
+        and is_within_table(weight, tables[weights.size - 2], total(gaps))
+    }
+}
+
+// Whether a group is rated and within its allowed load, wherever its sums may be taken to be.
+pub spec fn RatingSet.is_clear(self, weights: [F64], gaps: [F64]) -> Bool {
+  opaque
+
+  weight = total(weights) + leeway(weights)
+  weight <= value(@gross_limit)
+    and if weights.size == 1 {
+      weight <= value(@axle_limit)
+    } else {
+      0 <= weights.size - 2 < @tables.size and every spacing: F64 {
+        if may_be_sum(spacing, gaps) {
+          @tables[weights.size - 2].allowed_load(spacing) is some(load) and weight <= value(load)
+        }
+      }
+    }
+}
+
+// Whether a group's weight and allowed load, or its lack of a rating, are what the set gives at
+// sums that are no further off than they may be.
+spec fn RatingSet.is_fair(self, found: RatedGroup?, weights: [F64], gaps: [F64]) -> Bool {
+  opaque
+
+  index = weights.size - 2
+  rated = found
+    else return index >= @tables.size
+      or (index >= 0 and any spacing: F64 {
+        may_be_sum(spacing, gaps) and @tables[index].allowed_load(spacing) is none
+      })
+
+  total(weights) <= value(rated.weight) <= total(weights) + leeway(weights)
+    and if weights.size == 1 {
+      value(rated.allowed) == min(value(@axle_limit), value(@gross_limit))
+    } else {
+      0 <= index < @tables.size and any spacing: F64 {
+        may_be_sum(spacing, gaps)
+          and @tables[index].allowed_load(spacing) is some(load)
+          and value(rated.allowed) == min(value(load), value(@gross_limit))
+      }
+    }
+}
+
+spec fn may_be_sum(x: F64, readings: [F64]) -> Bool {
+  (value(x) - total(readings)).abs() <= leeway(readings)
+}
+
+// Whether a spacing is inside the engineer's table, and a load is on or under their line there.
+// Both are on the same scale as `value`.
+spec fn is_within_table(load: Int, points: [Point], spacing: Int) -> Bool {
+  opaque
+
+  points.size > 0
+    and value(points[0].spacing) <= spacing <= value(points[points.size - 1].spacing)
+    and every at in 0..points.size { is_within_segment(load, points, at, spacing) }
+}
+
+spec fn is_within_segment(load: Int, points: [Point], at: Int, spacing: Int) -> Bool {
+  require 0 <= at < points.size
+
+  (left, right) = (points[at], points[min(at + 1, points.size - 1)])
+  (behind, ahead) = (spacing - value(left.spacing), value(right.spacing) - spacing)
+  (if behind == 0 { load <= value(left.capacity) })
+    and if behind > 0 and ahead > 0 {
+      is_under_line(load, value(left.capacity), value(right.capacity), behind, ahead)
+    }
+}
+
+pub spec fn Group.weights_in(self, weights: [F64]) -> [F64] {
+  require @is_on(weights)
+
+  weights[@first_axle..@first_axle + @axles]
+}
+
+pub spec fn Group.gaps_in(self, gaps: [F64]) -> [F64] {
+  require @axles >= 1, @first_axle + @axles - 1 <= gaps.size
+
+  gaps[@first_axle..@first_axle + @axles - 1]
+}
+
 pub spec fn Group.is_on(self, weights: [F64]) -> Bool {
   @axles >= 1 and @first_axle + @axles <= weights.size
 }
@@ -71,9 +176,12 @@ spec fn RatingSet.is_worst(self, named: RatedGroup, weights: [F64], gaps: [F64])
 spec fn RatingSet.is_first_unrated(self, named: Group, weights: [F64], gaps: [F64]) -> Bool {
   require is_well_read(weights, gaps)
 
-  named.is_on(weights) and @rate(weights, gaps, named) is none and every group: Group {
-    if group.is_on(weights) and group.precedes(named) { @rate(weights, gaps, group) is not none }
-  }
+  named.is_on(weights)
+    and @rate(weights, gaps, named) returns _
+    and @rate(weights, gaps, named) is none
+    and every group: Group {
+      if group.is_on(weights) and group.precedes(named) { @rate(weights, gaps, group) is not none }
+    }
 }
 
 spec fn RatedGroup.outranks(self, other: RatedGroup) -> Bool {

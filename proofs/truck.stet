@@ -37,7 +37,9 @@ proof fn group_is_judged(
   weights: [F64],
   gaps: [F64],
 ) {
-  require is_well_read(weights, gaps), group.is_on(weights)
+  require is_well_read(weights, gaps),
+    group.is_on(weights),
+    set.rate(weights, gaps, group) returns _
   require set.is_judged_up_to(group, worst, unrated, weights, gaps)
 
   spec next = Group { ..group, axles: group.axles + 1 }
