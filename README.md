@@ -1,5 +1,5 @@
 # ratings
-Packs a bridge's rating table (allowed load against axle spacing) into 16-bit floats for roadside weigh units, and looks up loads in it. Every error falls on the safe side, so a unit never permits more than the engineer did.
+Packs a bridge's rating table (allowed load against axle spacing) into 16-bit floats for roadside weigh units, and looks up loads in it. With a table for each number of axles, it [checks whole trucks](#checking-a-whole-truck). Every error falls on the safe side, so a unit never permits more than the engineer did.
 
 Add it with `stet add PATH_TO_THIS_FOLDER bridge/ratings`.
 
@@ -32,7 +32,55 @@ fn main() {
 
 Bytes in the older layout, which named no bridge, are refused as `Damaged`. Pack those tables again.
 
-demo/main.stet checks a few trucks against a bridge. bench/main.stet times lookups, which take about 60 ns in a table of 8 to 32 points.
+demo/main.stet checks a few whole trucks against a bridge. bench/main.stet times lookups, which take about 60 ns in a table of 8 to 32 points, and checks, which take 1 to 2 µs for five axles.
+
+## Checking a whole truck
+A truck can be legal on its whole wheelbase and still overload a bridge with one group of axles. A *rating set* has a single-axle limit, a gross limit and up to 19 tables: the first for 2 axles, the next for 3, and so on. A check tries every run of neighboring axles.
+
+**Each table has to reach the longest spacing that you expect, since nothing is extrapolated.** The table for 2 axles covers the long gap under a trailer too, and not just tandems. A truck with any group outside its table never passes, however light it is. Nor does one with more axles than the last table is for.
+
+```stet
+import bridge/ratings { Point, RatingSet }
+
+fn main() {
+  // In the office:
+  two_axles = [Point { spacing: 1.0, capacity: 18.0 }, Point { spacing: 12.0, capacity: 29.0 }]
+  three_axles = [Point { spacing: 2.0, capacity: 24.0 }, Point { spacing: 14.0, capacity: 36.0 }]
+  bytes = ratings.pack_set("B-1041", 11.5, 44.0, [two_axles, three_axles]).to_bytes()
+
+  // On the unit, with the axles' weights from front to back, and the gaps between them:
+  bridge = RatingSet.from_bytes("B-1041", bytes)
+  match bridge.check([7.0, 10.0, 10.0], [4.5, 1.5]) {
+    :pass(_) => Console.print("pass")
+    :overweight(over) => Console.print("{over.weight} t, {over.allowed} allowed")  // 20 t, 18.5
+    :no_rating(group) => Console.print("no rating from axle {group.first_axle}")
+    :bad_reading(_) => Console.print("weigh it again")
+  }
+}
+```
+
+| Call | What it does |
+|-|-|
+| `pack_set(id, axle_limit, gross_limit, tables)` | Returns a `RatingSet`. Each table is checked and stored as it would be alone, and each limit like the capacity of a one-point table. Or fails with a `SetRejection` that names the first fault: the axle limit, the gross limit, too many tables, a table (by its number of axles and its point), or the id. |
+| `check(weights, gaps)` | Returns a `Verdict`. |
+| `to_bytes()` | Returns 23 bytes, the id's own, 24 for each table and 4 for each point. set_bytes.stet has the layout. |
+| `RatingSet.from_bytes(expected_id, bytes)` | Reads them back, or fails as `Table.from_bytes` does. Either kind of bytes, read as the other, is `Damaged`. |
+| `bridge_id`, `axle_limit`, `gross_limit`, `tables` | Show what's stored. |
+
+One axle's rating is the axle limit. A larger group's is what the table for its number of axles gives at the sum of its gaps. Its allowed load is the lower of its rating and the gross limit. The verdict is the first of these that applies:
+
+| Verdict | When | What it names |
+|-|-|-|
+| `:bad_reading` | There are no axles, or the wrong number of gaps. Or a weight isn't from 0 to 10,000,000, or a gap isn't above 0 and at most 65,504. | `:no_axles`, `:wrong_number_of_gaps`, or the first `:faulty_axle`. A gap belongs to the axle behind it. |
+| `:overweight` | A rated group weighs more than its allowed load. | The `group` that's furthest over, with its `weight` and what's `allowed`. |
+| `:no_rating` | A group has no table, or is outside it. | That group. |
+| `:pass` | Otherwise. | The `group` with the least to spare, with its `weight` and what's `allowed`. |
+
+A `Group` is its `first_axle`, counting from 0, and its number of `axles`. Among equals, the frontmost is named, and then the one with the fewest axles.
+
+A single reading, or a sum of whole numbers, is used exactly. Any other sum may be taken as up to 0.00001 off, on the safe side. So weights of 8.9 and 9.1 are over a limit of 18, and gaps of 1.2 and 1.2 get no rating from a table that starts at 2.4. Give each table a little room at both ends.
+
+A truck may have any number of axles. At most 21 groups are tried for each, so the time grows in proportion: about 5 µs an axle, with all 19 tables.
 
 ## Units and accuracy
 Use the engineer's own units, such as tonnes, pounds or kilograms. Loads and stored points come back in them. A capacity above 10,000,000 is rejected, and so is a spacing beyond ±65,504, the largest 16-bit float.
@@ -60,15 +108,27 @@ These hold for every table, even one from bytes that `pack` had no part in. shap
 
 Also, a rejection names the first faulty point and a fault that it has, or else a faulty id. A unit accepts no bytes but those that carry the id it expects. Bytes with a wrong checksum, or in the older layout, are refused as damaged. And `pack`, `to_bytes`, `Table.from_bytes` and `allowed_load` never panic and always end, unless memory runs out.
 
-**Where the proofs stop.** They compare a unit's loads with the engineer's only if it's given the bytes that `to_bytes` wrote. Deliberate forgery isn't caught: any sound table with the expected id and a matching checksum is accepted. The proofs also take as given the definitions in exact.stet of what a float's bits are worth, and the claims of Stet's standard library.
+These hold for rating sets. proved.stet, `pack_set` and `check` state them, in terms that set.stet and truck_rules.stet define. `rating_is_fair` states the one about each group's figures.
+- A set is accepted in the office exactly when its id and tables would be, it has at most 19 tables, and both limits are from 0 to 10,000,000. A rejection names the first fault. Each table is identical to what `pack` would return, and each limit is rounded down as a lone capacity is.
+- A unit always accepts its own bridge's set, unchanged, and refuses another bridge's, giving that id. It accepts no bytes but a whole set's, with the right checksum and the id that it expects. Either kind of bytes, read as the other, is refused as damaged. A set's bytes have the size given above.
+- A truck never passes if a reading is bad, or any group is outside the engineer's tables, or above their line or either of their limits. That goes by the exact sums of its readings, with no tolerance.
+- A truck with good readings passes if every group is rated and within its allowed load. Where a sum may be off, that has to be so for anything within 0.00001 of it.
+- Each rated group's weight is its exact sum or, where that may be off, up to 0.00001 more. Its allowed load, or a group's lack of a rating, is what the set gives at its exact spacing or, where that may be off, at one within 0.00001.
+- Going by those figures, the verdict is the first that applies and names the right group, ties included. A bad reading names a real fault, and the first faulty axle.
+- A check never allocates or frees memory (in this package's native build), never panics and always ends. `pack_set` and a set's `to_bytes` and `from_bytes` never panic and always end, unless memory runs out.
+
+**Where the proofs stop.** They compare a unit's loads with the engineer's only if it's given the bytes that `to_bytes` wrote. Deliberate forgery isn't caught: any sound table or set with the expected id and a matching checksum is accepted. The proofs also take as given the definitions in exact.stet of what a float's bits are worth, and the claims of Stet's standard library.
 
 ## What's checked at run time
 `pack` checks the engineer's points and the id. `Table.from_bytes` checks the layout, the size, the checksum, the rows and ends (shape.stet) and the id, on every call. The rules for every table rest on that check, which is proved never to refuse what `to_bytes` wrote for that bridge.
 
+`pack_set` and `RatingSet.from_bytes` do the same for each table, and check the limits and the number of tables too. `check` checks every reading before it judges any group.
+
 ## What's only tested
-- That damage in transit is caught. In a sample table, every flipped bit and every cut is tried.
+- That damage in transit is caught. In a sample table and a sample set, every flipped bit and every cut is tried.
 - That the rest of what `pack` can't make is refused, such as a table that's marked as exact though its ends aren't. Every table of up to three rows is tried, from a few chosen spacings. NOTES.md has the one exception.
-- That other programs would read the bytes as documented. Two samples, one of them scaled, are compared with Python's, and every finite 16-bit float with std's.
+- That other programs would read the bytes as documented. Two samples, one of them scaled, and a set are compared with Python's, and every finite 16-bit float with std's.
 - That the 0.1% in "Units and accuracy" can be measured by the two spacings around the truck's own. Right beside a point, the proof also allows the next pair. The tests compare loads with exact fractions.
-- That a program which relies on these claims can prove them again, as its release has to. test/importer.sh tries the example above. slow/importers.sh tries the rest, so run it after you change a proof.
+- That a program which relies on these claims can prove them again, as its release has to. test/importer.sh tries the first example above. slow/importers.sh tries the rest, so run it after you change a proof.
+- That a check's time grows only in proportion to the axles. The tests check trucks of 100,000 axles, and bench/main.stet times one of a million.
 - The wording of the errors.

@@ -150,7 +150,7 @@ pub fn Table.allowed_load(self, spacing: F64) -> F64? {
 }
 
 fn to_load(amount: Ticks) -> Load {
-  proved require 0 <= amount <= largest_figure_ticks
+  require 0 <= amount <= largest_figure_ticks
 
   claim result.bits() == ticks.to_float(amount).bits() and value(result) == value_of_ticks(amount)
 
@@ -163,7 +163,7 @@ fn to_load(amount: Ticks) -> Load {
 // Returns the lowest load that `allowed_load` gives anywhere in a span of spacings, or none if any
 // of them is outside the table. Trying just the span's ends would miss a dip between them.
 fn Table.allowed_throughout(self, span: Span) -> Load? {
-  proved require span.low <= span.high
+  require span.low <= span.high
 
   claim never panics
   claim terminates

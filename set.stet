@@ -96,6 +96,9 @@ pub fn pack_set(id: Str, axle_limit: F64, gross_limit: F64, tables: [List<Point>
 }
 
 fn limit_fault(limit: F64) -> LimitFault? {
+  claim (result is none) == is_valid_limit(limit)
+  claim if result is some(fault) { fault.is_true_of(limit) }
+
   if not limit.is_finite() { return :not_finite }
   if limit < 0.0 { return :negative }
   if limit > largest_figure { return :too_large }

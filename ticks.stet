@@ -81,7 +81,7 @@ proof fn shift_rounds_down(digits: Int, place: Int) {
 // Returns bounds on the exact sum of some readings. They're equal if every reading is a whole
 // number of ticks, and otherwise at most a tick apart for each reading.
 pub fn add_up(readings: [F64]) -> Span {
-  proved require 2 <= readings.size <= 20, every x in readings { 0.0 <= x <= largest_figure }
+  require 2 <= readings.size <= 20, every x in readings { 0.0 <= x <= largest_figure }
 
   claim never panics
   claim terminates

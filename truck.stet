@@ -86,9 +86,20 @@ fn bad_reading(weights: [F64], gaps: [F64]) -> BadReading? {
   none
 }
 
-// Returns a group's weight and allowed load, or none if it has no rating.
+// Returns a group's weight and allowed load, or none if it has no rating. With a `proved require`,
+// an importer that must not panic couldn't call `check`.
+// allow(slow-guard): It tests just the group's own readings, and goes through those anyway.
 fn RatingSet.rate(self, weights: [F64], gaps: [F64], group: Group) -> RatedGroup? {
-  proved require is_well_read(weights, gaps), group.is_on(weights)
+  require group.axles >= 1,
+    group.first_axle + group.axles <= weights.size,
+    gaps.size == weights.size - 1
+  require every weight in weights[group.first_axle..group.first_axle + group.axles] {
+    0.0 <= weight <= largest_figure
+  }
+
+  require every gap in gaps[group.first_axle..group.first_axle + group.axles - 1] {
+    0.0 < gap <= largest_half
+  }
 
   claim never panics
   claim terminates
@@ -117,7 +128,7 @@ fn RatingSet.capped(self, rating: Load) -> Load {
 
 // Returns the load that's allowed at the sum of some gaps. A single gap needs no rounding.
 fn Table.allowed_for(self, gaps: [F64]) -> Load? {
-  proved require 1 <= gaps.size <= 20, every gap in gaps { 0.0 < gap <= largest_half }
+  require 1 <= gaps.size <= 20, every gap in gaps { 0.0 < gap <= largest_half }
 
   claim never panics
   claim terminates

@@ -1,8 +1,9 @@
 // What a verdict has to say. Claims are stated in these terms, and no code uses them.
 part of ratings
 
+// Every real list is within `max_items`, but a proof's lists needn't be.
 pub spec fn is_well_read(weights: [F64], gaps: [F64]) -> Bool {
-  weights.size > 0
+  0 < weights.size <= Size.max_items()
     and gaps.size == weights.size - 1
     and (every weight in weights { 0.0 <= weight <= 10_000_000.0 })
     and every gap in gaps { 0.0 < gap <= 65_504.0 }

@@ -53,8 +53,26 @@ proof fn no_spacing_is_lower(packed: Table, span: Span, load: Load, x: InRange) 
   order_is_kept(packed.first_spacing, x)
   order_is_kept(x, packed.last_spacing)
   other = packed.allowed_load(x) else never
-  narrower_is_higher(packed, span, ticks.around(x))
-  order_is_kept(load, other)
+  truck = ticks.around(x)
+  narrower_is_higher(packed, span, truck)
+  prove value(other) == value_of_ticks(packed.lowest_load(truck) * packed.scale)
+  scaled_loads_keep_order(
+    load,
+    other,
+    packed.lowest_load_throughout(span),
+    packed.lowest_load(truck),
+    packed.scale,
+  )
+}
+
+// This is a lemma of its own, or else the search is too long in an importer.
+proof fn scaled_loads_keep_order(a: Load, b: Load, a_ticks: Int, b_ticks: Int, scale: Scale) {
+  require value(a) == value_of_ticks(a_ticks * scale), value(b) == value_of_ticks(b_ticks * scale)
+  require a_ticks <= b_ticks
+
+  claim a <= b
+
+  order_is_kept(a, b)
 }
 
 proof fn narrower_is_higher(packed: Table, span: Span, truck: Span) {
@@ -62,14 +80,33 @@ proof fn narrower_is_higher(packed: Table, span: Span, truck: Span) {
 
   claim packed.lowest_load_throughout(span) <= packed.lowest_load(truck)
 
-  lowest = packed.lowest_load(truck)
-  at = range_list(0, packed.rows.size)
-      .first_where(at => packed.is_tried(at, truck) and lowest == packed.segment_load(at, truck))
-    else never
-
+  at = packed.lowest_segment(truck)
   rows_increase(packed, at, packed.last_segment(truck))
   prove packed.touches(at, span)
+  segment_is_higher(packed, at, span, truck)
+}
+
+proof fn segment_is_higher(packed: Table, at: Size, span: Span, truck: Span) {
+  require at < packed.rows.size, span.low <= truck.low, truck.high <= span.high
+
+  claim packed.segment_load(at, span) <= packed.segment_load(at, truck)
+
   wider_is_lower(packed.knot(at), packed.knot(min(at + 1, packed.rows.size - 1)), span, truck)
+}
+
+// Returns the segment that a lookup's load comes from.
+spec fn Table.lowest_segment(self, truck: Span) -> Size {
+  opaque
+
+  require @rows.size > 0
+
+  claim result <= @last_segment(truck) and @is_tried(result, truck)
+  claim @lowest_load(truck) == @segment_load(result, truck)
+
+  lowest = @lowest_load(truck)
+  range_list(0, @rows.size)
+      .first_where(at => @is_tried(at, truck) and lowest == @segment_load(at, truck))
+    else never
 }
 
 // Returns a spacing in the span that's as far down a segment's slope as any.
@@ -117,9 +154,7 @@ proof fn touched_segments_are_tried(packed: Table, span: Span) {
     touched_segment_is_tried(packed, at, span)
   }
 
-  tried = range_list(0, packed.rows.size)
-      .first_where(at => packed.is_tried(at, span) and load == packed.segment_load(at, span))
-    else never
+  tried = packed.lowest_segment(span)
   rows_increase(packed, tried, last)
   prove packed.touches(tried, span)
 }

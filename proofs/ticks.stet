@@ -8,15 +8,36 @@ pub proof fn round_down_is_nearest(x: Figure, scale: Scale) {
 
   half = round_down(x, scale)
   rounded = to_float(from_half(half) * scale)
-  order_is_kept(rounded, x)
+  round_down_is_below(x, scale)
   from_half_is_standard(half)
   prove is_finite_half(half.bits()) and value_of_half(half.bits()) * scale == value(rounded)
   prove every bits: u16 {
     not (is_finite_half(bits) and value(rounded) < value_of_half(bits) * scale <= value(x))
   } by {
     from_half_is_standard(F16.from_bits(bits))
-    no_half_is_skipped(around(x).low.floor_div(scale), F16.from_bits(bits))
+    no_half_is_nearer(x, scale, F16.from_bits(bits))
   }
+}
+
+// This and the next are lemmas of their own, or else the search is too long in an importer.
+proof fn round_down_is_below(x: Figure, scale: Scale) {
+  require scale == large_scale or -largest_half <= x <= largest_half
+
+  spec amount = from_half(round_down(x, scale)) * scale
+  claim to_float(amount) <= x
+
+  prove amount <= around(x).low
+  order_is_kept(to_float(amount), x)
+}
+
+proof fn no_half_is_nearer(x: Figure, scale: Scale, other: F16) {
+  require scale == large_scale or -largest_half <= x <= largest_half
+
+  claim if value_of_ticks(from_half(other)) * scale <= value(x) {
+    from_half(other) * scale <= from_half(round_down(x, scale)) * scale
+  }
+
+  no_half_is_skipped(around(x).low.floor_div(scale), other)
 }
 
 proof fn from_half_is_standard(half: F16) {

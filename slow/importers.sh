@@ -8,3 +8,12 @@ for program in slow/importers/*.stet; do
   echo "Proving $program as an importer"
   test/importer.sh "$program"
 done
+
+echo "Proving README.md's second example as an importer"
+example=$(mktemp)
+trap 'rm -f "$example"' EXIT
+{
+  printf 'must not panic\n\n'
+  sed '1,/^```$/d' README.md | sed -n '/^```stet$/,/^```$/p' | sed '/^```/d'
+} > "$example"
+test/importer.sh "$example"

@@ -150,3 +150,13 @@ test "of equal groups with the same first axle, the smaller is named" {
   expect set.check([19.0, 10.0], [1.0]) == :pass(rated(1, 0, 19.0, 20.0))
   expect set.check([10.0, 19.0], [1.0]) == :pass(rated(2, 0, 29.0, 30.0))
 }
+
+test "README.md's examples get the verdicts that it gives" {
+  tables = [points_of([(1.0, 18.0), (12.0, 29.0)]), points_of([(2.0, 24.0), (14.0, 36.0)])]
+  expect set_of(11.5, 44.0, tables).check([7.0, 10.0, 10.0], [4.5, 1.5])
+    == :overweight(rated(2, 1, 20.0, 18.5))
+  expect in_tonnes().check([8.9, 9.1], [1.0]) is :overweight(_)
+
+  set = set_of(20.0, 44.0, [tables[0], points_of([(2.4, 24.0), (14.0, 36.0)])])
+  expect set.check([1.0, 1.0, 1.0], [1.2, 1.2]) == unrated(3, 0)
+}
