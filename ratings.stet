@@ -193,10 +193,7 @@ fn Table.lowest_load_throughout(self, span: Span) -> Ticks {
   var load = @lowest_load(span)
   proof touched_segments_are_tried(self, span)
   for at in @last_segment(span) + 1..@rows.size {
-    invariant any seen in 0..@rows.size {
-      @touches(seen, span) and load == @segment_load(seen, span)
-    }
-
+    // The load is safe for every segment so far that the span touches.
     invariant every seen in 0..at {
       if @touches(seen, span) { load <= @segment_load(seen, span) }
     }
@@ -207,7 +204,6 @@ fn Table.lowest_load_throughout(self, span: Span) -> Ticks {
 
     if @knot(at).spacing.low > span.high { break }
     proof rows_increase(self, @last_segment(span) + 1, min(at + 1, @rows.size - 1))
-    prove @touches(at, span)
     load = min(load, @segment_load(at, span))
   }
 

@@ -77,8 +77,6 @@ pub fn pack_set(id: Str, axle_limit: F64, gross_limit: F64, tables: [List<Point>
   if limit_fault(gross_limit) is some(fault) { fail :gross_limit(fault) }
   if tables.size > max_tables { fail :too_many_tables }
   for at, points in tables {
-    invariant every done in 0..at { is_valid(tables[done]) }
-
     check_points(points) catch reason {
       fail :faulty_table(TableFault { axles: at + fewest_axles, reason })
     }

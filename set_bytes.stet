@@ -46,11 +46,8 @@ fn write_sections(tables: [Table]) -> List<u8> {
   claim are_sections(tables, result)
 
   var bytes = List<u8>()
-  for at, packed in tables {
-    invariant are_sections(tables[..at], bytes)
-
+  for packed in tables {
     section = packed.to_section()
-    proof section_is_added(tables, at, bytes, section)
     bytes.extend(section)
   }
 
@@ -135,7 +132,6 @@ fn read_sections(id: BridgeId, count: u8, bytes: [u8]) -> List<Table> fails Dama
 
   var tables = List<Table>(), start = 0
   for at in 0..Int(count) {
-    invariant tables.size == at and 0 <= start <= bytes.size and are_for(tables, id)
     invariant are_sections(tables, bytes[..start])
     invariant every sent: List<Table> {
       if sent.size == count and are_for(sent, id) and are_sections(sent, bytes) {
@@ -152,12 +148,6 @@ fn read_sections(id: BridgeId, count: u8, bytes: [u8]) -> List<Table> fails Dama
     }
 
     packed = read_section(id, bytes[start..])
-    proof section_is_added(
-      tables + [packed],
-      at,
-      bytes[..start],
-      bytes[start..][..packed.section_size()],
-    )
     start += packed.section_size()
     tables.push(packed)
   }

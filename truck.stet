@@ -43,6 +43,7 @@ pub fn RatingSet.check(self, weights: [F64], gaps: [F64]) -> Verdict {
     // The first group that has no table stands for all the longer ones, so the time is linear.
     most_axles = min(weights.size - first_axle, @tables.size + fewest_axles)
     for axles in 1..most_axles + 1 {
+      // Of the groups so far, `worst` is the furthest over, and `unrated` the first with no rating.
       invariant @is_judged_up_to(Group { first_axle, axles }, worst, unrated, weights, gaps)
 
       group = Group { first_axle, axles }
@@ -76,13 +77,10 @@ fn bad_reading(weights: [F64], gaps: [F64]) -> BadReading? {
   if weights.is_empty() { return :no_axles }
   if gaps.size != weights.size - 1 { return :wrong_number_of_gaps }
   for axle, weight in weights {
-    invariant every earlier in 0..axle { not is_faulty(earlier, weights, gaps) }
-
     if not (0.0 <= weight <= largest_figure) { return :faulty_axle(axle) }
     if axle > 0 and not (0.0 < gaps[axle - 1] <= largest_half) { return :faulty_axle(axle) }
   }
 
-  prove every at in 0..gaps.size { not is_faulty(at + 1, weights, gaps) }
   none
 }
 
@@ -116,8 +114,6 @@ fn RatingSet.rate(self, weights: [F64], gaps: [F64], group: Group) -> RatedGroup
   packed = try @tables.get(group.axles - fewest_axles)
   rating = try packed.allowed_for(gaps[start..end - 1])
   weight = ticks.to_float(ticks.add_up(weights[start..end]).high)
-  proof order_is_kept(0.0, weight)
-  proof order_is_kept(weight, 20.0 * largest_figure)
   proof limits_are_whole_ticks(self)
   RatedGroup { group, weight, allowed: @capped(rating) }
 }

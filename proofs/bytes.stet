@@ -41,22 +41,7 @@ proof fn set_encoding_is_decoded(packed: RatingSet, bytes: [u8]) {
 
   claim identical(decode_set(bytes), packed)
 
-  id_end = set_header_size + packed.bridge_id.size
-  prove bytes[set_header_size..id_end].utf8() == packed.bridge_id
-  prove identical(read_limit(bytes.load_le64(0)), packed.axle_limit)
-  prove identical(read_limit(bytes.load_le64(8)), packed.gross_limit)
   prove are_for(packed.tables, packed.bridge_id)
-  sections = bytes[id_end..bytes.size - checksum_size]
-  prove identical(read_sections(packed.bridge_id, bytes[17], sections), packed.tables)
-}
-
-proof fn section_is_added(tables: [Table], at: Size, bytes: [u8], section: [u8]) {
-  require at < tables.size, are_sections(tables[..at], bytes), tables[at].is_section(section)
-
-  claim are_sections(tables[..at + 1], bytes + section)
-
-  prove section.size == tables[at].section_size()
-  prove (bytes + section)[..bytes.size] == bytes and (bytes + section)[bytes.size..] == section
 }
 
 proof fn section_is_found(tables: [Table], at: Size, bytes: [u8]) {
@@ -67,9 +52,5 @@ proof fn section_is_found(tables: [Table], at: Size, bytes: [u8]) {
 
   last = tables.size - 1
   end = bytes.size - tables[last].section_size()
-  if at < last {
-    section_is_found(tables[..last], at, bytes[..end])
-    prove bytes[..end][start..][..tables[at].section_size()]
-      == bytes[start..][..tables[at].section_size()]
-  }
+  if at < last { section_is_found(tables[..last], at, bytes[..end]) }
 }

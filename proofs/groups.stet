@@ -20,13 +20,11 @@ pub proof fn passed_group_is_legal(
   rated = set.rate(weights, gaps, group) else never
   overload_has_sign(named)
   prove named.outranks(rated)
-  prove value(rated.weight) <= value(rated.allowed)
   rating_is_fair(set, weights, gaps, group)
   prove total(loads) <= value(rated.allowed) <= value(set.gross_limit)
   order_is_kept(set.gross_limit, gross_limit)
   if group.axles == 1 {
     order_is_kept(set.axle_limit, axle_limit)
-    prove value(rated.allowed) <= value(set.axle_limit)
   } else {
     packed = set.tables[group.axles - 2]
     rating = packed.allowed_for(within) else never
@@ -50,11 +48,6 @@ proof fn sum_of_gaps_is_safe(
   claim is_within_table(weight, points, total(gaps))
 
   if gaps.size == 1 {
-    prove total(gaps) == value(gaps[0])
-    prove packed.allows(weight, gaps[0], gaps[0]) by {
-      gap_is_allowed(packed, gaps[0], rating, weight)
-    }
-
     bracket_is_safe(packed, points, weight, gaps[0], gaps[0], total(gaps))
   } else {
     span = ticks.add_up(gaps)
@@ -71,18 +64,6 @@ spec fn Table.allows(self, weight: Int, shortest: F64, longest: F64) -> Bool {
 
   shortest <= longest and every x: F64 {
     if shortest <= x <= longest { @allowed_load(x) is some(load) and weight <= value(load) }
-  }
-}
-
-proof fn gap_is_allowed(packed: Table, gap: F64, rating: Load, weight: Int) {
-  require gap > 0.0,
-    packed.allowed_load(gap) is some(load) and identical(load, rating),
-    weight <= value(rating)
-
-  claim packed.allows(weight, gap, gap)
-
-  prove every x: F64 {
-    if gap <= x <= gap { identical(x, gap) }
   }
 }
 
@@ -184,7 +165,6 @@ proof fn point_is_allowed(
   x = points[at].spacing
   order_is_kept(shortest, x)
   order_is_kept(x, longest)
-  prove packed.allowed_load(x) is some(found) and weight <= value(found)
   load = packed.allowed_load(x) else never
   lookup_is_safe(packed, points, at, x)
   order_is_kept(load, points[at].capacity)
@@ -212,33 +192,16 @@ proof fn place_is_allowed(
 
   if behind == 0 {
     point_is_allowed(packed, points, weight, shortest, longest, at)
-    end_is_safe(weight, value(left.capacity), value(right.capacity), ahead)
   } else if ahead == 0 {
     point_is_allowed(packed, points, weight, shortest, longest, at + 1)
-    end_is_safe(weight, value(right.capacity), value(left.capacity), behind)
   } else {
     order_is_kept(shortest, x)
     order_is_kept(x, longest)
     order_is_kept(left.spacing, x)
     order_is_kept(x, right.spacing)
     prove packed.allowed_load(x) is some(found) and weight <= value(found)
-    load = packed.allowed_load(x) else never
     lookup_is_safe(packed, points, at, x)
-    lowering_is_safe(
-      weight,
-      value(load),
-      value(left.capacity),
-      value(right.capacity),
-      behind,
-      ahead,
-    )
   }
-}
-
-proof fn end_is_safe(load: Int, near: Int, far: Int, width: Int) {
-  require load <= near, width >= 0
-
-  claim is_under_line(load, near, far, 0, width) and is_under_line(load, far, near, width, 0)
 }
 
 proof fn line_is_straight(
@@ -256,12 +219,6 @@ proof fn line_is_straight(
     is_under_line(load, y0, y1, to - x0, x1 - to)
 
   claim is_under_line(load, y0, y1, x - x0, x1 - x)
-
-  if y0 <= y1 {
-    prove (y1 - y0) * from <= (y1 - y0) * x
-  } else {
-    prove (y0 - y1) * x <= (y0 - y1) * to
-  }
 }
 
 proof fn rating_is_fair(set: RatingSet, weights: [F64], gaps: [F64], group: Group) {
@@ -272,7 +229,6 @@ proof fn rating_is_fair(set: RatingSet, weights: [F64], gaps: [F64], group: Grou
 
   if group.axles == 1 {
     order_is_kept(set.axle_limit, set.gross_limit)
-    prove total(loads) == value(weights[group.first_axle])
   } else if set.tables.get(group.axles - 2) is some(packed) {
     spacing_is_fair(packed, within)
     if packed.allowed_for(within) is some(rating) {
@@ -328,18 +284,11 @@ pub proof fn clear_truck_passes(set: RatingSet, weights: [F64], gaps: [F64]) {
 
   if not set.clears(weights, gaps) { return }
   verdict = set.check(weights, gaps)
-  prove set.is_verdict(verdict, weights, gaps)
   if verdict is :overweight(named) {
-    prove set.is_worst(named, weights, gaps)
-    prove identical(set.rate(weights, gaps, named.group), some(named))
     clear_group_is_within(set, weights, gaps, named.group, named)
   }
 
-  if verdict is :no_rating(group) {
-    prove set.is_first_unrated(group, weights, gaps)
-    prove set.rate(weights, gaps, group) is none
-    clear_group_is_within(set, weights, gaps, group, none)
-  }
+  if verdict is :no_rating(group) { clear_group_is_within(set, weights, gaps, group, none) }
 }
 
 proof fn clear_group_is_within(

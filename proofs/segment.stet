@@ -162,44 +162,4 @@ pub proof fn wider_is_lower(left: Knot, right: Knot, wide: Span, narrow: Span) {
   require wide.low <= narrow.low, narrow.high <= wide.high
 
   claim safe_load(left, right, wide) <= safe_load(left, right, narrow)
-
-  (start, end) = (left.spacing, right.spacing)
-  if left.capacity <= right.capacity {
-    climb_rises(
-      left.capacity,
-      right.capacity,
-      wide.low - start.high,
-      end.high - wide.low,
-      narrow.low - start.high,
-      end.high - narrow.low,
-    )
-  } else {
-    climb_rises(
-      right.capacity,
-      left.capacity,
-      end.low - wide.high,
-      wide.high - start.low,
-      end.low - narrow.high,
-      narrow.high - start.low,
-    )
-  }
-}
-
-proof fn climb_rises(
-  bottom: Ticks,
-  top: Ticks,
-  behind: Distance,
-  ahead: Distance,
-  later_behind: Distance,
-  later_ahead: Distance,
-) {
-  require bottom <= top, behind <= later_behind, behind + ahead == later_behind + later_ahead
-
-  spec (height, later) =
-    (climb(bottom, top, behind, ahead), climb(bottom, top, later_behind, later_ahead))
-  claim height <= later
-
-  if behind > 0 and later_ahead > 0 {
-    prove (top - bottom) * behind <= (top - bottom) * later_behind
-  }
 }

@@ -39,7 +39,6 @@ proof fn tick_is_a_spacing(packed: Table, span: Span, load: Load, tick: Ticks) {
   narrower_is_higher(packed, span, truck)
   other = packed.allowed_load(x) else never
   prove value(other) == value_of_ticks(packed.lowest_load(truck) * packed.scale)
-  prove value(other) == value(load)
   order_is_kept(other, load)
   prove span.encloses(x) and other == load
 }
@@ -135,7 +134,6 @@ proof fn lowest_tick_is_low(packed: Table, at: Size, span: Span) {
     // The slope falls to a point that's stored exactly, and that point starts the next segment.
     touched_segment_is_tried(packed, next, truck)
     prove packed.segment_load(next, truck) <= packed.knot(next).capacity
-    prove packed.knot(next).capacity <= packed.segment_load(at, span)
   }
 }
 
@@ -156,7 +154,6 @@ proof fn touched_segments_are_tried(packed: Table, span: Span) {
 
   tried = packed.lowest_segment(span)
   rows_increase(packed, tried, last)
-  prove packed.touches(tried, span)
 }
 
 proof fn touched_segment_is_tried(packed: Table, at: Size, span: Span) {
@@ -167,7 +164,6 @@ proof fn touched_segment_is_tried(packed: Table, at: Size, span: Span) {
 
   last = packed.last_segment(span)
   if last < at { rows_increase(packed, last + 1, at) }
-  prove at <= last
   prove every later in at + 1..=last { packed.may_be_before(later, span) } by {
     rows_increase(packed, at + 1, later)
     ticks.steps_keep_order(packed.rows[at + 1].spacing, packed.rows[later].spacing)

@@ -52,21 +52,7 @@ proof fn group_is_judged(
     none => set.is_judged_up_to(next, worst, unrated else group, weights, gaps)
   }
 
-  prove every other: Group {
-    if other.precedes(next) { other.precedes(group) or other == group }
-  }
-
-  if set.rate(weights, gaps, group) is some(rated) {
-    ranking_is_exact(set, rated, worst)
-    if rated.is_further_over(worst) {
-      prove set.is_judged_up_to(next, rated, unrated, weights, gaps)
-    } else {
-      prove set.is_judged_up_to(next, worst, unrated, weights, gaps)
-    }
-  } else {
-    prove set.is_first_unrated(unrated else group, weights, gaps)
-    prove set.is_judged_up_to(next, worst, unrated else group, weights, gaps)
-  }
+  if set.rate(weights, gaps, group) is some(rated) { ranking_is_exact(set, rated, worst) }
 }
 
 // A check can go on to the next axle at the truck's end, or after a group that has no table.
@@ -126,10 +112,7 @@ proof fn excess_is_close(rated: RatedGroup) {
   }
 
   (weight, allowed) = (ticks.around(rated.weight), ticks.around(rated.allowed))
-  whole_ticks_are_exact(value(rated.allowed), allowed)
   whole_ticks_are_exact(value(rated.weight), weight)
-  prove rated.overload() == value(rated.weight) - value_of_ticks(allowed.low)
-  prove excess == weight.low + weight.high - 2 * allowed.low
 }
 
 proof fn whole_ticks_are_exact(x: Int, span: Span) {

@@ -32,10 +32,8 @@ fn may_cross(tables: [List<Point>], weights: [F64], gaps: [F64]) -> Bool {
 
   bridge = deliver(tables)
   if bridge.check(weights, gaps) is not :pass(_) { return false }
-  prove is_well_read(weights, gaps)
   spec truck = Group { first_axle: 0, axles: weights.size }
   proof passed_group_is_legal(bridge, 20.0, 44.0, tables, weights, gaps, truck)
-  prove identical(truck.weights_in(weights), weights) and identical(truck.gaps_in(gaps), gaps)
   true
 }
 
