@@ -129,6 +129,6 @@ These hold for rating sets. proved.stet, `pack_set` and `check` state them, in t
 - That the rest of what `pack` can't make is refused, such as a table that's marked as exact though its ends aren't. Every table of up to three rows is tried, from a few chosen spacings. NOTES.md has the one exception.
 - That other programs would read the bytes as documented. Two samples, one of them scaled, and a set are compared with Python's, and every finite 16-bit float with std's.
 - That the 0.1% in "Units and accuracy" can be measured by the two spacings around the truck's own. Right beside a point, the proof also allows the next pair. The tests compare loads with exact fractions.
-- That a program which relies on these claims can prove them again, as its release has to. test/importer.sh tries the first example above. slow/importers.sh tries the rest, so run it after you change a proof.
+- That a program which relies on these claims can prove them again, as its release has to. slow/importers.sh tries both examples above, and programs that use the rest. The gate doesn't run it, so run it after you change a proof.
 - That a check's time grows only in proportion to the axles. The tests check trucks of 100,000 axles, and bench/main.stet times one of a million.
 - The wording of the errors.

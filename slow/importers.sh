@@ -6,8 +6,11 @@ set -eu
 cd "$(dirname "$0")/.."
 for program in slow/importers/*.stet; do
   echo "Proving $program as an importer"
-  test/importer.sh "$program"
+  slow/importer.sh "$program"
 done
+
+echo "Proving README.md's first example as an importer"
+slow/importer.sh
 
 echo "Proving README.md's second example as an importer"
 example=$(mktemp)
@@ -16,4 +19,4 @@ trap 'rm -f "$example"' EXIT
   printf 'must not panic\n\n'
   sed '1,/^```$/d' README.md | sed -n '/^```stet$/,/^```$/p' | sed '/^```/d'
 } > "$example"
-test/importer.sh "$example"
+slow/importer.sh "$example"
