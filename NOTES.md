@@ -7,13 +7,17 @@
 4. A table is rejected if its spacings don't strictly increase, or a capacity is negative or not finite. So is one with a spacing beyond ±65,504 or a capacity above 10,000,000. Nothing is capped.
 5. A lookup always answers: it never touches the heap, crashes or hangs. A load that it gives is finite and not negative.
 6. A unit refuses bytes whose capacities are negative, not finite or above 10,000,000, whose spacings are out of order, or whose ends don't match the rows, even if the checksum matches.
-7. Only rounding is lost, however large the capacities: each figure is stored as the nearest 16-bit float below it, at its table's scale, and a load is as close to the engineer's line as README.md's "Units and accuracy" says.
+7. Only rounding is lost, however large the capacities: each figure is stored as the nearest 16-bit float below it, at its table's scale, and a load is as close to the engineer's line as README.md's "Units and accuracy" says, before it's rounded to any step.
 8. A unit never accepts a table that was prepared for a different bridge id, and always accepts its own, unchanged. No way of reading skips the id.
 9. Each table in a rating set is checked, stored and looked up as it would be alone, and each limit like the capacity of a one-point table.
 10. A unit accepts a set only whole, sound and for its own bridge, and always accepts its own, unchanged. A set's bytes are never read as a lone table, or the other way round.
 11. A truck never passes if any group of neighboring axles is unrated, or above the engineer's line or limits, going by the exact sums of its readings.
 12. A truck whose groups are all rated and within their allowed loads passes. A single reading, or a sum of whole numbers, is used exactly. Any other sum may be up to 0.00001 off, but only on the safe side.
 13. A check always answers: it never touches the heap, crashes or hangs, and its time grows only in proportion to the number of axles.
+14. With a step, every allowed load is a whole multiple of it, and less than one step below the load without it. It's never rounded up, since that would break rules 2 and 11.
+15. A step is a whole number from 1 to 10,000. Any other is refused before a lookup or a check can use it.
+16. A step changes only allowed loads, and the verdicts and rankings that follow from them. It has no effect on weights, gaps, bad readings, what has a rating, or any bytes.
+17. A verdict agrees with its own figures: an overweight group weighs more than the allowed load that's given, and a passing one doesn't.
 
 ## Other rules
 - An empty table is accepted, and rates nothing. A table of one point rates just that spacing.
@@ -33,3 +37,5 @@
 - A group's weight is given as it was judged, so a sum that isn't exact is a little high. Groups are ranked by the weights and allowed loads that would be given for them.
 - Where a sum of gaps isn't exact, the group gets the lowest load that its table gives at any spacing that the sum could be.
 - A set's bytes are also refused if they have more than 19 tables, anything left over, or a limit that `pack_set` wouldn't have stored.
+- A load that's less than one step becomes 0, which is still a rating.
+- A step of 1 isn't the same as no step, since it drops a load's fraction.
