@@ -4,7 +4,7 @@ pub module
 
 must not panic
 
-part bytes, set, set_bytes, shape, truck, truck_rules
+part bytes, set, set_bytes, shape, step, truck, truck_rules
 part proofs/accuracy
 part proofs/bytes
 part proofs/groups
@@ -135,7 +135,8 @@ fn is_stored_exactly(x: InRange) -> Bool {
 }
 
 // Returns the load that's allowed at a spacing, or none if that's outside the table or is a NaN.
-pub fn Table.allowed_load(self, spacing: F64) -> F64? {
+// With a step, it's rounded down to a whole multiple of that.
+pub fn Table.allowed_load(self, spacing: F64, step: Step? = none) -> F64? {
   claim never allocates
   claim never frees
   claim never panics
@@ -146,7 +147,7 @@ pub fn Table.allowed_load(self, spacing: F64) -> F64? {
   if @rows.is_empty() or not (@first_spacing <= spacing <= @last_spacing) { return none }
 
   // Scaling comes last, since interpolating between larger numbers takes a slower division.
-  to_load(@lowest_load(ticks.around(spacing)) * @scale)
+  round_to_step(to_load(@lowest_load(ticks.around(spacing)) * @scale), step)
 }
 
 fn to_load(amount: Ticks) -> Load {

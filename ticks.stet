@@ -9,6 +9,9 @@ import ./exact {
   value_of_ticks,
 }
 
+// The number of ticks in 1.
+pub const per_unit = 1 << 24
+
 pub const largest_half = 65_504.0
 pub const largest_half_ticks = 65_504 << 24
 

@@ -1,0 +1,32 @@
+// Rounds allowed loads to the steps that a unit's scale weighs in.
+part of ratings
+
+const largest_step = 10_000
+
+type StepSize = Int where 1 <= it <= largest_step
+
+// What a scale weighs in, such as 20 lb, in the units of the table or set. A bad size is refused
+// when the step is made, so a lookup or a check that's given one still always answers.
+pub type Step { pub readonly size: StepSize }
+
+pub data StepOutOfRange {}
+
+StepOutOfRange is Shown {
+  fn text(self) -> Text { "the step isn't from 1 to {largest_step}" }
+}
+
+pub fn Step.new(size: Int) -> Step fails StepOutOfRange {
+  claim succeeds == (1 <= size <= 10_000)
+  claim if succeeds { result.size == size }
+  claim never panics
+
+  Step { size: StepSize.of(size) else fail StepOutOfRange {} }
+}
+
+// Rounds a load to a multiple of the step, if there is one. That has to be downward, since the
+// nearest multiple may be more than the engineer allows.
+fn round_to_step(load: Load, step: Step?) -> Load {
+  size = step?.size else return load
+  amount = ticks.around(load).low
+  to_load(amount - amount % (size * ticks.per_unit))
+}
