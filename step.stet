@@ -30,3 +30,10 @@ fn round_to_step(load: Load, step: Step?) -> Load {
   amount = ticks.around(load).low
   to_load(amount - amount % (size * ticks.per_unit))
 }
+
+// Returns the largest multiple of the step that's at most a load, or with no step the load itself.
+// Both are on the same scale as `value`.
+spec fn in_steps(load: Int, step: Step?) -> Int {
+  size = step?.size else return load
+  load.floor_div(size * (1 << 1074)) * size * (1 << 1074)
+}

@@ -21,34 +21,35 @@ pub type Verdict =
   | no_rating(Group)
   | pass(RatedGroup)  // The group with the least weight to spare.
 
-// Checks a truck, given its axles' weights from front to back, and the gaps between them.
-pub fn RatingSet.check(self, weights: [F64], gaps: [F64]) -> Verdict {
+// Checks a truck, given its axles' weights from front to back, and the gaps between them. With a
+// step, its groups are judged and ranked by their allowed loads rounded down to multiples of that.
+pub fn RatingSet.check(self, weights: [F64], gaps: [F64], step: Step? = none) -> Verdict {
   claim never allocates
   claim never frees
   claim never panics
   claim terminates
   claim if is_well_read(weights, gaps) {
-    @is_verdict(result, weights, gaps)
+    @is_verdict_with_step(result, weights, gaps, step)
   } else {
     result is :bad_reading(fault) and fault.is_true_of(weights, gaps)
   }
 
   if bad_reading(weights, gaps) is some(fault) { return :bad_reading(fault) }
 
-  var worst = @rate(weights, gaps, Group { first_axle: 0, axles: 1 }) else never
+  var worst = @rate(weights, gaps, Group { first_axle: 0, axles: 1 }, step) else never
   var unrated: Group? = none
   for first_axle in 0..weights.size {
-    invariant @is_judged_up_to(Group { first_axle, axles: 1 }, worst, unrated, weights, gaps)
+    invariant @is_judged_up_to(Group { first_axle, axles: 1 }, worst, unrated, weights, gaps, step)
 
     // The first group that has no table stands for all the longer ones, so the time is linear.
     most_axles = min(weights.size - first_axle, @tables.size + fewest_axles)
     for axles in 1..most_axles + 1 {
       // Of the groups so far, `worst` is the furthest over, and `unrated` the first with no rating.
-      invariant @is_judged_up_to(Group { first_axle, axles }, worst, unrated, weights, gaps)
+      invariant @is_judged_up_to(Group { first_axle, axles }, worst, unrated, weights, gaps, step)
 
       group = Group { first_axle, axles }
-      found = @rate(weights, gaps, group)
-      proof group_is_judged(self, group, worst, unrated, weights, gaps)
+      found = @rate(weights, gaps, group, step)
+      proof group_is_judged(self, group, worst, unrated, weights, gaps, step)
       match found {
         some(rated) => if rated.is_further_over(worst) { worst = rated }
         none => if unrated is none { unrated = group }
@@ -62,6 +63,7 @@ pub fn RatingSet.check(self, weights: [F64], gaps: [F64]) -> Verdict {
       unrated,
       weights,
       gaps,
+      step,
     )
   }
 
@@ -87,7 +89,7 @@ fn bad_reading(weights: [F64], gaps: [F64]) -> BadReading? {
 // Returns a group's weight and allowed load, or none if it has no rating. With a `proved require`,
 // an importer that must not panic couldn't call `check`.
 // allow(slow-guard): It tests just the group's own readings, and goes through those anyway.
-fn RatingSet.rate(self, weights: [F64], gaps: [F64], group: Group) -> RatedGroup? {
+fn RatingSet.rate(self, weights: [F64], gaps: [F64], group: Group, step: Step?) -> RatedGroup? {
   require group.axles >= 1,
     group.first_axle + group.axles <= weights.size,
     gaps.size == weights.size - 1
@@ -103,23 +105,24 @@ fn RatingSet.rate(self, weights: [F64], gaps: [F64], group: Group) -> RatedGroup
   claim terminates
   claim if group.axles == 1 { result is not none }
   claim if group.axles >= @tables.size + fewest_axles { result is none }
-  claim if result is some(rated) { rated.group == group and @can_rank(rated) }
+  claim if result is some(rated) { rated.group == group and @can_rank(rated, step) }
 
   (start, end) = (group.first_axle, group.first_axle + group.axles)
   if group.axles == 1 {
     proof limits_are_whole_ticks(self)
-    return RatedGroup { group, weight: weights[start], allowed: @capped(@axle_limit) }
+    return RatedGroup { group, weight: weights[start], allowed: @capped(@axle_limit, step) }
   }
 
   packed = try @tables.get(group.axles - fewest_axles)
   rating = try packed.allowed_for(gaps[start..end - 1])
   weight = ticks.to_float(ticks.add_up(weights[start..end]).high)
   proof limits_are_whole_ticks(self)
-  RatedGroup { group, weight, allowed: @capped(rating) }
+  RatedGroup { group, weight, allowed: @capped(rating, step) }
 }
 
-fn RatingSet.capped(self, rating: Load) -> Load {
-  if rating <= @gross_limit { rating } else { @gross_limit }
+// Returns the load that's allowed for a group with this rating.
+fn RatingSet.capped(self, rating: Load, step: Step?) -> Load {
+  round_to_step(if rating <= @gross_limit { rating } else { @gross_limit }, step)
 }
 
 // Returns the load that's allowed at the sum of some gaps. A single gap needs no rounding.

@@ -29,9 +29,11 @@ spec fn is_faulty(axle: Int, weights: [F64], gaps: [F64]) -> Bool {
 }
 
 // Whether a truck's readings are good, and each of its groups is clear.
-pub spec fn RatingSet.clears(self, weights: [F64], gaps: [F64]) -> Bool {
+pub spec fn RatingSet.clears_with_step(self, weights: [F64], gaps: [F64], step: Step?) -> Bool {
   is_well_read(weights, gaps) and every group: Group {
-    if group.is_on(weights) { @is_clear(group.weights_in(weights), group.gaps_in(gaps)) }
+    if group.is_on(weights) {
+      @is_clear_with_step(group.weights_in(weights), group.gaps_in(gaps), step)
+    }
   }
 }
 
@@ -56,17 +58,18 @@ pub spec fn is_legal(
 }
 
 // Whether a group is rated and within its allowed load, wherever its sums may be taken to be.
-pub spec fn RatingSet.is_clear(self, weights: [F64], gaps: [F64]) -> Bool {
+pub spec fn RatingSet.is_clear_with_step(self, weights: [F64], gaps: [F64], step: Step?) -> Bool {
   opaque
 
   weight = total(weights) + leeway(weights)
-  weight <= value(@gross_limit)
+  weight <= in_steps(value(@gross_limit), step)
     and if weights.size == 1 {
-      weight <= value(@axle_limit)
+      weight <= in_steps(value(@axle_limit), step)
     } else {
       0 <= weights.size - 2 < @tables.size and every spacing: F64 {
         if may_be_sum(spacing, gaps) {
-          @tables[weights.size - 2].allowed_load(spacing) is some(load) and weight <= value(load)
+          @tables[weights.size - 2].allowed_load(spacing) is some(load)
+            and weight <= in_steps(value(load), step)
         }
       }
     }
@@ -74,7 +77,13 @@ pub spec fn RatingSet.is_clear(self, weights: [F64], gaps: [F64]) -> Bool {
 
 // Whether a group's weight and allowed load, or its lack of a rating, are what the set gives at
 // sums that are no further off than they may be.
-spec fn RatingSet.is_fair(self, found: RatedGroup?, weights: [F64], gaps: [F64]) -> Bool {
+spec fn RatingSet.is_fair(
+  self,
+  found: RatedGroup?,
+  weights: [F64],
+  gaps: [F64],
+  step: Step?,
+) -> Bool {
   opaque
 
   index = weights.size - 2
@@ -86,12 +95,12 @@ spec fn RatingSet.is_fair(self, found: RatedGroup?, weights: [F64], gaps: [F64])
 
   total(weights) <= value(rated.weight) <= total(weights) + leeway(weights)
     and if weights.size == 1 {
-      value(rated.allowed) == min(value(@axle_limit), value(@gross_limit))
+      value(rated.allowed) == in_steps(min(value(@axle_limit), value(@gross_limit)), step)
     } else {
       0 <= index < @tables.size and any spacing: F64 {
         may_be_sum(spacing, gaps)
           and @tables[index].allowed_load(spacing) is some(load)
-          and value(rated.allowed) == min(value(load), value(@gross_limit))
+          and value(rated.allowed) == in_steps(min(value(load), value(@gross_limit)), step)
       }
     }
 }
@@ -143,45 +152,65 @@ spec fn Group.precedes(self, other: Group) -> Bool {
 }
 
 // Whether a verdict on good readings is the first that applies, and names the right group.
-pub spec fn RatingSet.is_verdict(self, verdict: Verdict, weights: [F64], gaps: [F64]) -> Bool {
+pub spec fn RatingSet.is_verdict_with_step(
+  self,
+  verdict: Verdict,
+  weights: [F64],
+  gaps: [F64],
+  step: Step?,
+) -> Bool {
   require is_well_read(weights, gaps)
 
   match verdict {
     :bad_reading(_) => false
-    :overweight(named) => named.weight > named.allowed and @is_worst(named, weights, gaps)
-    :no_rating(named) => @is_first_unrated(named, weights, gaps) and every group: Group {
-      if group.is_on(weights) and @rate(weights, gaps, group) is some(rated) {
+    :overweight(named) => named.weight > named.allowed and @is_worst(named, weights, gaps, step)
+    :no_rating(named) => @is_first_unrated(named, weights, gaps, step) and every group: Group {
+      if group.is_on(weights) and @rate(weights, gaps, group, step) is some(rated) {
         rated.overload() <= 0
       }
     }
     :pass(named) => named.weight <= named.allowed
-      and @is_worst(named, weights, gaps)
+      and @is_worst(named, weights, gaps, step)
       and every group: Group {
-        if group.is_on(weights) { @rate(weights, gaps, group) is not none }
+        if group.is_on(weights) { @rate(weights, gaps, group, step) is not none }
       }
   }
 }
 
-spec fn RatingSet.is_worst(self, named: RatedGroup, weights: [F64], gaps: [F64]) -> Bool {
+spec fn RatingSet.is_worst(
+  self,
+  named: RatedGroup,
+  weights: [F64],
+  gaps: [F64],
+  step: Step?,
+) -> Bool {
   require is_well_read(weights, gaps)
 
   named.group.is_on(weights)
-    and identical(@rate(weights, gaps, named.group), some(named))
+    and identical(@rate(weights, gaps, named.group, step), some(named))
     and every group: Group {
-      if group.is_on(weights) and @rate(weights, gaps, group) is some(rated) {
+      if group.is_on(weights) and @rate(weights, gaps, group, step) is some(rated) {
         named.outranks(rated)
       }
     }
 }
 
-spec fn RatingSet.is_first_unrated(self, named: Group, weights: [F64], gaps: [F64]) -> Bool {
+spec fn RatingSet.is_first_unrated(
+  self,
+  named: Group,
+  weights: [F64],
+  gaps: [F64],
+  step: Step?,
+) -> Bool {
   require is_well_read(weights, gaps)
 
   named.is_on(weights)
-    and @rate(weights, gaps, named) returns _
-    and @rate(weights, gaps, named) is none
+    and @rate(weights, gaps, named, step) returns _
+    and @rate(weights, gaps, named, step) is none
     and every group: Group {
-      if group.is_on(weights) and group.precedes(named) { @rate(weights, gaps, group) is not none }
+      if group.is_on(weights) and group.precedes(named) {
+        @rate(weights, gaps, group, step) is not none
+      }
     }
 }
 

@@ -1,7 +1,7 @@
 // Why each group's figures are safe, and no further off than they may be.
 part of ratings
 
-pub proof fn passed_group_is_legal(
+pub proof fn passed_group_is_legal_with_step(
   set: RatingSet,
   axle_limit: F64,
   gross_limit: F64,
@@ -9,18 +9,19 @@ pub proof fn passed_group_is_legal(
   weights: [F64],
   gaps: [F64],
   group: Group,
+  step: Step?,
 ) {
   require set.is_packed_from(axle_limit, gross_limit, tables), is_well_read(weights, gaps)
-  require set.check(weights, gaps) is :pass(_), group.is_on(weights)
+  require set.check(weights, gaps, step) is :pass(_), group.is_on(weights)
 
   spec (loads, within) = (group.weights_in(weights), group.gaps_in(gaps))
   claim is_legal(loads, within, axle_limit, gross_limit, tables)
 
-  :pass(named) = set.check(weights, gaps) else never
-  rated = set.rate(weights, gaps, group) else never
+  :pass(named) = set.check(weights, gaps, step) else never
+  rated = set.rate(weights, gaps, group, step) else never
   overload_has_sign(named)
   prove named.outranks(rated)
-  rating_is_fair(set, weights, gaps, group)
+  rating_is_fair(set, weights, gaps, group, step)
   prove total(loads) <= value(rated.allowed) <= value(set.gross_limit)
   order_is_kept(set.gross_limit, gross_limit)
   if group.axles == 1 {
@@ -221,11 +222,11 @@ proof fn line_is_straight(
   claim is_under_line(load, y0, y1, x - x0, x1 - x)
 }
 
-proof fn rating_is_fair(set: RatingSet, weights: [F64], gaps: [F64], group: Group) {
+proof fn rating_is_fair(set: RatingSet, weights: [F64], gaps: [F64], group: Group, step: Step?) {
   require is_well_read(weights, gaps), group.is_on(weights)
 
   spec (loads, within) = (group.weights_in(weights), group.gaps_in(gaps))
-  claim set.is_fair(set.rate(weights, gaps, group), loads, within)
+  claim set.is_fair(set.rate(weights, gaps, group, step), loads, within, step)
 
   if group.axles == 1 {
     order_is_kept(set.axle_limit, set.gross_limit)
@@ -233,9 +234,9 @@ proof fn rating_is_fair(set: RatingSet, weights: [F64], gaps: [F64], group: Grou
     spacing_is_fair(packed, within)
     if packed.allowed_for(within) is some(rating) {
       order_is_kept(rating, set.gross_limit)
-      rated = set.rate(weights, gaps, group) else never
+      rated = set.rate(weights, gaps, group, step) else never
       prove total(loads) <= value(rated.weight) <= total(loads) + leeway(loads)
-      prove value(rated.allowed) == min(value(rating), value(set.gross_limit))
+      prove value(rated.allowed) == in_steps(min(value(rating), value(set.gross_limit)), step)
     }
   }
 }
@@ -279,16 +280,21 @@ spec fn Table.gives(self, spacing: F64, rating: Load?) -> Bool {
   }
 }
 
-pub proof fn clear_truck_passes(set: RatingSet, weights: [F64], gaps: [F64]) {
-  claim if set.clears(weights, gaps) { set.check(weights, gaps) is :pass(_) }
+pub proof fn clear_truck_passes_with_step(
+  set: RatingSet,
+  weights: [F64],
+  gaps: [F64],
+  step: Step?,
+) {
+  claim if set.clears_with_step(weights, gaps, step) { set.check(weights, gaps, step) is :pass(_) }
 
-  if not set.clears(weights, gaps) { return }
-  verdict = set.check(weights, gaps)
+  if not set.clears_with_step(weights, gaps, step) { return }
+  verdict = set.check(weights, gaps, step)
   if verdict is :overweight(named) {
-    clear_group_is_within(set, weights, gaps, named.group, named)
+    clear_group_is_within(set, weights, gaps, named.group, named, step)
   }
 
-  if verdict is :no_rating(group) { clear_group_is_within(set, weights, gaps, group, none) }
+  if verdict is :no_rating(group) { clear_group_is_within(set, weights, gaps, group, none, step) }
 }
 
 proof fn clear_group_is_within(
@@ -297,20 +303,27 @@ proof fn clear_group_is_within(
   gaps: [F64],
   group: Group,
   found: RatedGroup?,
+  step: Step?,
 ) {
   require is_well_read(weights, gaps),
     group.is_on(weights),
-    identical(set.rate(weights, gaps, group), found)
-  require set.is_clear(group.weights_in(weights), group.gaps_in(gaps))
+    identical(set.rate(weights, gaps, group, step), found)
+  require set.is_clear_with_step(group.weights_in(weights), group.gaps_in(gaps), step)
 
   claim found is some(rated) and rated.weight <= rated.allowed
 
-  rating_is_fair(set, weights, gaps, group)
-  fair_rating_is_within(set, found, group.weights_in(weights), group.gaps_in(gaps))
+  rating_is_fair(set, weights, gaps, group, step)
+  fair_rating_is_within(set, found, group.weights_in(weights), group.gaps_in(gaps), step)
 }
 
-proof fn fair_rating_is_within(set: RatingSet, found: RatedGroup?, weights: [F64], gaps: [F64]) {
-  require set.is_clear(weights, gaps), set.is_fair(found, weights, gaps)
+proof fn fair_rating_is_within(
+  set: RatingSet,
+  found: RatedGroup?,
+  weights: [F64],
+  gaps: [F64],
+  step: Step?,
+) {
+  require set.is_clear_with_step(weights, gaps, step), set.is_fair(found, weights, gaps, step)
 
   claim found is some(rated) and rated.weight <= rated.allowed
 

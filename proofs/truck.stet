@@ -9,19 +9,20 @@ spec fn RatingSet.is_judged_up_to(
   unrated: Group?,
   weights: [F64],
   gaps: [F64],
+  step: Step?,
 ) -> Bool {
   opaque
 
   require is_well_read(weights, gaps)
 
   worst.group.is_on(weights)
-    and @can_rank(worst)
+    and @can_rank(worst, step)
     and not next.precedes(worst.group)
-    and identical(@rate(weights, gaps, worst.group), some(worst))
-    and (if unrated is some(first) { @is_first_unrated(first, weights, gaps) })
+    and identical(@rate(weights, gaps, worst.group, step), some(worst))
+    and (if unrated is some(first) { @is_first_unrated(first, weights, gaps, step) })
     and every group: Group {
       if group.is_on(weights) and group.precedes(next) {
-        match @rate(weights, gaps, group) {
+        match @rate(weights, gaps, group, step) {
           some(rated) => worst.outranks(rated)
           none => unrated is not none
         }
@@ -36,23 +37,26 @@ proof fn group_is_judged(
   unrated: Group?,
   weights: [F64],
   gaps: [F64],
+  step: Step?,
 ) {
   require is_well_read(weights, gaps),
     group.is_on(weights),
-    set.rate(weights, gaps, group) returns _
-  require set.is_judged_up_to(group, worst, unrated, weights, gaps)
+    set.rate(weights, gaps, group, step) returns _
+  require set.is_judged_up_to(group, worst, unrated, weights, gaps, step)
 
   spec next = Group { ..group, axles: group.axles + 1 }
-  claim match set.rate(weights, gaps, group) {
+  claim match set.rate(weights, gaps, group, step) {
     some(rated) => if rated.is_further_over(worst) {
-      set.is_judged_up_to(next, rated, unrated, weights, gaps)
+      set.is_judged_up_to(next, rated, unrated, weights, gaps, step)
     } else {
-      set.is_judged_up_to(next, worst, unrated, weights, gaps)
+      set.is_judged_up_to(next, worst, unrated, weights, gaps, step)
     }
-    none => set.is_judged_up_to(next, worst, unrated else group, weights, gaps)
+    none => set.is_judged_up_to(next, worst, unrated else group, weights, gaps, step)
   }
 
-  if set.rate(weights, gaps, group) is some(rated) { ranking_is_exact(set, rated, worst) }
+  if set.rate(weights, gaps, group, step) is some(rated) {
+    ranking_is_exact(set, rated, worst, step)
+  }
 }
 
 // A check can go on to the next axle at the truck's end, or after a group that has no table.
@@ -63,10 +67,11 @@ proof fn longer_groups_are_judged(
   unrated: Group?,
   weights: [F64],
   gaps: [F64],
+  step: Step?,
 ) {
   require is_well_read(weights, gaps), next.first_axle < weights.size
   require next.axles == min(weights.size - next.first_axle, set.tables.size + fewest_axles) + 1
-  require set.is_judged_up_to(next, worst, unrated, weights, gaps)
+  require set.is_judged_up_to(next, worst, unrated, weights, gaps, step)
 
   claim set.is_judged_up_to(
     Group { first_axle: next.first_axle + 1, axles: 1 },
@@ -74,24 +79,25 @@ proof fn longer_groups_are_judged(
     unrated,
     weights,
     gaps,
+    step,
   )
 
   if next.is_on(weights) {
-    prove set.rate(weights, gaps, Group { ..next, axles: next.axles - 1 }) is none
+    prove set.rate(weights, gaps, Group { ..next, axles: next.axles - 1 }, step) is none
     prove unrated is not none
   }
 }
 
 // What `excess` relies on.
-spec fn RatingSet.can_rank(self, rated: RatedGroup) -> Bool {
+spec fn RatingSet.can_rank(self, rated: RatedGroup, step: Step?) -> Bool {
   opaque
 
   is_whole_ticks(rated.allowed)
-    and (is_whole_ticks(rated.weight) or identical(rated.allowed, @capped(@axle_limit)))
+    and (is_whole_ticks(rated.weight) or identical(rated.allowed, @capped(@axle_limit, step)))
 }
 
-proof fn ranking_is_exact(set: RatingSet, a: RatedGroup, b: RatedGroup) {
-  require set.can_rank(a), set.can_rank(b)
+proof fn ranking_is_exact(set: RatingSet, a: RatedGroup, b: RatedGroup, step: Step?) {
+  require set.can_rank(a, step), set.can_rank(b, step)
 
   claim a.is_further_over(b) == (a.overload() > b.overload())
 

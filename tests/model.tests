@@ -2,7 +2,7 @@
 import big { Integer }
 import random
 import ../helpers { sample_id, table_of, whole }
-import ../ratings { Group, Point, RatedGroup, RatingSet, Verdict, pack, pack_set }
+import ../ratings { Group, Point, RatedGroup, RatingSet, Step, Verdict, pack, pack_set }
 
 data Case {
   axle_limit: F64,
@@ -10,6 +10,7 @@ data Case {
   tables: List<List<Point>>,
   weights: List<F64>,
   gaps: List<F64>,
+  step: Step? = none,
 }
 
 // Figures come from a few small multiples of `unit`, so that ties and tables' ends are common.
@@ -36,9 +37,17 @@ fn draw(edit rng: random.Rng, unit: F64) -> Case {
   }
 }
 
+// Returns some units with no step, and then some with a step of a given size.
+fn with_steps(plain: [F64], stepped: [(F64, Int)]) -> List<(F64, Step?)> {
+  var choices = List<(F64, Step?)>()
+  for unit in plain { choices.push((unit, none)) }
+  for (unit, size) in stepped { choices.push((unit, Step(size))) }
+  choices
+}
+
 fn Case.check(self) -> Verdict {
   bytes = pack_set(sample_id, @axle_limit, @gross_limit, @tables).to_bytes()
-  RatingSet.from_bytes(sample_id, bytes).check(@weights, @gaps)
+  RatingSet.from_bytes(sample_id, bytes).check(@weights, @gaps, @step)
 }
 
 // Returns every group, the frontmost first and then the smallest.
@@ -63,7 +72,9 @@ fn Case.allowed(self, group: Group, spacing: F64) -> F64? {
     try pack(sample_id, try @tables.get(group.axles - 2)).allowed_load(spacing)
   }
 
-  min(rating, try table_of([(0.0, @gross_limit)]).allowed_load(0.0))
+  load = min(rating, try table_of([(0.0, @gross_limit)]).allowed_load(0.0))
+  size = @step?.size else return load
+  F64((try load.floor().to_int()) / size * size)
 }
 
 // Floats add whole numbers exactly, so this is the only right verdict if every reading is one.
@@ -84,9 +95,11 @@ fn Case.plain_verdict(self) -> Verdict {
 
 test "whole-number readings get just the plain version's verdict" {
   var rng = random.new(each(u64(1), 2)), passes = 0, overweights = 0
-  unit = each(1.0, 307.0)  // The second makes figures that don't fit in 16 bits.
+
+  // A unit of 307 makes figures that don't fit in 16 bits.
+  (unit, step) = each(with_steps([1.0, 307.0], [(1.0, 1), (1.0, 2), (307.0, 20), (307.0, 350)]))
   for _ in 0..1000 {
-    case = draw(edit rng, unit)
+    case = Case { ..draw(edit rng, unit), step }
     verdict = case.check()
     expect verdict == case.plain_verdict()
     if verdict is :pass(_) { passes += 1 }
@@ -131,9 +144,9 @@ fn Case.is_clear(self, group: Group) -> Bool {
 
 test "other readings pass only if they're legal, and always if they're clear" {
   var rng = random.new(3), passes = 0, clear = 0
-  unit = each(0.1, 0.25, 1.0, 307.1)
+  (unit, step) = each(with_steps([0.1, 0.25, 1.0, 307.1], [(1.1, 1), (307.1, 50)]))
   for _ in 0..1000 {
-    var case = draw(edit rng, unit)
+    var case = Case { ..draw(edit rng, unit), step }
     for edit weight in case.weights { weight = nudged(edit rng, weight) }
     for edit gap in case.gaps { gap = nudged(edit rng, gap) }
 
@@ -152,6 +165,7 @@ test "other readings pass only if they're legal, and always if they're clear" {
       exact = exact_sum(case.weights_of(named.group))
       expect is_at_most(exact, whole(named.weight))
       expect is_at_most(whole(named.weight), exact.add(whole(0.00001)))
+      expect (named.weight > named.allowed) == (verdict is :overweight(_))
     }
   }
 

@@ -1,5 +1,5 @@
 import ../helpers { points_of, sample_id, sample_set }
-import ../ratings { Group, Point, RatedGroup, RatingSet, Verdict, pack_set }
+import ../ratings { Group, Point, RatedGroup, RatingSet, Step, StepOutOfRange, Verdict, pack_set }
 
 fn delivered(packed: RatingSet) -> RatingSet { RatingSet.from_bytes(sample_id, packed.to_bytes()) }
 
@@ -8,6 +8,10 @@ fn set_of(axle_limit: F64, gross_limit: F64, tables: [List<Point>]) -> RatingSet
 }
 
 fn check(weights: [F64], gaps: [F64]) -> Verdict { delivered(sample_set()).check(weights, gaps) }
+
+fn check_in_steps(size: Int, weights: [F64], gaps: [F64]) -> Verdict {
+  delivered(sample_set()).check(weights, gaps, Step(size))
+}
 
 fn in_tonnes() -> RatingSet {
   set_of(20.0, 100.0, [
@@ -149,6 +153,58 @@ test "of equal groups with the same first axle, the smaller is named" {
   set = set_of(20.0, 100.0, [points_of([(1.0, 30.0)])])
   expect set.check([19.0, 10.0], [1.0]) == :pass(rated(1, 0, 19.0, 20.0))
   expect set.check([10.0, 19.0], [1.0]) == :pass(rated(2, 0, 29.0, 30.0))
+}
+
+test "with a step, a verdict gives a round allowed load" {
+  weights = semi(12_000.0, 16_000.0)
+  expect check_in_steps(20, weights, [12.0, 4.0, 32.0, 4.0])
+    == :pass(rated(2, 1, 32_000.0, 33_980.0))
+  expect check_in_steps(50, weights, [12.0, 4.0, 20.0, 4.0])
+    == :overweight(rated(4, 1, 64_000.0, 60_650.0))
+}
+
+test "a truck is judged by the rounded load, and its weights aren't rounded" {
+  expect check_in_steps(20, [16_990.0, 16_990.0], [4.0]) == :pass(rated(2, 0, 33_980.0, 33_980.0))
+  expect check_in_steps(20, [16_990.0, 16_992.0], [4.0])
+    == :overweight(rated(2, 0, 33_982.0, 33_980.0))
+  expect check([16_990.0, 16_992.0], [4.0]) == :pass(rated(2, 0, 33_982.0, 33_984.0))
+}
+
+test "groups are ranked by their rounded loads" {
+  weights = [13_980.0, 19_000.0]
+  expect check(weights, [4.0]) == :pass(rated(1, 1, 19_000.0, 20_000.0))
+  expect check_in_steps(20, weights, [4.0]) == :pass(rated(2, 0, 32_980.0, 33_980.0))
+}
+
+test "both limits are rounded to the step too" {
+  set = set_of(23_100.0, 44_100.0, [points_of([(0.0, 50_000.0), (10.0, 50_000.0)])])
+  step = Step(1000)
+  expect set.check([23_000.0], [], step) == :pass(rated(1, 0, 23_000.0, 23_000.0))
+  expect set.check([23_020.0], [], step) == :overweight(rated(1, 0, 23_020.0, 23_000.0))
+  expect set.check([22_010.0, 22_010.0], [2.0], step)
+    == :overweight(rated(2, 0, 44_020.0, 44_000.0))
+}
+
+test "a load isn't rounded up to the nearest step, which would pass an illegal truck" {
+  expect set_of(19.0, 100.0, []).check([20.0], [], Step(5)) == :overweight(rated(1, 0, 20.0, 15.0))
+  expect set_of(30.0, 19.0, []).check([20.0], [], Step(5)) == :overweight(rated(1, 0, 20.0, 15.0))
+  expect in_tonnes().check([9.5, 9.5], [1.0], Step(5)) == :overweight(rated(2, 0, 19.0, 15.0))
+}
+
+test "a step that's more than a limit allows no weight at all" {
+  expect in_tonnes().check([0.0], [], Step(10_000)) == :pass(rated(1, 0, 0.0, 0.0))
+  expect in_tonnes().check([5e-324], [], Step(10_000)) == :overweight(rated(1, 0, 5e-324, 0.0))
+}
+
+test "a step has no effect on what's unrated, or a bad reading" {
+  expect check_in_steps(20, semi(12_000.0, 16_000.0), [12.0, 3.0, 32.0, 4.0]) == unrated(2, 1)
+  expect check_in_steps(20, [30_000.0, 16_000.0, F64.nan()], [12.0, 4.0])
+    == :bad_reading(:faulty_axle(2))
+}
+
+test "a step that isn't from 1 to 10,000 is refused for a check, whatever the readings" {
+  weight = each(12_000.0, F64.nan())
+  expect check_in_steps(each(0, -20, 10_001), [weight], []) fails StepOutOfRange {}
 }
 
 test "README.md's examples get the verdicts that it gives" {
