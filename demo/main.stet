@@ -1,5 +1,5 @@
 // An office packs a bridge's rating set, and a roadside unit checks whole trucks against it.
-import ratings { Group, Point, RatedGroup, RatingSet, Verdict }
+import ratings { Group, Point, RatedGroup, RatingSet, Step, Verdict }
 
 data Truck { weights: List<F64>, gaps: List<F64> }
 
@@ -42,6 +42,7 @@ fn main() {
   Console.print("The set takes {bytes.size} bytes.")
 
   bridge = RatingSet.from_bytes("B-1041", bytes)
+  step = Step(20)  // This unit's scale weighs in steps of 20 lb.
   laden = [12_000.0, 16_000.0, 16_000.0, 16_000.0, 16_000.0]
   trucks = [
     Truck { weights: laden, gaps: [12.0, 4.0, 32.0, 4.0] },
@@ -51,6 +52,6 @@ fn main() {
   ]
   for truck in trucks {
     Console.print("{truck.weights} lb, {truck.gaps} ft apart")
-    Console.print("  {describe(bridge.check(truck.weights, truck.gaps))}")
+    Console.print("  {describe(bridge.check(truck.weights, truck.gaps, step))}")
   }
 }

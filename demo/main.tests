@@ -7,9 +7,9 @@ test "only the truck whose groups are all within their ratings passes" {
   expect stdout.out.utf8_lossy().lines() == [
     "The set takes 173 bytes.",
     "[12000, 16000, 16000, 16000, 16000] lb, [12, 4, 32, 4] ft apart",
-    "  pass, least to spare: 2 axles from axle 1, 32000 lb with 33984 allowed",
+    "  pass, least to spare: 2 axles from axle 1, 32000 lb with 33980 allowed",
     "[12000, 16000, 16000, 16000, 16000] lb, [12, 4, 20, 4] ft apart",
-    "  stop, too heavy: 4 axles from axle 1, 64000 lb with 60656.355545043945 allowed",
+    "  stop, too heavy: 4 axles from axle 1, 64000 lb with 60640 allowed",
     "[12000, 16000, 16000, 16000, 16000] lb, [12, 3, 32, 4] ft apart",
     "  stop, no rating for 2 axles from axle 1",
     "[30000, 16000, NaN] lb, [12, 4] ft apart",
