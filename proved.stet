@@ -2,9 +2,9 @@
 // shape.stet and `allowed_load` have those that hold even for bytes that `pack` had no part in.
 import ./exact { fits_in_half, is_nearest_half_below, order_is_kept, value }
 import ./ratings {
-  Damaged, Group, OtherBridge, Point, RatingSet, Table, Verdict, clear_truck_passes,
+  Damaged, Group, OtherBridge, Point, RatingSet, Step, Table, Verdict, clear_truck_passes_with_step,
   encoding_is_read, is_legal, is_nearly_reached, is_permitted, is_valid, is_valid_id, is_valid_set,
-  is_well_read, lookup_is_close, lookup_is_safe, pack, pack_set, passed_group_is_legal,
+  is_well_read, lookup_is_close, lookup_is_safe, pack, pack_set, passed_group_is_legal_with_step,
   point_is_reached, scale_of, set_encoding_is_read, stored_capacity_is_close,
   stored_point_is_nearest,
 }
@@ -187,6 +187,7 @@ pub fn deliver_and_check(
   tables: [List<Point>],
   weights: [F64],
   gaps: [F64],
+  step: Step?,
 ) -> (RatingSet, Verdict) {
   claim succeeds == (is_valid_id(id) and is_valid_set(axle_limit, gross_limit, tables))
 
@@ -200,18 +201,20 @@ pub fn deliver_and_check(
   }
 
   // A truck whose groups are all rated and within their allowed loads passes.
-  claim if succeeds and result.0.clears(weights, gaps) { result.1 is :pass(_) }
+  claim if succeeds and result.0.clears_with_step(weights, gaps, step) { result.1 is :pass(_) }
 
   bridge = deliver_set_to(id, id, axle_limit, gross_limit, tables)
-  verdict = bridge.check(weights, gaps)
+  verdict = bridge.check(weights, gaps, step)
   prove every group: Group {
     if verdict is :pass(_) and is_well_read(weights, gaps) and group.is_on(weights) {
       is_legal(group.weights_in(weights), group.gaps_in(gaps), axle_limit, gross_limit, tables)
     }
   } by {
-    passed_group_is_legal(bridge, axle_limit, gross_limit, tables, weights, gaps, group)
+    passed_group_is_legal_with_step(
+      bridge, axle_limit, gross_limit, tables, weights, gaps, group, step,
+    )
   }
 
-  proof clear_truck_passes(bridge, weights, gaps)
+  proof clear_truck_passes_with_step(bridge, weights, gaps, step)
   (bridge, verdict)
 }

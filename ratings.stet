@@ -12,6 +12,7 @@ part proofs/lookup
 part proofs/set
 part proofs/shape
 part proofs/span
+part proofs/step
 part proofs/truck
 
 import half { F16 }

@@ -26,14 +26,24 @@ pub fn Step.new(size: Int) -> Step fails StepOutOfRange {
 // Rounds a load to a multiple of the step, if there is one. That has to be downward, since the
 // nearest multiple may be more than the engineer allows.
 fn round_to_step(load: Load, step: Step?) -> Load {
+  claim value(result) == in_steps(value(load), step)
+  claim if step is none { identical(result, load) } else { is_whole_ticks(result) }
+
   size = step?.size else return load
-  amount = ticks.around(load).low
-  to_load(amount - amount % (size * ticks.per_unit))
+  proof order_is_kept(0.0, load)
+  steps = ticks.around(load).low / ticks.per_unit / size
+  proof steps_are_counted(value(load), ticks.around(load).low, step)
+  to_load(steps * size * ticks.per_unit)
 }
 
 // Returns the largest multiple of the step that's at most a load, or with no step the load itself.
 // Both are on the same scale as `value`.
 spec fn in_steps(load: Int, step: Step?) -> Int {
+  opaque
+
+  claim result <= load
+  claim if step is none { result == load }
+
   size = step?.size else return load
   load.floor_div(size * (1 << 1074)) * size * (1 << 1074)
 }
