@@ -5,8 +5,8 @@ import ./ratings {
   Damaged, Group, OtherBridge, Point, RatingSet, Step, Table, Verdict, clear_truck_passes_with_step,
   encoding_is_read, is_legal, is_nearly_reached, is_permitted, is_valid, is_valid_id, is_valid_set,
   is_well_read, lookup_is_close, lookup_is_safe, pack, pack_set, passed_group_is_legal_with_step,
-  point_is_reached, scale_of, set_encoding_is_read, stored_capacity_is_close,
-  stored_point_is_nearest,
+  point_is_reached, rounded_lookup_is_safe, scale_of, set_encoding_is_read,
+  stored_capacity_is_close, stored_point_is_nearest,
 }
 
 // Every table reads back from its bytes, with no change at all. So what's claimed below of the
@@ -133,6 +133,42 @@ pub fn deliver_and_look_up(id: Str, points: [Point], spacing: F64) -> F64? {
   load
 }
 
+// A step never takes a load above the engineer's figures.
+pub fn deliver_and_look_up_with_step(id: Str, points: [Point], spacing: F64, step: Step) -> F64? {
+  claim succeeds == (is_valid_id(id) and is_valid(points))
+  claim if succeeds and result is some(load) {
+    every point in points {
+      if spacing == point.spacing { load <= point.capacity }
+    }
+  }
+
+  claim if succeeds and result is some(load) {
+    every at in 0..points.size - 1 {
+      (left, right) = (points[at], points[at + 1])
+      if left.spacing < spacing < right.spacing { is_permitted(load, left, right, spacing) }
+    }
+  }
+
+  bridge = deliver_to(id, id, points)
+  load = try bridge.allowed_load(spacing, step)
+  prove every at in 0..points.size {
+    if spacing == points[at].spacing { load <= points[at].capacity }
+  } by {
+    rounded_lookup_is_safe(bridge, points, at, spacing, step)
+  }
+
+  prove every at in 0..points.size - 1 {
+    (left, right) = (points[at], points[at + 1])
+    if left.spacing < spacing < right.spacing { is_permitted(load, left, right, spacing) }
+  } by {
+    if points[at].spacing < spacing < points[at + 1].spacing {
+      rounded_lookup_is_safe(bridge, points, at, spacing, step)
+    }
+  }
+
+  load
+}
+
 // Every set reads back from its bytes too, with no change at all.
 pub proof fn set_reads_back(packed: RatingSet) {
   claim identical(RatingSet.from_bytes(packed.bridge_id, packed.to_bytes()), packed)
@@ -199,6 +235,10 @@ pub fn deliver_and_check(
       }
     }
   }
+
+  // A verdict agrees with its own figures.
+  claim if succeeds and result.1 is :overweight(named) { named.weight > named.allowed }
+  claim if succeeds and result.1 is :pass(named) { named.weight <= named.allowed }
 
   // A truck whose groups are all rated and within their allowed loads passes.
   claim if succeeds and result.0.clears_with_step(weights, gaps, step) { result.1 is :pass(_) }

@@ -47,3 +47,14 @@ spec fn in_steps(load: Int, step: Step?) -> Int {
   size = step?.size else return load
   load.floor_div(size * (1 << 1074)) * size * (1 << 1074)
 }
+
+// Whether `rounded` is a whole multiple of the step, not above `load`, and less than a step below.
+pub spec fn Step.rounds(self, load: F64, rounded: F64) -> Bool {
+  @divides(rounded) and value(rounded) <= value(load) < value(rounded) + @size * (1 << 1074)
+}
+
+pub spec fn Step.divides(self, load: F64) -> Bool {
+  opaque
+
+  value(load) % (@size * (1 << 1074)) == 0
+}

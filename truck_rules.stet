@@ -225,3 +225,20 @@ spec fn RatedGroup.overload(self) -> Int {
 
   value(@weight) - value(@allowed)
 }
+
+// Whether a step rounds a group's allowed load, and leaves its weight or its lack of a rating.
+pub spec fn RatingSet.only_rounds_load(
+  self,
+  step: Step,
+  weights: [F64],
+  gaps: [F64],
+  group: Group,
+) -> Bool {
+  require is_well_read(weights, gaps), group.is_on(weights)
+
+  found = @rate(weights, gaps, group, step)
+  plain = @rate(weights, gaps, group, none) else return found is none
+  found is some(rated)
+    and identical(rated.weight, plain.weight)
+    and step.rounds(plain.allowed, rated.allowed)
+}

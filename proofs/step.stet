@@ -16,3 +16,116 @@ proof fn steps_are_counted(load: Int, amount: Int, step: Step?) {
   prove steps * size * (1 << 1074) <= load < (steps + 1) * size * (1 << 1074)
   prove load.floor_div(size * (1 << 1074)) == steps
 }
+
+proof fn load_is_rounded(load: Load, step: Step) {
+  claim step.rounds(load, round_to_step(load, step))
+
+  multiple_is_near(value(load), step)
+}
+
+proof fn multiple_is_near(load: Int, step: Step) {
+  spec (size, rounded) = (step.size * (1 << 1074), in_steps(load, step))
+  claim rounded % size == 0 and rounded <= load < rounded + size
+}
+
+// A step rounds a lookup's load, and has no effect on which spacings have one.
+pub proof fn lookup_is_rounded(packed: Table, spacing: F64, step: Step) {
+  claim match packed.allowed_load(spacing) {
+    some(load) => packed.allowed_load(spacing, step) is some(rounded) and step.rounds(load, rounded)
+    none => packed.allowed_load(spacing, step) is none
+  }
+
+  load = packed.allowed_load(spacing) else return
+  load_is_rounded(load, step)
+}
+
+// This is `lookup_is_safe`, with a step.
+pub proof fn rounded_lookup_is_safe(
+  packed: Table,
+  points: [Point],
+  at: Size,
+  spacing: F64,
+  step: Step,
+) {
+  require packed.is_packed_from(points), at < points.size
+  require spacing == points[at].spacing
+    or (at + 1 < points.size and points[at].spacing < spacing < points[at + 1].spacing)
+
+  claim if packed.allowed_load(spacing, step) is some(load) {
+    if spacing == points[at].spacing {
+      load <= points[at].capacity
+    } else {
+      is_permitted(load, points[at], points[at + 1], spacing)
+    }
+  }
+
+  lookup_is_rounded(packed, spacing, step)
+  load = packed.allowed_load(spacing, step) else return
+  plain = packed.allowed_load(spacing) else never
+  lookup_is_safe(packed, points, at, spacing)
+  order_is_kept(load, plain)
+  if spacing == points[at].spacing { return }
+
+  (left, right) = (points[at], points[at + 1])
+  order_is_kept(left.spacing, spacing)
+  order_is_kept(spacing, right.spacing)
+  lowering_is_safe(
+    value(load),
+    value(plain),
+    value(left.capacity),
+    value(right.capacity),
+    value(spacing) - value(left.spacing),
+    value(right.spacing) - value(spacing),
+  )
+}
+
+// A step rounds each group's allowed load, and has no effect on its weight or whether it's rated.
+pub proof fn group_is_rounded(
+  set: RatingSet,
+  weights: [F64],
+  gaps: [F64],
+  group: Group,
+  step: Step,
+) {
+  require is_well_read(weights, gaps), group.is_on(weights)
+
+  claim set.only_rounds_load(step, weights, gaps, group)
+
+  plain = set.rate(weights, gaps, group, none) else return
+  load_is_rounded(plain.allowed, step)
+}
+
+// The allowed load that a verdict gives is a multiple of its step.
+pub proof fn verdict_is_round(set: RatingSet, weights: [F64], gaps: [F64], step: Step) {
+  claim if set.check(weights, gaps, step) is :pass(named) | :overweight(named) {
+    step.divides(named.allowed)
+  }
+
+  if set.check(weights, gaps, step) is :pass(named) | :overweight(named) {
+    group_is_rounded(set, weights, gaps, named.group, step)
+  }
+}
+
+// A step never lets a truck through that would be stopped without it.
+pub proof fn step_is_no_laxer(set: RatingSet, weights: [F64], gaps: [F64], step: Step) {
+  claim if set.check(weights, gaps, step) is :pass(_) { set.check(weights, gaps) is :pass(_) }
+
+  :pass(named) = set.check(weights, gaps, step) else return
+  match set.check(weights, gaps) {
+    :overweight(over) => {
+      group_is_rounded(set, weights, gaps, over.group, step)
+      rated = set.rate(weights, gaps, over.group, step) else never
+      prove named.outranks(rated)
+      overload_has_sign(named)
+      order_is_kept(over.allowed, over.weight)
+    }
+    :no_rating(group) => group_is_rounded(set, weights, gaps, group, step)
+    else => {}
+  }
+}
+
+// Nor does it change what's a bad reading, or which fault is named.
+pub proof fn bad_reading_is_kept(set: RatingSet, weights: [F64], gaps: [F64], step: Step) {
+  spec (plain, verdict) = (set.check(weights, gaps), set.check(weights, gaps, step))
+  claim if plain is :bad_reading(_) or verdict is :bad_reading(_) { identical(verdict, plain) }
+}
