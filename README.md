@@ -25,14 +25,14 @@ fn main() {
 | Call | What it does |
 |-|-|
 | `pack(id, points)` | Returns a `Table` for the bridge with that id, which is text of 1 to 32 bytes. Or fails with a `Rejection` that names the first faulty point, or else the id. |
-| `allowed_load(spacing)` | Returns the interpolated load, or none outside the table. |
+| `allowed_load(spacing)` | Returns the interpolated load, or none outside the table. It can also take a [step](#round-figures). |
 | `to_bytes()` | Returns 24 bytes, the id's own, and 4 more for each point. bytes.stet has the layout. |
 | `Table.from_bytes(expected_id, bytes)` | Reads them back. Fails with `OtherBridge`, which gives their `id`, if they're intact but not for exactly that id. Fails with `Damaged` if they aren't intact, even in the id. Its checksum catches accidents, not forgery. Unsound rows or ends are refused even if the checksum matches. |
 | `bridge_id`, `size()`, `stored_point(index)` | Show what's stored. |
 
 Bytes in the older layout, which named no bridge, are refused as `Damaged`. Pack those tables again.
 
-demo/main.stet checks a few whole trucks against a bridge. bench/main.stet times lookups, which take about 60 ns in a table of 8 to 32 points, and checks, which take 1 to 2 µs for five axles.
+demo/main.stet checks a few whole trucks against a bridge, with a step of 20 lb. bench/main.stet times lookups, which take about 60 ns in a table of 8 to 32 points, and checks, which take 1 to 2 µs for five axles.
 
 ## Checking a whole truck
 A truck can be legal on its whole wheelbase and still overload a bridge with one group of axles. A *rating set* has a single-axle limit, a gross limit and up to 19 tables: the first for 2 axles, the next for 3, and so on. A check tries every run of neighboring axles.
@@ -62,7 +62,7 @@ fn main() {
 | Call | What it does |
 |-|-|
 | `pack_set(id, axle_limit, gross_limit, tables)` | Returns a `RatingSet`. Each table is checked and stored as it would be alone, and each limit like the capacity of a one-point table. Or fails with a `SetRejection` that names the first fault: the axle limit, the gross limit, too many tables, a table (by its number of axles and its point), or the id. |
-| `check(weights, gaps)` | Returns a `Verdict`. |
+| `check(weights, gaps)` | Returns a `Verdict`. It can also take a [step](#round-figures). |
 | `to_bytes()` | Returns 23 bytes, the id's own, 24 for each table and 4 for each point. set_bytes.stet has the layout. |
 | `RatingSet.from_bytes(expected_id, bytes)` | Reads them back, or fails as `Table.from_bytes` does. Either kind of bytes, read as the other, is `Damaged`. |
 | `bridge_id`, `axle_limit`, `gross_limit`, `tables` | Show what's stored. |
@@ -82,7 +82,39 @@ A single reading, or a sum of whole numbers, is used exactly. Any other sum may 
 
 A truck may have any number of axles. At most 21 groups are tried for each, so the time grows in proportion: about 5 µs an axle, with all 19 tables.
 
+## Round figures
+A scale weighs in steps, such as 20 lb or 50 kg. Give its `Step` to a lookup or a check, and every allowed load is rounded **down** to a whole multiple of it, including one that comes from the axle limit or the gross limit.
+
+```stet
+import bridge/ratings { Point, RatingSet, Step }
+
+fn main() {
+  // In the office, in feet and pounds:
+  two_axles = [Point { spacing: 4.0, capacity: 34_000.0 }, Point { spacing: 10.0, capacity: 40_000.0 }]
+  bytes = ratings.pack_set("B-1041", 20_000.0, 80_000.0, [two_axles]).to_bytes()
+
+  // On the unit:
+  step = Step(20)  // Fails unless it's from 1 to 10,000.
+  bridge = RatingSet.from_bytes("B-1041", bytes)
+  if bridge.check([17_000.0, 17_000.0], [4.0], step) is :overweight(over) {
+    Console.print("{over.weight} lb, {over.allowed} allowed")  // 34000 lb, 33980 allowed
+  }
+}
+```
+
+| Call | What it does |
+|-|-|
+| `Step(size)` | Returns a `Step`, for a whole number from 1 to 10,000 in the units of the table or set. Fails with `StepOutOfRange` for any other, so a bad step never reaches a lookup or a check. For tenths of a tonne, pack in kilograms. |
+| `allowed_load(spacing, step)` | Returns the rounded load, or none outside the table. |
+| `check(weights, gaps, step)` | Judges and ranks the groups by their rounded loads, so a truck that only just passes without a step may be overweight with one. |
+
+Weights and gaps aren't rounded, and needn't be multiples of the step. It has no effect on what has a rating, or on what's a bad reading. It isn't packed, so units with different scales can use the same bytes.
+
+A load that's even slightly under a multiple drops to the one below, so **a round figure of the engineer's can lose a whole step.** 34,000 is stored as 33,984, which gives 33,980 with a step of 20, and 33,000 with a step of 1,000.
+
 ## Units and accuracy
+These are the loads before any step rounds them.
+
 Use the engineer's own units, such as tonnes, pounds or kilograms. Loads and stored points come back in them. A capacity above 10,000,000 is rejected, and so is a spacing beyond ±65,504, the largest 16-bit float.
 
 If any capacity is above 65,504, the table is *scaled*: all of its capacities are stored divided by 256, and multiplied again for you.
@@ -92,7 +124,7 @@ Spacings and capacities are rounded downward, each by less than 0.1% (or 2^-24, 
 If every figure fits in 16 bits, as whole numbers up to 2,048 do, a lookup at one of the table's spacings gives exactly the engineer's capacity. If even one spacing doesn't fit, any point may give less, and much less where the line is steep. With 18 t at 2.4 m and 30 t at 2.401 m, a lookup at 2.401 m gives 21.7 t.
 
 ## What's proved
-These hold for the table that a unit reads, after `pack`, `to_bytes` and `Table.from_bytes`. Every table is proved to read back unchanged, so they hold for the one that `pack` returned too. proved.stet states them.
+These hold for lookups with no step in the table that a unit reads, after `pack`, `to_bytes` and `Table.from_bytes`. Every table is proved to read back unchanged, so they hold for the one that `pack` returned too. proved.stet states them.
 - A unit accepts a table that was prepared for the id that it expects. It refuses one for any other id as another bridge's, and the error gives that id.
 - A table is accepted in the office exactly when its id has 1 to 32 bytes, its spacings strictly increase and are within ±65,504, and its capacities are from 0 to 10,000,000.
 - No stored capacity is more than the engineer's figure, or less than 99.9% of it, less 0.0001. Each stored capacity and spacing is the nearest finite 16-bit float that isn't above theirs. In a scaled table, a capacity is the nearest number that isn't above theirs and is 256 times a 16-bit float.
@@ -101,34 +133,40 @@ These hold for the table that a unit reads, after `pack`, `to_bytes` and `Table.
 - No lookup is needlessly low. It's at least 99.9% of what the engineer's line gives at some spacing close to the truck's, less 2^-23, or in a scaled table 2^-15, which is about 0.00003. That spacing is between two neighboring points, and the truck is between them too, or within 0.1% of one. Close means within 0.1% of the larger of their spacings. Each 0.1% here has 2^-23 added.
 - If every spacing fits in 16 bits, or there's only one, a lookup at one of them gives the nearest 16-bit float (times 256, in a scaled table) that isn't above the engineer's capacity.
 
-These hold for every table, even one from bytes that `pack` had no part in. shape.stet and `allowed_load` state them.
+These hold for every table, even one from bytes that `pack` had no part in, with or without a step. shape.stet and `allowed_load` state them.
 - Every load and stored capacity is from 0 to 10,000,000, so none is negative, infinite or a NaN.
 - The stored spacings are finite and never decrease. No spacing is rated that's below the first of them, or that reaches a 16-bit float above the last.
 - A lookup never allocates or frees memory. That's checked in this package's native build, and not again in your program's.
 
 Also, a rejection names the first faulty point and a fault that it has, or else a faulty id. A unit accepts no bytes but those that carry the id it expects. Bytes with a wrong checksum, or in the older layout, are refused as damaged. And `pack`, `to_bytes`, `Table.from_bytes` and `allowed_load` never panic and always end, unless memory runs out.
 
-These hold for rating sets. proved.stet, `pack_set` and `check` state them, in terms that set.stet and truck_rules.stet define. `rating_is_fair` states the one about each group's figures.
+These hold for rating sets, with or without a step. proved.stet, `pack_set` and `check` state them, in terms that set.stet and truck_rules.stet define. `rating_is_fair` states the one about each group's figures.
 - A set is accepted in the office exactly when its id and tables would be, it has at most 19 tables, and both limits are from 0 to 10,000,000. A rejection names the first fault. Each table is identical to what `pack` would return, and each limit is rounded down as a lone capacity is.
 - A unit always accepts its own bridge's set, unchanged, and refuses another bridge's, giving that id. It accepts no bytes but a whole set's, with the right checksum and the id that it expects. Either kind of bytes, read as the other, is refused as damaged. A set's bytes have the size given above.
 - A truck never passes if a reading is bad, or any group is outside the engineer's tables, or above their line or either of their limits. That goes by the exact sums of its readings, with no tolerance.
 - A truck with good readings passes if every group is rated and within its allowed load. Where a sum may be off, that has to be so for anything within 0.00001 of it.
-- Each rated group's weight is its exact sum or, where that may be off, up to 0.00001 more. Its allowed load, or a group's lack of a rating, is what the set gives at its exact spacing or, where that may be off, at one within 0.00001.
-- Going by those figures, the verdict is the first that applies and names the right group, ties included. A bad reading names a real fault, and the first faulty axle.
+- Each rated group's weight is its exact sum or, where that may be off, up to 0.00001 more. Its allowed load, or a group's lack of a rating, is what the set gives at its exact spacing or, where that may be off, at one within 0.00001. With a step, that load is rounded down.
+- Going by those figures, the verdict is the first that applies and names the right group, ties included. An overweight group weighs more than the allowed load that's given, and a passing one doesn't. A bad reading names a real fault, and the first faulty axle.
 - A check never allocates or frees memory (in this package's native build), never panics and always ends. `pack_set` and a set's `to_bytes` and `from_bytes` never panic and always end, unless memory runs out.
+
+These hold for steps. `Step.new`, proved.stet and the public lemmas in proofs/step.stet state them.
+- A step is accepted exactly when it's from 1 to 10,000.
+- With a step, a lookup's load and each group's allowed load are whole multiples of it. Each is at most the load without it, and less than one step below. So no lookup is above the engineer's figures or line.
+- A step changes neither which spacings and groups have a rating, nor a group's weight, nor the verdict on a bad reading.
+- A truck that passes with a step would pass without it.
 
 **Where the proofs stop.** They compare a unit's loads with the engineer's only if it's given the bytes that `to_bytes` wrote. Deliberate forgery isn't caught: any sound table or set with the expected id and a matching checksum is accepted. The proofs also take as given the definitions in exact.stet of what a float's bits are worth, and the claims of Stet's standard library.
 
 ## What's checked at run time
 `pack` checks the engineer's points and the id. `Table.from_bytes` checks the layout, the size, the checksum, the rows and ends (shape.stet) and the id, on every call. The rules for every table rest on that check, which is proved never to refuse what `to_bytes` wrote for that bridge.
 
-`pack_set` and `RatingSet.from_bytes` do the same for each table, and check the limits and the number of tables too. `check` checks every reading before it judges any group.
+`pack_set` and `RatingSet.from_bytes` do the same for each table, and check the limits and the number of tables too. `check` checks every reading before it judges any group. `Step(size)` checks the size.
 
 ## What's only tested
 - That damage in transit is caught. In a sample table and a sample set, every flipped bit and every cut is tried.
 - That the rest of what `pack` can't make is refused, such as a table that's marked as exact though its ends aren't. Every table of up to three rows is tried, from a few chosen spacings. NOTES.md has the one exception.
 - That other programs would read the bytes as documented. Two samples, one of them scaled, and a set are compared with Python's, and every finite 16-bit float with std's.
 - That the 0.1% in "Units and accuracy" can be measured by the two spacings around the truck's own. Right beside a point, the proof also allows the next pair. The tests compare loads with exact fractions.
-- That a program which relies on these claims can prove them again, as its release has to. slow/importers.sh tries both examples above, and programs that use the rest. The gate doesn't run it, so run it after you change a proof.
+- That a program which relies on these claims can prove them again, as its release has to. slow/importers.sh tries the three examples above, and programs that use the rest. The gate doesn't run it, so run it after you change a proof.
 - That a check's time grows only in proportion to the axles. The tests check trucks of 100,000 axles, and bench/main.stet times one of a million.
 - The wording of the errors.

@@ -12,11 +12,13 @@ done
 echo "Proving README.md's first example as an importer"
 slow/importer.sh
 
-echo "Proving README.md's second example as an importer"
 example=$(mktemp)
 trap 'rm -f "$example"' EXIT
-{
-  printf 'must not panic\n\n'
-  sed '1,/^```$/d' README.md | sed -n '/^```stet$/,/^```$/p' | sed '/^```/d'
-} > "$example"
-slow/importer.sh "$example"
+for number in 2 3; do
+  echo "Proving README.md's example $number as an importer"
+  {
+    printf 'must not panic\n\n'
+    awk -v number="$number" '/^```/ { fences++; next } fences == 2 * number - 1' README.md
+  } > "$example"
+  slow/importer.sh "$example"
+done

@@ -215,4 +215,9 @@ test "README.md's examples get the verdicts that it gives" {
 
   set = set_of(20.0, 44.0, [tables[0], points_of([(2.4, 24.0), (14.0, 36.0)])])
   expect set.check([1.0, 1.0, 1.0], [1.2, 1.2]) == unrated(3, 0)
+
+  in_pounds = set_of(20_000.0, 80_000.0, [points_of([(4.0, 34_000.0), (10.0, 40_000.0)])])
+  (size, allowed) = each((20, 33_980.0), (1000, 33_000.0))
+  expect in_pounds.check([17_000.0, 17_000.0], [4.0], Step(size))
+    == :overweight(rated(2, 0, 34_000.0, allowed))
 }
