@@ -12,7 +12,6 @@ proof fn steps_are_counted(load: Int, amount: Int, step: Step?) {
   size = step?.size else return
   whole = amount / ticks.per_unit
   steps = whole / size
-  prove steps * size <= whole < steps * size + size
   prove steps * size * (1 << 1074) <= load < (steps + 1) * size * (1 << 1074)
   prove load.floor_div(size * (1 << 1074)) == steps
 }
@@ -64,19 +63,6 @@ pub proof fn rounded_lookup_is_safe(
   plain = packed.allowed_load(spacing) else never
   lookup_is_safe(packed, points, at, spacing)
   order_is_kept(load, plain)
-  if spacing == points[at].spacing { return }
-
-  (left, right) = (points[at], points[at + 1])
-  order_is_kept(left.spacing, spacing)
-  order_is_kept(spacing, right.spacing)
-  lowering_is_safe(
-    value(load),
-    value(plain),
-    value(left.capacity),
-    value(right.capacity),
-    value(spacing) - value(left.spacing),
-    value(right.spacing) - value(spacing),
-  )
 }
 
 // A step rounds each group's allowed load, and has no effect on its weight or whether it's rated.
@@ -119,6 +105,7 @@ pub proof fn step_is_no_laxer(set: RatingSet, weights: [F64], gaps: [F64], step:
       overload_has_sign(named)
       order_is_kept(over.allowed, over.weight)
     }
+    // A group with no rating has none with a step either.
     :no_rating(group) => group_is_rounded(set, weights, gaps, group, step)
     else => {}
   }

@@ -35,6 +35,8 @@ fn judge(bridge: RatingSet, weights: [F64], gaps: [F64], step: Step) -> (Verdict
 
   proof verdict_is_round(bridge, weights, gaps, step)
   proof step_is_no_laxer(bridge, weights, gaps, step)
+
+  // This is cited so that it's proved as an importer would prove it.
   proof bad_reading_is_kept(bridge, weights, gaps, step)
   (bridge.check(weights, gaps, step), bridge.check(weights, gaps))
 }
