@@ -81,8 +81,15 @@ pub proof fn group_is_rounded(
   load_is_rounded(plain.allowed, step)
 }
 
+// Every real list is within `max_items`, but an importer's proof doesn't assume that of a lemma's.
+pub spec fn are_real_lists(weights: [F64], gaps: [F64]) -> Bool {
+  weights.size <= Size.max_items() and gaps.size <= Size.max_items()
+}
+
 // The allowed load that a verdict gives is a multiple of its step.
 pub proof fn verdict_is_round(set: RatingSet, weights: [F64], gaps: [F64], step: Step) {
+  require are_real_lists(weights, gaps)
+
   claim if set.check(weights, gaps, step) is :pass(named) | :overweight(named) {
     step.divides(named.allowed)
   }
@@ -94,6 +101,8 @@ pub proof fn verdict_is_round(set: RatingSet, weights: [F64], gaps: [F64], step:
 
 // A step never lets a truck through that would be stopped without it.
 pub proof fn step_is_no_laxer(set: RatingSet, weights: [F64], gaps: [F64], step: Step) {
+  require are_real_lists(weights, gaps)
+
   claim if set.check(weights, gaps, step) is :pass(_) { set.check(weights, gaps) is :pass(_) }
 
   :pass(named) = set.check(weights, gaps, step) else return
@@ -113,6 +122,8 @@ pub proof fn step_is_no_laxer(set: RatingSet, weights: [F64], gaps: [F64], step:
 
 // Nor does it change what's a bad reading, or which fault is named.
 pub proof fn bad_reading_is_kept(set: RatingSet, weights: [F64], gaps: [F64], step: Step) {
+  require are_real_lists(weights, gaps)
+
   spec (plain, verdict) = (set.check(weights, gaps), set.check(weights, gaps, step))
   claim if plain is :bad_reading(_) or verdict is :bad_reading(_) { identical(verdict, plain) }
 }
