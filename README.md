@@ -90,7 +90,10 @@ import bridge/ratings { Point, RatingSet, Step }
 
 fn main() {
   // In the office, in feet and pounds:
-  two_axles = [Point { spacing: 4.0, capacity: 34_000.0 }, Point { spacing: 10.0, capacity: 40_000.0 }]
+  two_axles = [
+    Point { spacing: 4.0, capacity: 34_000.0 },
+    Point { spacing: 10.0, capacity: 40_000.0 },
+  ]
   bytes = ratings.pack_set("B-1041", 20_000.0, 80_000.0, [two_axles]).to_bytes()
 
   // On the unit:
@@ -124,7 +127,7 @@ Spacings and capacities are rounded downward, each by less than 0.1% (or 2^-24, 
 If every figure fits in 16 bits, as whole numbers up to 2,048 do, a lookup at one of the table's spacings gives exactly the engineer's capacity. If even one spacing doesn't fit, any point may give less, and much less where the line is steep. With 18 t at 2.4 m and 30 t at 2.401 m, a lookup at 2.401 m gives 21.7 t.
 
 ## What's proved
-These hold for lookups with no step in the table that a unit reads, after `pack`, `to_bytes` and `Table.from_bytes`. Every table is proved to read back unchanged, so they hold for the one that `pack` returned too. proved.stet states them.
+These hold for the table that a unit reads, after `pack`, `to_bytes` and `Table.from_bytes`, and for lookups with no step. Every table is proved to read back unchanged, so they hold for the one that `pack` returned too. proved.stet states them.
 - A unit accepts a table that was prepared for the id that it expects. It refuses one for any other id as another bridge's, and the error gives that id.
 - A table is accepted in the office exactly when its id has 1 to 32 bytes, its spacings strictly increase and are within ±65,504, and its capacities are from 0 to 10,000,000.
 - No stored capacity is more than the engineer's figure, or less than 99.9% of it, less 0.0001. Each stored capacity and spacing is the nearest finite 16-bit float that isn't above theirs. In a scaled table, a capacity is the nearest number that isn't above theirs and is 256 times a 16-bit float.
