@@ -127,38 +127,49 @@ Spacings and capacities are rounded downward, each by less than 0.1% (or 2^-24, 
 If every figure fits in 16 bits, as whole numbers up to 2,048 do, a lookup at one of the table's spacings gives exactly the engineer's capacity. If even one spacing doesn't fit, any point may give less, and much less where the line is steep. With 18 t at 2.4 m and 30 t at 2.401 m, a lookup at 2.401 m gives 21.7 t.
 
 ## What's proved
-These hold for the table that a unit reads, after `pack`, `to_bytes` and `Table.from_bytes`, and for lookups with no step. Every table is proved to read back unchanged, so they hold for the one that `pack` returned too. proved.stet states them.
-- A unit accepts a table that was prepared for the id that it expects. It refuses one for any other id as another bridge's, and the error gives that id.
-- A table is accepted in the office exactly when its id has 1 to 32 bytes, its spacings strictly increase and are within ±65,504, and its capacities are from 0 to 10,000,000.
-- No stored capacity is more than the engineer's figure, or less than 99.9% of it, less 0.0001. Each stored capacity and spacing is the nearest finite 16-bit float that isn't above theirs. In a scaled table, a capacity is the nearest number that isn't above theirs and is 256 times a 16-bit float.
+**Packing and reading a table** (stated in proved.stet, `pack` and bytes.stet)
+- A table is accepted in the office exactly when its id has 1 to 32 bytes, its spacings strictly increase and are within ±65,504, and its capacities are from 0 to 10,000,000. A rejection names the first faulty point and a fault that it has, or else a faulty id.
+- A unit always accepts its own bridge's table, unchanged, and never one with another id. For another bridge's table, the error gives that id.
+- Bytes with a wrong checksum, or in the older layout, are refused as damaged.
+- Each spacing and capacity is stored as the nearest 16-bit float that isn't above the engineer's figure. In a scaled table, a capacity is the nearest such float times 256.
+- So no stored capacity is above the engineer's, and none loses more than 0.1% plus 0.0001.
+
+**Lookups,** before any step rounds them (proved.stet)
 - A spacing gets a rating exactly when it's from the engineer's first spacing to their last.
-- No lookup is above the engineer's figure at one of their spacings, or above the straight line between two of them. That's the exact line, with no tolerance for rounding.
-- No lookup is needlessly low. It's at least 99.9% of what the engineer's line gives at some spacing close to the truck's, less 2^-23, or in a scaled table 2^-15, which is about 0.00003. That spacing is between two neighboring points, and the truck is between them too, or within 0.1% of one. Close means within 0.1% of the larger of their spacings. Each 0.1% here has 2^-23 added.
-- If every spacing fits in 16 bits, or there's only one, a lookup at one of them gives the nearest 16-bit float (times 256, in a scaled table) that isn't above the engineer's capacity.
+- No load is above the engineer's figure at one of their spacings, or above the straight line between two of them. That's the exact line, with no tolerance.
+- A load is at least 99.9% of the engineer's line at some nearby spacing, less 2^-23 (or 2^-15 in a scaled table). "Units and accuracy" says how near, though right beside a point that distance is only tested. Where the line is steep, that can be far below their figure for the truck's own spacing.
+- If every spacing fits in 16 bits, or there's only one, a lookup at one of them gives the engineer's capacity, rounded down just as it is for storing.
 
-These hold for every table, even one from bytes that `pack` had no part in, with or without a step. shape.stet and `allowed_load` state them.
+**Any table that a unit accepts,** even from bytes that `pack` had no part in (shape.stet and `allowed_load`)
 - Every load and stored capacity is from 0 to 10,000,000, so none is negative, infinite or a NaN.
-- The stored spacings are finite and never decrease. No spacing is rated that's below the first of them, or that reaches a 16-bit float above the last.
-- A lookup never allocates or frees memory. That's checked in this package's native build, and not again in your program's.
+- The stored spacings are finite and never decrease. Nothing is rated below the first of them, or as far as the next 16-bit float above the last.
 
-Also, a rejection names the first faulty point and a fault that it has, or else a faulty id. A unit accepts no bytes but those that carry the id it expects. Bytes with a wrong checksum, or in the older layout, are refused as damaged. And `pack`, `to_bytes`, `Table.from_bytes` and `allowed_load` never panic and always end, unless memory runs out.
+**Packing and reading a set** (proved.stet, `pack_set` and set_bytes.stet)
+- A set is accepted in the office exactly when its id and tables would be, it has at most 19 tables, and both limits are from 0 to 10,000,000. A rejection names the first fault.
+- Each table is just what `pack` would return, and each limit is rounded down as a lone capacity is. The bytes have the size given above.
+- A unit always accepts its own bridge's set, unchanged. It refuses another bridge's, and the error gives that id.
+- It accepts only a whole set, with the right checksum and the id that it expects. A set's bytes read as a table, or a table's as a set, are refused as damaged.
 
-These hold for rating sets, with or without a step. proved.stet, `pack_set` and `check` state them, in terms that set.stet and truck_rules.stet define. `rating_is_fair` states the one about each group's figures.
-- A set is accepted in the office exactly when its id and tables would be, it has at most 19 tables, and both limits are from 0 to 10,000,000. A rejection names the first fault. Each table is identical to what `pack` would return, and each limit is rounded down as a lone capacity is.
-- A unit always accepts its own bridge's set, unchanged, and refuses another bridge's, giving that id. It accepts no bytes but a whole set's, with the right checksum and the id that it expects. Either kind of bytes, read as the other, is refused as damaged. A set's bytes have the size given above.
+**Checking a truck,** with or without a step (proved.stet, `check` and `rating_is_fair`, in terms that truck_rules.stet defines)
 - A truck never passes if a reading is bad, or any group is outside the engineer's tables, or above their line or either of their limits. That goes by the exact sums of its readings, with no tolerance.
-- A truck with good readings passes if every group is rated and within its allowed load. Where a sum may be off, that has to be so for anything within 0.00001 of it.
-- Each rated group's weight is its exact sum or, where that may be off, up to 0.00001 more. Its allowed load, or a group's lack of a rating, is what the set gives at its exact spacing or, where that may be off, at one within 0.00001. With a step, that load is rounded down.
-- Going by those figures, the verdict is the first that applies and names the right group, ties included. An overweight group weighs more than the allowed load that's given, and a passing one doesn't. A bad reading names a real fault, and the first faulty axle.
-- A check never allocates or frees memory (in this package's native build), never panics and always ends. `pack_set` and a set's `to_bytes` and `from_bytes` never panic and always end, unless memory runs out.
+- A truck with good readings passes if every group is rated and within its allowed load. That's the unit's load, which may be below the engineer's, so a legal truck can be stopped.
+- A rated group's weight is the sum of its axles' weights, and never less. Its allowed load, or a group's lack of a rating, is what the set gives at the sum of its gaps, rounded down to any step.
+- Going by those figures, the verdict is the first that applies and names the right group, ties included. An overweight group weighs more than the allowed load that's given, and a passing one doesn't.
+- A bad reading names a real fault, and the first faulty axle.
 
-These hold for steps. `Step.new`, proved.stet and the public lemmas in proofs/step.stet state them.
+The second and third of these are exact for a single reading or a sum of whole numbers. Any other sum may be taken as up to 0.00001 off, so a truck needs that much room to be sure of passing.
+
+**Steps** (`Step.new`, proved.stet and proofs/step.stet)
 - A step is accepted exactly when it's from 1 to 10,000.
-- With a step, a lookup's load and each group's allowed load are whole multiples of it. Each is at most the load without it, and less than one step below. So no lookup is above the engineer's figures or line.
-- A step changes neither which spacings and groups have a rating, nor a group's weight, nor the verdict on a bad reading.
+- With a step, every allowed load is a whole multiple of it. It's at most the load without the step, and less than one step below that. So it's never above the engineer's figures or line.
+- A step doesn't change which spacings and groups have a rating, a group's weight, or the verdict on a bad reading.
 - A truck that passes with a step would pass without it.
 
-**Where the proofs stop.** They compare a unit's loads with the engineer's only if it's given the bytes that `to_bytes` wrote. Deliberate forgery isn't caught: any sound table or set with the expected id and a matching checksum is accepted. The proofs also take as given the definitions in exact.stet of what a float's bits are worth, and the claims of Stet's standard library.
+**Always answering**
+- A lookup or a check never panics, always ends, and never allocates or frees memory. Memory use is checked in this package's native build, and not again in your program's.
+- Packing, writing and reading a table or a set never panic and always end, unless memory runs out.
+
+**Where the proofs stop.** "The engineer's figures" are the ones that were packed into the bytes that the unit was given. The bytes carry no date or units, so an outdated table or set for the same bridge is accepted. Deliberate forgery isn't caught either: any sound table or set with the expected id and a matching checksum is accepted. The proofs also take as given the definitions in exact.stet of what a float's bits are worth, and the claims of Stet's standard library.
 
 ## What's checked at run time
 `pack` checks the engineer's points and the id. `Table.from_bytes` checks the layout, the size, the checksum, the rows and ends (shape.stet) and the id, on every call. The rules for every table rest on that check, which is proved never to refuse what `to_bytes` wrote for that bridge.
@@ -169,7 +180,7 @@ These hold for steps. `Step.new`, proved.stet and the public lemmas in proofs/st
 - That damage in transit is caught. In a sample table and a sample set, every flipped bit and every cut is tried.
 - That the rest of what `pack` can't make is refused, such as a table that's marked as exact though its ends aren't. Every table of up to three rows is tried, from a few chosen spacings. NOTES.md has the one exception.
 - That other programs would read the bytes as documented. Two samples, one of them scaled, and a set are compared with Python's, and every finite 16-bit float with std's.
-- That the 0.1% in "Units and accuracy" can be measured by the two spacings around the truck's own. Right beside a point, the proof also allows the next pair. The tests compare loads with exact fractions.
+- That a lookup right beside a point loses no more than "Units and accuracy" says. Within 0.1% (plus 2^-23) of a point, the proof also lets "nearby" be measured by the pair of spacings on the point's other side, which may be larger. The tests compare loads with exact fractions.
 - That a program which relies on these claims can prove them again, as its release has to. slow/importers.sh tries the three examples above, and programs that use the rest. The gate doesn't run it, so run it after you change a proof.
 - That a check's time grows only in proportion to the axles. The tests check trucks of 100,000 axles, and bench/main.stet times one of a million.
 - The wording of the errors.
