@@ -93,6 +93,18 @@ test "a bad reading names the first faulty axle, and a gap belongs to the axle b
   expect check([1.0, weight, 1.0], [4.0, gap]) == :bad_reading(:faulty_axle(1))
 }
 
+test "an axle that weighs nothing is a bad reading" {
+  nothing = each(0.0, -0.0)
+  expect check([19_000.0, nothing, 19_000.0], [4.0, 4.0]) == :bad_reading(:faulty_axle(1))
+  expect check([12_000.0, nothing, F64.nan()], [4.0, 4.0]) == :bad_reading(:faulty_axle(1))
+  expect check([nothing], []) == :bad_reading(:faulty_axle(0))
+}
+
+test "any weight above 0 counts as an axle, even between a pair that's overweight without it" {
+  expect check([19_000.0, 19_000.0], [8.0]) == :overweight(rated(2, 0, 38_000.0, 33_984.0))
+  expect check([19_000.0, each(20.0, 5e-324), 19_000.0], [4.0, 4.0]) is :pass(_)
+}
+
 test "a truck needs an axle, and one gap fewer than it has axles" {
   expect check([], List.filled(each(0, 1), 4.0)) == :bad_reading(:no_axles)
   expect check([1.0, F64.nan()], List.filled(each(0, 2), 4.0))
