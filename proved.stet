@@ -236,6 +236,11 @@ pub fn deliver_and_check(
     }
   }
 
+  // Nor does it pass with an axle that weighs nothing, which would count toward a larger group.
+  claim if succeeds and result.1 is :pass(_) {
+    every weight in weights { weight > 0.0 }
+  }
+
   // A verdict agrees with its own figures.
   claim if succeeds and result.1 is :overweight(named) { named.weight > named.allowed }
   claim if succeeds and result.1 is :pass(named) { named.weight <= named.allowed }
