@@ -18,6 +18,7 @@
 15. A step is a whole number from 1 to 10,000. Any other is refused before a lookup or a check can use it.
 16. A step changes only allowed loads, and the verdicts and rankings that follow from them. It has no effect on weights, gaps, bad readings, what has a rating, or any bytes.
 17. A verdict agrees with its own figures: an overweight group weighs more than the allowed load that's given, and a passing one doesn't.
+18. A truck never passes with an axle that weighs nothing.
 
 ## Other rules
 - An empty table is accepted, and rates nothing. A table of one point rates just that spacing.
@@ -31,7 +32,6 @@
 - A unit doesn't count whether there are enough 64-bit floats for the rows that share an end's spacing. So it accepts three rows between ends that are neighboring floats, though `pack` can't make them. A lookup there gets at most the lowest of their loads.
 - A set's table may be empty. It rates no group of that many axles, and the tables after it still apply.
 - A truck with no axles, or with the wrong number of gaps, is a bad reading that names no axle, whatever its weights and gaps are.
-- A weight of -0 counts as 0.
 - Of several unrated groups, the frontmost is named, and then the one with the fewest axles.
 - A group with no rating is never overweight, even if it's above the gross limit.
 - A group's weight is given as it was judged, so a sum that isn't exact is a little high. Groups are ranked by the weights and allowed loads that would be given for them.

@@ -71,12 +71,14 @@ One axle's rating is the axle limit. A larger group's is what the table for its 
 
 | Verdict | When | What it names |
 |-|-|-|
-| `:bad_reading` | There are no axles, or the wrong number of gaps. Or a weight isn't from 0 to 10,000,000, or a gap isn't above 0 and at most 65,504. | `:no_axles`, `:wrong_number_of_gaps`, or the first `:faulty_axle`. A gap belongs to the axle behind it. |
+| `:bad_reading` | There are no axles, or the wrong number of gaps. Or a weight isn't above 0 and at most 10,000,000, or a gap isn't above 0 and at most 65,504. | `:no_axles`, `:wrong_number_of_gaps`, or the first `:faulty_axle`. A gap belongs to the axle behind it. |
 | `:overweight` | A rated group weighs more than its allowed load. | The `group` that's furthest over, with its `weight` and what's `allowed`. |
 | `:no_rating` | A group has no table, or is outside it. | That group. |
 | `:pass` | Otherwise. | The `group` with the least to spare, with its `weight` and what's `allowed`. |
 
 A `Group` is its `first_axle`, counting from 0, and its number of `axles`. Among equals, the frontmost is named, and then the one with the fewest axles.
+
+**Leave out raised axles and false counts, and join the gaps on either side by adding them.** A weight of 0 or -0 is a bad reading, but any weight above 0 counts as an axle, however small. One that carries almost nothing puts its neighbors under the table for one more axle, which may allow more. So two axles of 19,000 lb, 8 ft apart, can be overweight, and yet pass if 20 lb is read midway between them.
 
 A single reading, or a sum of whole numbers, is used exactly. Any other sum may be taken as up to 0.00001 off, on the safe side. So weights of 8.9 and 9.1 are over a limit of 18, and gaps of 1.2 and 1.2 get no rating from a table that starts at 2.4. Give each table a little room at both ends.
 
@@ -152,12 +154,13 @@ If every figure fits in 16 bits, as whole numbers up to 2,048 do, a lookup at on
 
 **Checking a truck,** with or without a step (proved.stet, `check` and `rating_is_fair`, in terms that truck_rules.stet defines)
 - A truck never passes if a reading is bad, or any group is outside the engineer's tables, or above their line or either of their limits. That goes by the exact sums of its readings, with no tolerance.
+- A truck never passes with an axle that weighs nothing.
 - A truck with good readings passes if every group is rated and within its allowed load. That's the unit's load, which may be below the engineer's, so a legal truck can be stopped.
 - A rated group's weight is the sum of its axles' weights, and never less. Its allowed load, or a group's lack of a rating, is what the set gives at the sum of its gaps, rounded down to any step.
 - Going by those figures, the verdict is the first that applies and names the right group, ties included. An overweight group weighs more than the allowed load that's given, and a passing one doesn't.
 - A bad reading names a real fault, and the first faulty axle.
 
-The second and third of these are exact for a single reading or a sum of whole numbers. Any other sum may be taken as up to 0.00001 off, so a truck needs that much room to be sure of passing.
+The third and fourth of these are exact for a single reading or a sum of whole numbers. Any other sum may be taken as up to 0.00001 off, so a truck needs that much room to be sure of passing.
 
 **Steps** (`Step.new`, proved.stet and proofs/step.stet)
 - A step is accepted exactly when it's from 1 to 10,000.

@@ -79,7 +79,7 @@ fn bad_reading(weights: [F64], gaps: [F64]) -> BadReading? {
   if weights.is_empty() { return :no_axles }
   if gaps.size != weights.size - 1 { return :wrong_number_of_gaps }
   for axle, weight in weights {
-    if not (0.0 <= weight <= largest_figure) { return :faulty_axle(axle) }
+    if not (0.0 < weight <= largest_figure) { return :faulty_axle(axle) }
     if axle > 0 and not (0.0 < gaps[axle - 1] <= largest_half) { return :faulty_axle(axle) }
   }
 

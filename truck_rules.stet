@@ -5,7 +5,7 @@ part of ratings
 pub spec fn is_well_read(weights: [F64], gaps: [F64]) -> Bool {
   0 < weights.size <= Size.max_items()
     and gaps.size == weights.size - 1
-    and (every weight in weights { 0.0 <= weight <= 10_000_000.0 })
+    and (every weight in weights { 0.0 < weight <= 10_000_000.0 })
     and every gap in gaps { 0.0 < gap <= 65_504.0 }
 }
 
@@ -24,8 +24,7 @@ pub spec fn BadReading.is_true_of(self, weights: [F64], gaps: [F64]) -> Bool {
 spec fn is_faulty(axle: Int, weights: [F64], gaps: [F64]) -> Bool {
   require 0 <= axle < weights.size, gaps.size == weights.size - 1
 
-  not (0.0 <= weights[axle] <= 10_000_000.0)
-    or (axle > 0 and not (0.0 < gaps[axle - 1] <= 65_504.0))
+  not (0.0 < weights[axle] <= 10_000_000.0) or (axle > 0 and not (0.0 < gaps[axle - 1] <= 65_504.0))
 }
 
 // Whether a truck's readings are good, and each of its groups is clear.

@@ -112,8 +112,9 @@ test "a truck needs an axle, and one gap fewer than it has axles" {
 }
 
 test "the least and the largest readings are judged" {
-  expect check([-0.0], []) == :pass(rated(1, 0, 0.0, 20_000.0))
-  expect in_tonnes().check([0.0, 0.0], [5e-324]) == :pass(rated(2, 0, 0.0, 18.0))
+  tick = 1.0 / 16_777_216.0
+  expect check([5e-324], []) == :pass(rated(1, 0, 5e-324, 20_000.0))
+  expect in_tonnes().check([5e-324, 5e-324], [5e-324]) == :pass(rated(2, 0, 2.0 * tick, 18.0))
 
   set = set_of(1e7, 1e7, List.filled(19, points_of([(0.0, 8.0), (65_504.0, 8.0)])))
   weights = List.filled(21, 1e7)
@@ -204,7 +205,7 @@ test "a load isn't rounded up to the nearest step, which would pass an illegal t
 }
 
 test "a step that's more than a limit allows no weight at all" {
-  expect in_tonnes().check([0.0], [], Step(10_000)) == :pass(rated(1, 0, 0.0, 0.0))
+  expect in_tonnes().check([0.0], [], Step(10_000)) == :bad_reading(:faulty_axle(0))
   expect in_tonnes().check([5e-324], [], Step(10_000)) == :overweight(rated(1, 0, 5e-324, 0.0))
 }
 
