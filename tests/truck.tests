@@ -76,6 +76,14 @@ test "the tables after an empty one still apply" {
   expect set.check([10.0, 10.0, 11.0], [1.0, 1.0]) == :overweight(rated(3, 0, 31.0, 30.0))
 }
 
+test "a table for 3 axles judges three, and never a pair" {
+  for_three = points_of([(4.0, 42_000.0), (32.0, 60_000.0)])
+  set = set_of(20_000.0, 80_000.0, [for_three])
+  expect set.check([19_000.0, 19_000.0], [8.0]) == unrated(2, 0)
+  expect set.check([19_000.0, 19_000.0, 19_000.0], [2.0, 2.0])
+    == :overweight(rated(3, 0, 57_000.0, 41_984.0))
+}
+
 test "a set with no tables rates just a lone axle" {
   set = set_of(20_000.0, 80_000.0, [])
   expect set.check([20_000.0], []) == :pass(rated(1, 0, 20_000.0, 20_000.0))
