@@ -40,13 +40,14 @@ A truck can be legal on its whole wheelbase and still overload a bridge with one
 **Each table has to reach the longest spacing that you expect, since nothing is extrapolated.** The table for 2 axles covers the long gap under a trailer too, and not just tandems. A truck with any group outside its table never passes, however light it is. Nor does one with more axles than the last table is for.
 
 ```stet
-import bridge/ratings { Point, RatingSet }
+import bridge/ratings { AxleTable, Point, RatingSet }
 
 fn main() {
   // In the office:
   two_axles = [Point { spacing: 1.0, capacity: 18.0 }, Point { spacing: 12.0, capacity: 29.0 }]
   three_axles = [Point { spacing: 2.0, capacity: 24.0 }, Point { spacing: 14.0, capacity: 36.0 }]
-  bytes = ratings.pack_set("B-1041", 11.5, 44.0, [two_axles, three_axles]).to_bytes()
+  tables = [AxleTable { axles: 2, points: two_axles }, AxleTable { axles: 3, points: three_axles }]
+  bytes = ratings.pack_set("B-1041", 11.5, 44.0, tables).to_bytes()
 
   // On the unit, with the axles' weights from front to back, and the gaps between them:
   bridge = RatingSet.from_bytes("B-1041", bytes)
@@ -88,7 +89,7 @@ A truck may have any number of axles. At most 21 groups are tried for each, so t
 A scale weighs in steps, such as 20 lb or 50 kg. Give its `Step` to a lookup or a check, and every allowed load is rounded **down** to a whole multiple of it, including one that comes from the axle limit or the gross limit.
 
 ```stet
-import bridge/ratings { Point, RatingSet, Step }
+import bridge/ratings { AxleTable, Point, RatingSet, Step }
 
 fn main() {
   // In the office, in feet and pounds:
@@ -96,7 +97,8 @@ fn main() {
     Point { spacing: 4.0, capacity: 34_000.0 },
     Point { spacing: 10.0, capacity: 40_000.0 },
   ]
-  bytes = ratings.pack_set("B-1041", 20_000.0, 80_000.0, [two_axles]).to_bytes()
+  tables = [AxleTable { axles: 2, points: two_axles }]
+  bytes = ratings.pack_set("B-1041", 20_000.0, 80_000.0, tables).to_bytes()
 
   // On the unit:
   step = Step(20)  // Fails unless it's from 1 to 10,000.

@@ -1,6 +1,6 @@
 import big { Integer }
 import crc
-import ./ratings { Point, RatingSet, Table, pack, pack_set }
+import ./ratings { AxleTable, Point, RatingSet, Table, pack, pack_set }
 
 pub const sample_id = "B-1041"
 
@@ -10,13 +10,22 @@ pub fn points_of(pairs: [(F64, F64)]) -> List<Point> {
 
 pub fn table_of(pairs: [(F64, F64)], id: Str = sample_id) -> Table { pack(id, points_of(pairs)) }
 
-// Tables for 2 to 5 axles, in feet and pounds.
-pub fn sample_tables() -> List<List<Point>> {
+pub fn table_for(axles: Int, pairs: [(F64, F64)]) -> AxleTable {
+  AxleTable { axles, points: points_of(pairs) }
+}
+
+// Returns that many tables with the same points, for 2 axles and up.
+pub fn repeated(count: Size, points: [Point]) -> List<AxleTable> {
+  List.filled_by(count, at => AxleTable { axles: at + 2, points })
+}
+
+// These are in feet and pounds.
+pub fn sample_tables() -> List<AxleTable> {
   [
-    points_of([(4.0, 34_000.0), (8.0, 34_000.0), (10.0, 40_000.0), (60.0, 40_000.0)]),
-    points_of([(8.0, 42_000.0), (32.0, 60_000.0), (60.0, 60_000.0)]),
-    points_of([(12.0, 50_000.0), (57.0, 80_000.0), (70.0, 80_000.0)]),
-    points_of([(16.0, 58_000.0), (64.0, 88_000.0)]),
+    table_for(2, [(4.0, 34_000.0), (8.0, 34_000.0), (10.0, 40_000.0), (60.0, 40_000.0)]),
+    table_for(3, [(8.0, 42_000.0), (32.0, 60_000.0), (60.0, 60_000.0)]),
+    table_for(4, [(12.0, 50_000.0), (57.0, 80_000.0), (70.0, 80_000.0)]),
+    table_for(5, [(16.0, 58_000.0), (64.0, 88_000.0)]),
   ]
 }
 

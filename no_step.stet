@@ -20,7 +20,7 @@ pub proof fn passed_group_is_legal(
   set: RatingSet,
   axle_limit: F64,
   gross_limit: F64,
-  tables: [List<Point>],
+  tables: [AxleTable],
   weights: [F64],
   gaps: [F64],
   group: Group,

@@ -2,11 +2,11 @@
 // shape.stet and `allowed_load` have those that hold even for bytes that `pack` had no part in.
 import ./exact { fits_in_half, is_nearest_half_below, order_is_kept, value }
 import ./ratings {
-  Damaged, Group, OtherBridge, Point, RatingSet, Step, Table, Verdict, clear_truck_passes_with_step,
-  encoding_is_read, is_legal, is_nearly_reached, is_permitted, is_valid, is_valid_id, is_valid_set,
-  is_well_read, lookup_is_close, lookup_is_safe, pack, pack_set, passed_group_is_legal_with_step,
-  point_is_reached, rounded_lookup_is_safe, scale_of, set_encoding_is_read,
-  stored_capacity_is_close, stored_point_is_nearest,
+  AxleTable, Damaged, Group, OtherBridge, Point, RatingSet, Step, Table, Verdict,
+  clear_truck_passes_with_step, encoding_is_read, is_legal, is_nearly_reached, is_permitted,
+  is_valid, is_valid_id, is_valid_set, is_well_read, lookup_is_close, lookup_is_safe, pack,
+  pack_set, passed_group_is_legal_with_step, point_is_reached, rounded_lookup_is_safe, scale_of,
+  set_encoding_is_read, stored_capacity_is_close, stored_point_is_nearest,
 }
 
 // Every table reads back from its bytes, with no change at all. So what's claimed below of the
@@ -182,7 +182,7 @@ pub fn deliver_set_to(
   bridge_id: Str,
   axle_limit: F64,
   gross_limit: F64,
-  tables: [List<Point>],
+  tables: [AxleTable],
 ) -> RatingSet {
   spec is_packable = is_valid_id(bridge_id) and is_valid_set(axle_limit, gross_limit, tables)
 
@@ -195,7 +195,7 @@ pub fn deliver_set_to(
 
   // Each table is just what it would be alone, so all that's claimed above holds for it.
   claim if succeeds {
-    every at, packed in result.tables { identical(packed, pack(bridge_id, tables[at])) }
+    every at, packed in result.tables { identical(packed, pack(bridge_id, tables[at].points)) }
   }
 
   packed = pack_set(bridge_id, axle_limit, gross_limit, tables)
@@ -220,7 +220,7 @@ pub fn deliver_and_check(
   id: Str,
   axle_limit: F64,
   gross_limit: F64,
-  tables: [List<Point>],
+  tables: [AxleTable],
   weights: [F64],
   gaps: [F64],
   step: Step?,

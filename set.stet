@@ -6,6 +6,9 @@ const max_tables = 19
 // The first table is for this many axles, and each of the others is for one more.
 const fewest_axles = 2
 
+// The engineer's table for groups of this many axles.
+pub data AxleTable { axles: Int, points: List<Point> }
+
 pub type LimitFault = not_finite | negative | too_large
 
 LimitFault is Shown {
@@ -58,7 +61,7 @@ pub type RatingSet {
   claim every packed in @tables { packed.bridge_id == @bridge_id }
 
 // Packs one bridge's limits and tables. The first table is for 2 axles, the next for 3, and so on.
-pub fn pack_set(id: Str, axle_limit: F64, gross_limit: F64, tables: [List<Point>]) -> RatingSet
+pub fn pack_set(id: Str, axle_limit: F64, gross_limit: F64, tables: [AxleTable]) -> RatingSet
     fails SetRejection {
   claim succeeds == (is_valid_id(id) and is_valid_set(axle_limit, gross_limit, tables))
   claim if succeeds {
@@ -66,7 +69,7 @@ pub fn pack_set(id: Str, axle_limit: F64, gross_limit: F64, tables: [List<Point>
   }
 
   claim if succeeds {
-    every at, packed in result.tables { identical(packed, pack(id, tables[at])) }
+    every at, packed in result.tables { identical(packed, pack(id, tables[at].points)) }
   }
 
   claim if fails SetRejection(reason) { reason.is_true_of(id, axle_limit, gross_limit, tables) }
@@ -76,8 +79,8 @@ pub fn pack_set(id: Str, axle_limit: F64, gross_limit: F64, tables: [List<Point>
   if limit_fault(axle_limit) is some(fault) { fail :axle_limit(fault) }
   if limit_fault(gross_limit) is some(fault) { fail :gross_limit(fault) }
   if tables.size > max_tables { fail :too_many_tables }
-  for at, points in tables {
-    check_points(points) catch reason {
+  for at, given in tables {
+    check_points(given.points) catch reason {
       fail :faulty_table(TableFault { axles: at + fewest_axles, reason })
     }
   }
@@ -89,7 +92,7 @@ pub fn pack_set(id: Str, axle_limit: F64, gross_limit: F64, tables: [List<Point>
     bridge_id,
     axle_limit: round_limit(axle_limit),
     gross_limit: round_limit(gross_limit),
-    tables: tables.map(points => pack_checked(bridge_id, points)),
+    tables: tables.map(given => pack_checked(bridge_id, given.points)),
   }
 }
 
@@ -126,11 +129,11 @@ fn is_rounded(limit: Load) -> Bool { round_limit(limit).bits() == limit.bits() }
 
 pub spec fn is_valid_limit(limit: F64) -> Bool { 0.0 <= limit <= 10_000_000.0 }
 
-pub spec fn is_valid_set(axle_limit: F64, gross_limit: F64, tables: [List<Point>]) -> Bool {
+pub spec fn is_valid_set(axle_limit: F64, gross_limit: F64, tables: [AxleTable]) -> Bool {
   is_valid_limit(axle_limit)
     and is_valid_limit(gross_limit)
     and tables.size <= 19
-    and every points in tables { is_valid(points) }
+    and every given in tables { is_valid(given.points) }
 }
 
 // Whether the fault that's named is real, and nothing that comes before it has any.
@@ -139,7 +142,7 @@ pub spec fn SetRejection.is_true_of(
   id: Str,
   axle_limit: F64,
   gross_limit: F64,
-  tables: [List<Point>],
+  tables: [AxleTable],
 ) -> Bool {
   are_limits_valid = is_valid_limit(axle_limit) and is_valid_limit(gross_limit)
   match self {
@@ -148,8 +151,8 @@ pub spec fn SetRejection.is_true_of(
     :too_many_tables => are_limits_valid and tables.size > 19
     :faulty_table(fault) => are_limits_valid
       and 0 <= fault.axles - 2 < tables.size <= 19
-      and (every at in 0..fault.axles - 2 { is_valid(tables[at]) })
-      and fault.reason.names_first_fault(tables[fault.axles - 2])
+      and (every at in 0..fault.axles - 2 { is_valid(tables[at].points) })
+      and fault.reason.names_first_fault(tables[fault.axles - 2].points)
     :id_size_out_of_range => is_valid_set(axle_limit, gross_limit, tables) and not is_valid_id(id)
   }
 }
@@ -167,12 +170,12 @@ pub spec fn RatingSet.is_packed_from(
   self,
   axle_limit: F64,
   gross_limit: F64,
-  tables: [List<Point>],
+  tables: [AxleTable],
 ) -> Bool {
   is_stored_limit(@axle_limit, axle_limit)
     and is_stored_limit(@gross_limit, gross_limit)
     and @tables.size == tables.size
-    and every at, packed in @tables { packed.is_packed_from(tables[at]) }
+    and every at, packed in @tables { packed.is_packed_from(tables[at].points) }
 }
 
 // This is what's claimed of a stored capacity, in a table with no other.

@@ -38,21 +38,23 @@ pub spec fn RatingSet.clears_with_step(self, weights: [F64], gaps: [F64], step: 
 
 // The next three are about one group, and are given just its weights and the gaps within it.
 
-// Whether the engineer's own figures rate a group and allow its weight, going by exact sums.
+// Whether the engineer's own figures rate a group and allow its weight, going by exact sums. Only a
+// table that they gave for just that many axles counts.
 pub spec fn is_legal(
   weights: [F64],
   gaps: [F64],
   axle_limit: F64,
   gross_limit: F64,
-  tables: [List<Point>],
+  tables: [AxleTable],
 ) -> Bool {
   weight = total(weights)
   weight <= value(gross_limit)
     and if weights.size == 1 {
       weight <= value(axle_limit)
     } else {
-      0 <= weights.size - 2 < tables.size
-        and is_within_table(weight, tables[weights.size - 2], total(gaps))
+      any given in tables {
+        given.axles == weights.size and is_within_table(weight, given.points, total(gaps))
+      }
     }
 }
 

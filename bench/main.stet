@@ -1,7 +1,7 @@
 // Times packing and random lookups, from an ordinary table to one far larger than any bridge has,
 // and then checks of whole trucks.
 import random
-import ratings { Point }
+import ratings { AxleTable, Point }
 
 const lookups = 1_000_000
 
@@ -33,7 +33,8 @@ fn time_truck(axles: Size) {
   var rng = random.new(1)
   points =
     List.filled_by(32, at => Point { spacing: 3.1 * F64(at), capacity: 20.0 + 7.0 * F64(at) })
-  bridge = ratings.pack_set("B-1041", 12.0, 200.0, List.filled(19, points))
+  tables = List.filled_by(19, at => AxleTable { axles: at + 2, points })
+  bridge = ratings.pack_set("B-1041", 12.0, 200.0, tables)
   weights = List.filled_by(axles, _ => 2.0 + 6.0 * rng.float())
   gaps = List.filled_by(axles - 1, _ => 1.2 + 3.0 * rng.float())
 

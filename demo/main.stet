@@ -1,21 +1,21 @@
 // An office packs a bridge's rating set, and a roadside unit checks whole trucks against it.
-import ratings { Group, Point, RatedGroup, RatingSet, Step, Verdict }
+import ratings { AxleTable, Group, Point, RatedGroup, RatingSet, Step, Verdict }
 
 data Truck { weights: List<F64>, gaps: List<F64> }
 
 // Spacings are in feet, and loads are in pounds.
 fn publish() -> List<u8> {
   tables = [
-    points([(4.0, 34_000.0), (8.0, 34_000.0), (10.0, 40_000.0), (60.0, 40_000.0)]),  // 2 axles
-    points([(8.0, 42_000.0), (32.0, 60_000.0), (60.0, 60_000.0)]),
-    points([(12.0, 50_000.0), (57.0, 80_000.0), (70.0, 80_000.0)]),
-    points([(16.0, 58_000.0), (64.0, 88_000.0)]),  // 5 axles
+    table_for(2, [(4.0, 34_000.0), (8.0, 34_000.0), (10.0, 40_000.0), (60.0, 40_000.0)]),
+    table_for(3, [(8.0, 42_000.0), (32.0, 60_000.0), (60.0, 60_000.0)]),
+    table_for(4, [(12.0, 50_000.0), (57.0, 80_000.0), (70.0, 80_000.0)]),
+    table_for(5, [(16.0, 58_000.0), (64.0, 88_000.0)]),
   ]
   ratings.pack_set("B-1041", axle_limit: 20_000.0, gross_limit: 80_000.0, tables: tables).to_bytes()
 }
 
-fn points(pairs: [(F64, F64)]) -> List<Point> {
-  pairs.map(((spacing, capacity)) => Point { spacing, capacity })
+fn table_for(axles: Int, pairs: [(F64, F64)]) -> AxleTable {
+  AxleTable { axles, points: pairs.map(((spacing, capacity)) => Point { spacing, capacity }) }
 }
 
 fn describe(verdict: Verdict) -> Text {

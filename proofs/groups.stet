@@ -5,7 +5,7 @@ pub proof fn passed_group_is_legal_with_step(
   set: RatingSet,
   axle_limit: F64,
   gross_limit: F64,
-  tables: [List<Point>],
+  tables: [AxleTable],
   weights: [F64],
   gaps: [F64],
   group: Group,
@@ -31,7 +31,7 @@ pub proof fn passed_group_is_legal_with_step(
     rating = packed.allowed_for(within) else never
     order_is_kept(rating, set.gross_limit)
     prove total(loads) <= value(rating)
-    sum_of_gaps_is_safe(packed, tables[group.axles - 2], within, rating, total(loads))
+    sum_of_gaps_is_safe(packed, tables[group.axles - 2].points, within, rating, total(loads))
   }
 }
 

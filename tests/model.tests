@@ -2,12 +2,12 @@
 import big { Integer }
 import random
 import ../helpers { sample_id, table_of, whole }
-import ../ratings { Group, Point, RatedGroup, RatingSet, Step, Verdict, pack, pack_set }
+import ../ratings { AxleTable, Group, Point, RatedGroup, RatingSet, Step, Verdict, pack, pack_set }
 
 data Case {
   axle_limit: F64,
   gross_limit: F64,
-  tables: List<List<Point>>,
+  tables: List<AxleTable>,
   weights: List<F64>,
   gaps: List<F64>,
   step: Step? = none,
@@ -16,7 +16,7 @@ data Case {
 // Figures come from a few small multiples of `unit`, so that ties and tables' ends are common.
 fn draw(edit rng: random.Rng, unit: F64) -> Case {
   axles = 1 + rng.below(if rng.below(8) == 0 { 22 } else { 5 })
-  tables = List.filled_by(min(axles - rng.below(2), 19), at => {
+  var tables = List.filled_by(min(axles - rng.below(2), 19), at => {
     var points = List<Point>(), spacing = at + rng.below(3)
     for step in 0..rng.below(12) {
       if F64(spacing) * unit > 65_504.0 { break }  // The office would reject it.
@@ -25,8 +25,11 @@ fn draw(edit rng: random.Rng, unit: F64) -> Case {
       spacing += 1 + rng.below(2 + step * at)
     }
 
-    points
+    AxleTable { axles: at + 2, points }
   })
+
+  // Some sets leave out about half of their tables.
+  if rng.below(8) == 0 { tables.retain(_ => rng.below(2) == 0) }
 
   Case {
     axle_limit: F64(5 + rng.below(2)) * unit,
@@ -64,12 +67,16 @@ fn Case.weights_of(self, group: Group) -> [F64] { @weights[group.first_axle..][.
 
 fn Case.gaps_of(self, group: Group) -> [F64] { @gaps[group.first_axle..][..group.axles - 1] }
 
+fn Case.points_of(self, group: Group) -> List<Point>? {
+  @tables.first_where(given => given.axles == group.axles)?.points
+}
+
 // Returns a group's allowed load at some spacing, by way of lone tables.
 fn Case.allowed(self, group: Group, spacing: F64) -> F64? {
   rating = if group.axles == 1 {
     try table_of([(0.0, @axle_limit)]).allowed_load(0.0)
   } else {
-    try pack(sample_id, try @tables.get(group.axles - 2)).allowed_load(spacing)
+    try pack(sample_id, try @points_of(group)).allowed_load(spacing)
   }
 
   load = min(rating, try table_of([(0.0, @gross_limit)]).allowed_load(0.0))
@@ -124,7 +131,7 @@ fn Case.is_legal(self, group: Group) -> Bool {
   if not is_at_most(weight, whole(@gross_limit)) { return false }
   if group.axles == 1 { return is_at_most(weight, whole(@axle_limit)) }
 
-  points = @tables.get(group.axles - 2) else return false
+  points = @points_of(group) else return false
   left = points.last_where(point => is_at_most(whole(point.spacing), spacing)) else return false
   right = points.first_where(point => is_at_most(spacing, whole(point.spacing))) else return false
   if left == right { return is_at_most(weight, whole(left.capacity)) }

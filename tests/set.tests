@@ -1,5 +1,5 @@
-import ../helpers { Steps, points_of, sample_id, sample_set, sample_tables, table_of }
-import ../ratings { LimitFault, Load, Point, SetRejection, TableFault, pack, pack_set }
+import ../helpers { Steps, points_of, repeated, sample_id, sample_set, sample_tables, table_of }
+import ../ratings { AxleTable, LimitFault, Load, SetRejection, TableFault, pack, pack_set }
 
 test "a set holds its id, its limits and its tables" {
   set = sample_set()
@@ -8,10 +8,13 @@ test "a set holds its id, its limits and its tables" {
 }
 
 test "each table is stored as it would be alone" (first: Steps, second: Steps) {
-  tables = [first.points(), second.points()]
+  tables = [
+    AxleTable { axles: 2, points: first.points() },
+    AxleTable { axles: 3, points: second.points() },
+  ]
   set = pack_set(sample_id, 1.0, 1.0, tables)
-  for at, points in tables {
-    expect set.tables[at].to_bytes() == pack(sample_id, points).to_bytes()
+  for at, given in tables {
+    expect set.tables[at].to_bytes() == pack(sample_id, given.points).to_bytes()
   }
 }
 
@@ -37,7 +40,7 @@ test "a limit has to be from 0 to 10,000,000" {
 
 test "a faulty table is named by its number of axles and its point" {
   var tables = sample_tables()
-  tables[1][1].capacity = -1.0
+  tables[1].points[1].capacity = -1.0
   expect pack_set(sample_id, 20_000.0, 80_000.0, tables) fails :faulty_table(TableFault {
     axles: 3,
     reason: :capacity_negative(1),
@@ -48,13 +51,18 @@ test "a faulty table is named by its number of axles and its point" {
 
 test "a set may have up to 19 tables" {
   size = each(0, 1, 19)
-  expect pack_set(sample_id, 1.0, 1.0, List.filled(size, List<Point>())).tables.size == size
-  expect pack_set(sample_id, 1.0, 1.0, List.filled(20, sample_tables()[0])) fails :too_many_tables
+  expect pack_set(sample_id, 1.0, 1.0, repeated(size, [])).tables.size == size
+  expect pack_set(
+    sample_id,
+    1.0,
+    1.0,
+    repeated(20, sample_tables()[0].points),
+  ) fails :too_many_tables
 }
 
 test "of several faults, the first is named" {
-  var tables = List.filled(20, points_of([(2.0, 9.0), (2.0, 9.0)]))
-  tables[0].clear()
+  var tables = repeated(20, points_of([(2.0, 9.0), (2.0, 9.0)]))
+  tables[0].points.clear()
   expect pack_set("", -1.0, -1.0, tables) fails :axle_limit(:negative)
   expect pack_set("", 1.0, -1.0, tables) fails :gross_limit(:negative)
   expect pack_set("", 1.0, 1.0, tables) fails :too_many_tables

@@ -1,6 +1,8 @@
 import codec
-import ../helpers { Steps, points_of, resealed, sample_id, sample_set, table_of }
-import ../ratings { BridgeId, Damaged, Load, OtherBridge, Point, RatingSet, Table, pack_set }
+import ../helpers { Steps, repeated, resealed, sample_id, sample_set, table_for, table_of }
+import ../ratings {
+  AxleTable, BridgeId, Damaged, Load, OtherBridge, Point, RatingSet, Table, pack_set,
+}
 
 fn read_back(bytes: [u8]) -> RatingSet { RatingSet.from_bytes(sample_id, bytes) }
 
@@ -11,7 +13,7 @@ const first_table = 25
 const last_table = 137
 
 test "a set's layout is as documented" {
-  tables = [points_of([(2.0, 20.0), (4.0, 30.0)]), points_of([(1.2, 80_000.0)])]
+  tables = [table_for(2, [(2.0, 20.0), (4.0, 30.0)]), table_for(3, [(1.2, 80_000.0)])]
 
   // Python's struct and zlib wrote these.
   expect codec.hex(pack_set(sample_id, 20.0, 80_000.0, tables).to_bytes())
@@ -29,10 +31,14 @@ test "any set is read under its own id, and no other" (
   limits: (Load, Load),
   steps: [Steps],
 ) {
-  tables = steps.first_items(19).map(each_table => each_table.points())
+  tables = List.filled_by(min(steps.size, 19), at => AxleTable {
+    axles: at + 2,
+    points: steps[at].points(),
+  })
+
   packed = pack_set(id, limits.0, limits.1, tables)
   bytes = packed.to_bytes()
-  expect bytes.size == 23 + id.size + tables.sum(points => 24 + 4 * points.size)
+  expect bytes.size == 23 + id.size + tables.sum(given => 24 + 4 * given.points.size)
 
   loaded = RatingSet.from_bytes(id, bytes)
   expect loaded.to_bytes() == bytes
@@ -45,9 +51,9 @@ test "any set is read under its own id, and no other" (
 
 test "a set reads back with 19 tables, or one of 70,000 points" {
   long = List.filled_by(70_000, at => Point { spacing: F64(at) / 7.0, capacity: F64(at) })
-  tables = each(List.filled(19, copy long[..3]), List.filled(1, long))
+  tables = each(repeated(19, long[..3]), repeated(1, long))
   expect read_back(pack_set(sample_id, 1.0, 1.0, tables).to_bytes()).tables.map(one => one.size())
-    == tables.map(points => points.size)
+    == tables.map(given => given.points.size)
 }
 
 test "a limit reads back, even one that's scaled and rounds down to 65,504" {
@@ -114,7 +120,7 @@ test "an unsound table makes the whole set damaged" {
 }
 
 test "a twentieth table is damage" {
-  var bytes = pack_set(sample_id, 1.0, 1.0, List.filled(19, List<Point>())).to_bytes()
+  var bytes = pack_set(sample_id, 1.0, 1.0, repeated(19, [])).to_bytes()
   bytes[17] = 20
   expect read_back(resealed(bytes[..bytes.size - 4] + bytes[bytes.size - 28..])) fails Damaged {}
 }

@@ -9,7 +9,7 @@ test "a load is rounded to a multiple of the step, at the same spacings as witho
 }
 
 test "one table can be used with any step, or none" {
-  packed = pack(sample_id, sample_tables()[0])
+  packed = pack(sample_id, sample_tables()[0].points)
   expect packed.allowed_load(4.0, Step(20)) == 33_980.0
   expect packed.allowed_load(12.0, Step(10_000)) == 40_000.0
   expect packed.allowed_load(4.0) == 33_984.0

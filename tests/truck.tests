@@ -1,9 +1,11 @@
-import ../helpers { points_of, sample_id, sample_set }
-import ../ratings { Group, Point, RatedGroup, RatingSet, Step, StepOutOfRange, Verdict, pack_set }
+import ../helpers { points_of, repeated, sample_id, sample_set, table_for }
+import ../ratings {
+  AxleTable, Group, RatedGroup, RatingSet, Step, StepOutOfRange, Verdict, pack_set,
+}
 
 fn delivered(packed: RatingSet) -> RatingSet { RatingSet.from_bytes(sample_id, packed.to_bytes()) }
 
-fn set_of(axle_limit: F64, gross_limit: F64, tables: [List<Point>]) -> RatingSet {
+fn set_of(axle_limit: F64, gross_limit: F64, tables: [AxleTable]) -> RatingSet {
   delivered(pack_set(sample_id, axle_limit, gross_limit, tables))
 }
 
@@ -15,8 +17,8 @@ fn check_in_steps(size: Int, weights: [F64], gaps: [F64]) -> Verdict {
 
 fn in_tonnes() -> RatingSet {
   set_of(20.0, 100.0, [
-    points_of([(0.0, 18.0), (4.0, 18.0)]),
-    points_of([(2.0, 30.0), (4.0, 30.0)]),
+    table_for(2, [(0.0, 18.0), (4.0, 18.0)]),
+    table_for(3, [(2.0, 30.0), (4.0, 30.0)]),
   ])
 }
 
@@ -71,14 +73,13 @@ test "a group with no rating isn't overweight, whatever the gross limit" {
 }
 
 test "the tables after an empty one still apply" {
-  set = set_of(20.0, 100.0, [[], points_of([(2.0, 30.0)])])
+  set = set_of(20.0, 100.0, [table_for(2, []), table_for(3, [(2.0, 30.0)])])
   expect set.check([10.0, 10.0, 10.0], [1.0, 1.0]) == unrated(2, 0)
   expect set.check([10.0, 10.0, 11.0], [1.0, 1.0]) == :overweight(rated(3, 0, 31.0, 30.0))
 }
 
 test "a table for 3 axles judges three, and never a pair" {
-  for_three = points_of([(4.0, 42_000.0), (32.0, 60_000.0)])
-  set = set_of(20_000.0, 80_000.0, [for_three])
+  set = set_of(20_000.0, 80_000.0, [table_for(3, [(4.0, 42_000.0), (32.0, 60_000.0)])])
   expect set.check([19_000.0, 19_000.0], [8.0]) == unrated(2, 0)
   expect set.check([19_000.0, 19_000.0, 19_000.0], [2.0, 2.0])
     == :overweight(rated(3, 0, 57_000.0, 41_984.0))
@@ -124,7 +125,7 @@ test "the least and the largest readings are judged" {
   expect check([5e-324], []) == :pass(rated(1, 0, 5e-324, 20_000.0))
   expect in_tonnes().check([5e-324, 5e-324], [5e-324]) == :pass(rated(2, 0, 2.0 * tick, 18.0))
 
-  set = set_of(1e7, 1e7, List.filled(19, points_of([(0.0, 8.0), (65_504.0, 8.0)])))
+  set = set_of(1e7, 1e7, repeated(19, points_of([(0.0, 8.0), (65_504.0, 8.0)])))
   weights = List.filled(21, 1e7)
   expect set.check(weights, List.filled(20, 1.0)) == :overweight(rated(20, 0, 2e8, 8.0))
   expect set.check(weights, List.filled(20, 65_504.0)) == :overweight(rated(2, 0, 2e7, 8.0))
@@ -144,7 +145,7 @@ test "a sum of whole numbers reaches the ends of its table" {
 }
 
 test "a single gap reaches the ends of its table, and no further" {
-  set = set_of(20.0, 100.0, [points_of([(1.2, 18.0), (9.6, 18.0)])])
+  set = set_of(20.0, 100.0, [table_for(2, [(1.2, 18.0), (9.6, 18.0)])])
   expect set.check([9.0, 9.0], [each(1.2, 9.6)]) == :pass(rated(2, 0, 18.0, 18.0))
   expect set.check([9.0, 9.0], [each(F64(1.2).nextafter(0.0), F64(9.6).nextafter(99.0))])
     == unrated(2, 0)
@@ -156,7 +157,7 @@ test "single axles are ranked by their exact weights" {
     == :overweight(rated(1, 1, heavier, 20.0))
 
   // Each of these is 20 less than its limit, to a float.
-  set = set_of(20.0, 100.0, [points_of([(1.0, 50.0)])])
+  set = set_of(20.0, 100.0, [table_for(2, [(1.0, 50.0)])])
   expect set.check([1e-30, 2e-30], [1.0]) == :pass(rated(1, 1, 2e-30, 20.0))
 }
 
@@ -171,7 +172,7 @@ test "a single axle is ranked exactly against a larger group" {
 }
 
 test "of equal groups with the same first axle, the smaller is named" {
-  set = set_of(20.0, 100.0, [points_of([(1.0, 30.0)])])
+  set = set_of(20.0, 100.0, [table_for(2, [(1.0, 30.0)])])
   expect set.check([19.0, 10.0], [1.0]) == :pass(rated(1, 0, 19.0, 20.0))
   expect set.check([10.0, 19.0], [1.0]) == :pass(rated(2, 0, 29.0, 30.0))
 }
@@ -198,7 +199,7 @@ test "groups are ranked by their rounded loads" {
 }
 
 test "both limits are rounded to the step too" {
-  set = set_of(23_100.0, 44_100.0, [points_of([(0.0, 50_000.0), (10.0, 50_000.0)])])
+  set = set_of(23_100.0, 44_100.0, [table_for(2, [(0.0, 50_000.0), (10.0, 50_000.0)])])
   step = Step(1000)
   expect set.check([23_000.0], [], step) == :pass(rated(1, 0, 23_000.0, 23_000.0))
   expect set.check([23_020.0], [], step) == :overweight(rated(1, 0, 23_020.0, 23_000.0))
@@ -229,15 +230,15 @@ test "a step that isn't from 1 to 10,000 is refused for a check, whatever the re
 }
 
 test "README.md's examples get the verdicts that it gives" {
-  tables = [points_of([(1.0, 18.0), (12.0, 29.0)]), points_of([(2.0, 24.0), (14.0, 36.0)])]
+  tables = [table_for(2, [(1.0, 18.0), (12.0, 29.0)]), table_for(3, [(2.0, 24.0), (14.0, 36.0)])]
   expect set_of(11.5, 44.0, tables).check([7.0, 10.0, 10.0], [4.5, 1.5])
     == :overweight(rated(2, 1, 20.0, 18.5))
   expect in_tonnes().check([8.9, 9.1], [1.0]) is :overweight(_)
 
-  set = set_of(20.0, 44.0, [tables[0], points_of([(2.4, 24.0), (14.0, 36.0)])])
+  set = set_of(20.0, 44.0, [tables[0], table_for(3, [(2.4, 24.0), (14.0, 36.0)])])
   expect set.check([1.0, 1.0, 1.0], [1.2, 1.2]) == unrated(3, 0)
 
-  in_pounds = set_of(20_000.0, 80_000.0, [points_of([(4.0, 34_000.0), (10.0, 40_000.0)])])
+  in_pounds = set_of(20_000.0, 80_000.0, [table_for(2, [(4.0, 34_000.0), (10.0, 40_000.0)])])
   (size, allowed) = each((20, 33_980.0), (1000, 33_000.0))
   expect in_pounds.check([17_000.0, 17_000.0], [4.0], Step(size))
     == :overweight(rated(2, 0, 34_000.0, allowed))

@@ -2,11 +2,11 @@
 must not panic
 
 import ratings {
-  Group, Point, RatingSet, Verdict, clear_truck_passes, is_legal, is_valid_set, is_well_read,
+  AxleTable, Group, RatingSet, Verdict, clear_truck_passes, is_legal, is_valid_set, is_well_read,
   passed_group_is_legal, set_encoding_is_read,
 }
 
-fn deliver(tables: [List<Point>]) -> RatingSet {
+fn deliver(tables: [AxleTable]) -> RatingSet {
   claim succeeds == is_valid_set(20.0, 44.0, tables)
   claim if succeeds { result.is_packed_from(20.0, 44.0, tables) }
 
@@ -27,7 +27,7 @@ fn judge(bridge: RatingSet, weights: [F64], gaps: [F64]) -> Verdict {
 }
 
 // A truck that passes is legal on its whole wheelbase.
-fn may_cross(tables: [List<Point>], weights: [F64], gaps: [F64]) -> Bool {
+fn may_cross(tables: [AxleTable], weights: [F64], gaps: [F64]) -> Bool {
   claim if succeeds and result { is_legal(weights, gaps, 20.0, 44.0, tables) }
 
   bridge = deliver(tables)
