@@ -18,7 +18,7 @@
 15. A step is a whole number from 1 to 10,000. Any other is refused before a lookup or a check can use it.
 16. A step changes only allowed loads, and the verdicts and rankings that follow from them. It has no effect on weights, gaps, bad readings, what has a rating, or any bytes.
 17. A verdict agrees with its own figures: an overweight group weighs more than the allowed load that's given, and a passing one doesn't.
-18. A truck never passes with an axle that weighs nothing.
+18. A truck never passes with an axle that weighs nothing, or by a table that was given for another number of axles.
 
 ## Other rules
 - An empty table is accepted, and rates nothing. A table of one point rates just that spacing.
@@ -30,7 +30,7 @@
 - Spacings that are too close for 16 bits to tell apart are accepted. A lookup among them gets at most the lowest of their loads, and less if the line beside them is lower within a rounding step. It takes time in proportion to how many there are.
 - Bytes are also refused if they have a -0 in a row, an exactness flag that the rows or ends contradict, a scale of 256 with no capacity of 65,504 or more, an empty table whose ends aren't 0, or one row with two different ends. `pack` makes none of those.
 - A unit doesn't count whether there are enough 64-bit floats for the rows that share an end's spacing. So it accepts three rows between ends that are neighboring floats, though `pack` can't make them. A lookup there gets at most the lowest of their loads.
-- A set's table may be empty. It rates no group of that many axles, and the tables after it still apply.
+- A set's table may be empty. It rates no group of that many axles, and the tables after it still apply. It's written like any other, even if it's the last.
 - A truck with no axles, or with the wrong number of gaps, is a bad reading that names no axle, whatever its weights and gaps are.
 - Of several unrated groups, the frontmost is named, and then the one with the fewest axles.
 - A group with no rating is never overweight, even if it's above the gross limit.

@@ -35,9 +35,9 @@ Bytes in the older layout, which named no bridge, are refused as `Damaged`. Pack
 demo/main.stet checks a few whole trucks against a bridge, with a step of 20 lb. bench/main.stet times lookups, which take about 60 ns in a table of 8 to 32 points, and checks, which take 1 to 2 µs for five axles.
 
 ## Checking a whole truck
-A truck can be legal on its whole wheelbase and still overload a bridge with one group of axles. A *rating set* has a single-axle limit, a gross limit and up to 19 tables: the first for 2 axles, the next for 3, and so on. A check tries every run of neighboring axles.
+A truck can be legal on its whole wheelbase and still overload a bridge with one group of axles. A *rating set* has a single-axle limit, a gross limit and tables that are each given with their number of axles. Those numbers have to be from 2 to 20, and strictly increase. A number may be left out, and groups of that many axles then have no rating. A check tries every run of neighboring axles.
 
-**Each table has to reach the longest spacing that you expect, since nothing is extrapolated.** The table for 2 axles covers the long gap under a trailer too, and not just tandems. A truck with any group outside its table never passes, however light it is. Nor does one with more axles than the last table is for.
+**Each table has to reach the longest spacing that you expect, since nothing is extrapolated.** The table for 2 axles covers the long gap under a trailer too, and not just tandems. A truck with any group outside its table never passes, however light it is. Nor does one with a group that has no table.
 
 ```stet
 import bridge/ratings { AxleTable, Point, RatingSet }
@@ -62,11 +62,11 @@ fn main() {
 
 | Call | What it does |
 |-|-|
-| `pack_set(id, axle_limit, gross_limit, tables)` | Returns a `RatingSet`. Each table is checked and stored as it would be alone, and each limit like the capacity of a one-point table. Or fails with a `SetRejection` that names the first fault: the axle limit, the gross limit, too many tables, a table (by its number of axles and its point), or the id. |
+| `pack_set(id, axle_limit, gross_limit, tables)` | Returns a `RatingSet`, given a list of `AxleTable`s. Each table is checked and stored as it would be alone, and each limit like the capacity of a one-point table. Or fails with a `SetRejection` that names the first fault: the axle limit, the gross limit, a number of axles (the first that's out of range or doesn't increase), a table (by its number of axles and its point), or the id. |
 | `check(weights, gaps)` | Returns a `Verdict`. It can also take a [step](#round-figures). |
-| `to_bytes()` | Returns 23 bytes, the id's own, 24 for each table and 4 for each point. set_bytes.stet has the layout. |
+| `to_bytes()` | Returns 23 bytes, the id's own, 24 for each table and 4 for each point. A number that's left out below the last counts as an empty table. set_bytes.stet has the layout. |
 | `RatingSet.from_bytes(expected_id, bytes)` | Reads them back, or fails as `Table.from_bytes` does. Either kind of bytes, read as the other, is `Damaged`. |
-| `bridge_id`, `axle_limit`, `gross_limit`, `tables` | Show what's stored. |
+| `bridge_id`, `axle_limit`, `gross_limit`, `tables` | Show what's stored. `tables` starts with the one for 2 axles, and has an empty one for each number that's left out below the last. |
 
 One axle's rating is the axle limit. A larger group's is what the table for its number of axles gives at the sum of its gaps. Its allowed load is the lower of its rating and the gross limit. The verdict is the first of these that applies:
 
@@ -149,14 +149,14 @@ If every figure fits in 16 bits, as whole numbers up to 2,048 do, a lookup at on
 - The stored spacings are finite and never decrease. Nothing is rated below the first of them, or as far as the next 16-bit float above the last.
 
 **Packing and reading a set** (proved.stet, `pack_set` and set_bytes.stet)
-- A set is accepted in the office exactly when its id and tables would be, it has at most 19 tables, and both limits are from 0 to 10,000,000. A rejection names the first fault.
-- Each table is just what `pack` would return, and each limit is rounded down as a lone capacity is. The bytes have the size given above.
+- A set is accepted in the office exactly when its id and tables would be, its numbers of axles are from 2 to 20 and strictly increase, and both limits are from 0 to 10,000,000. A rejection names the first fault.
+- Each table is just what `pack` would return, and is stored under its own number of axles. A number that's left out has no points. Each limit is rounded down as a lone capacity is. The bytes have the size given above.
 - A unit always accepts its own bridge's set, unchanged. It refuses another bridge's, and the error gives that id.
 - It accepts only a whole set, with the right checksum and the id that it expects. A set's bytes read as a table, or a table's as a set, are refused as damaged.
 
 **Checking a truck,** with or without a step (proved.stet, `check` and `rating_is_fair`, in terms that truck_rules.stet defines)
 - A truck never passes if a reading is bad, or any group is outside the engineer's tables, or above their line or either of their limits. That goes by the exact sums of its readings, with no tolerance.
-- A truck never passes with an axle that weighs nothing.
+- A truck never passes with an axle that weighs nothing, or by a table that was given for another number of axles.
 - A truck with good readings passes if every group is rated and within its allowed load. That's the unit's load, which may be below the engineer's, so a legal truck can be stopped.
 - A rated group's weight is the sum of its axles' weights, and never less. Its allowed load, or a group's lack of a rating, is what the set gives at the sum of its gaps, rounded down to any step.
 - Going by those figures, the verdict is the first that applies and names the right group, ties included. An overweight group weighs more than the allowed load that's given, and a passing one doesn't.
@@ -179,7 +179,7 @@ The third and fourth of these are exact for a single reading or a sum of whole n
 ## What's checked at run time
 `pack` checks the engineer's points and the id. `Table.from_bytes` checks the layout, the size, the checksum, the rows and ends (shape.stet) and the id, on every call. The rules for every table rest on that check, which is proved never to refuse what `to_bytes` wrote for that bridge.
 
-`pack_set` and `RatingSet.from_bytes` do the same for each table, and check the limits and the number of tables too. `check` checks every reading before it judges any group. `Step(size)` checks the size.
+`pack_set` and `RatingSet.from_bytes` do the same for each table, and check the limits too. `pack_set` checks the numbers of axles, and `from_bytes` the number of tables. `check` checks every reading before it judges any group. `Step(size)` checks the size.
 
 ## What's only tested
 - That damage in transit is caught. In a sample table and a sample set, every flipped bit and every cut is tried.

@@ -195,7 +195,9 @@ pub fn deliver_set_to(
 
   // Each table is just what it would be alone, so all that's claimed above holds for it.
   claim if succeeds {
-    every at, packed in result.tables { identical(packed, pack(bridge_id, tables[at].points)) }
+    every given in tables {
+      identical(result.tables[given.axles - 2], pack(bridge_id, given.points))
+    }
   }
 
   packed = pack_set(bridge_id, axle_limit, gross_limit, tables)

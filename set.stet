@@ -1,10 +1,11 @@
 // All that a bridge's engineer publishes: two limits, and a table for each number of axles.
 part of ratings
 
-const max_tables = 19
-
-// The first table is for this many axles, and each of the others is for one more.
+// A table may be for this many axles.
 const fewest_axles = 2
+const most_axles = 20
+
+const max_tables = most_axles - fewest_axles + 1
 
 // The engineer's table for groups of this many axles.
 pub data AxleTable { axles: Int, points: List<Point> }
@@ -24,11 +25,13 @@ LimitFault is Shown {
 // The table for this number of axles has a faulty point, which `reason` names.
 pub data TableFault { axles: Int, reason: Rejection }
 
-// Why a set was rejected. If it has several faults, it's the one that comes first here.
+// Why a set was rejected. If it has several faults, it's the one that comes first here, except
+// that the two about a number of axles both give the first number that has either fault.
 pub type SetRejection =
   | axle_limit(LimitFault)
   | gross_limit(LimitFault)
-  | too_many_tables
+  | axles_out_of_range(Int)
+  | axles_not_increasing(Int)
   | faulty_table(TableFault)
   | id_size_out_of_range
 
@@ -37,7 +40,10 @@ SetRejection is Shown {
     match self {
       :axle_limit(fault) => "the axle limit {fault}"
       :gross_limit(fault) => "the gross limit {fault}"
-      :too_many_tables => "there are more than {max_tables} tables"
+      :axles_out_of_range(axles) =>
+        "a table's number of axles, {axles}, isn't from {fewest_axles} to {most_axles}"
+      :axles_not_increasing(axles) =>
+        "a table's number of axles, {axles}, isn't more than the one before it"
       :faulty_table(fault) => "in the table for {fault.axles} axles, {fault.reason}"
       :id_size_out_of_range => "{Rejection.id_size_out_of_range}"
     }
@@ -54,13 +60,15 @@ pub type RatingSet {
   pub readonly axle_limit: Load,
   pub readonly gross_limit: Load,
 
-  // The first is for 2 axles, the next for 3, and so on.
+  // The first is for 2 axles, the next for 3, and so on. A number that was left out has an empty
+  // one, if it's below the last.
   pub readonly tables: List<Table>,
 }
   claim is_rounded(@axle_limit) and is_rounded(@gross_limit) and @tables.size <= max_tables
   claim every packed in @tables { packed.bridge_id == @bridge_id }
 
-// Packs one bridge's limits and tables. The first table is for 2 axles, the next for 3, and so on.
+// Packs one bridge's limits and tables. Their numbers of axles have to increase. If a number is
+// left out, groups of that many axles have no rating.
 pub fn pack_set(id: Str, axle_limit: F64, gross_limit: F64, tables: [AxleTable]) -> RatingSet
     fails SetRejection {
   claim succeeds == (is_valid_id(id) and is_valid_set(axle_limit, gross_limit, tables))
@@ -69,7 +77,9 @@ pub fn pack_set(id: Str, axle_limit: F64, gross_limit: F64, tables: [AxleTable])
   }
 
   claim if succeeds {
-    every at, packed in result.tables { identical(packed, pack(id, tables[at].points)) }
+    every given in tables {
+      identical(result.tables[given.axles - 2], pack(id, given.points))
+    }
   }
 
   claim if fails SetRejection(reason) { reason.is_true_of(id, axle_limit, gross_limit, tables) }
@@ -78,22 +88,42 @@ pub fn pack_set(id: Str, axle_limit: F64, gross_limit: F64, tables: [AxleTable])
 
   if limit_fault(axle_limit) is some(fault) { fail :axle_limit(fault) }
   if limit_fault(gross_limit) is some(fault) { fail :gross_limit(fault) }
-  if tables.size > max_tables { fail :too_many_tables }
-  for at, given in tables {
+  check_numbers(tables)
+  for given in tables {
     check_points(given.points) catch reason {
-      fail :faulty_table(TableFault { axles: at + fewest_axles, reason })
+      fail :faulty_table(TableFault { axles: given.axles, reason })
     }
   }
 
   bridge_id = BridgeId.of(id) else fail :id_size_out_of_range
+  count = if tables.last() is some(last) { last.axles - fewest_axles + 1 } else { 0 }
   proof rounding_again_changes_nothing(axle_limit)
   proof rounding_again_changes_nothing(gross_limit)
   RatingSet {
     bridge_id,
     axle_limit: round_limit(axle_limit),
     gross_limit: round_limit(gross_limit),
-    tables: tables.map(given => pack_checked(bridge_id, given.points)),
+    tables: List.filled_by(
+      count,
+      at => pack_checked(bridge_id, points_for(at + fewest_axles, tables)),
+    ),
   }
+}
+
+fn check_numbers(tables: [AxleTable]) fails SetRejection {
+  claim succeeds == are_well_numbered(tables)
+  claim if fails SetRejection(reason) { reason.names_first_faulty_number(tables) }
+
+  for at, given in tables {
+    if not (fewest_axles <= given.axles <= most_axles) { fail :axles_out_of_range(given.axles) }
+    if at > 0 and given.axles <= tables[at - 1].axles { fail :axles_not_increasing(given.axles) }
+  }
+}
+
+// Returns the points that were given for a number of axles, which are none if it was left out.
+fn points_for(axles: Int, tables: [AxleTable]) -> [Point] {
+  given = tables.first_where(one => one.axles == axles) else return []
+  given.points
 }
 
 fn limit_fault(limit: F64) -> LimitFault? {
@@ -132,8 +162,13 @@ pub spec fn is_valid_limit(limit: F64) -> Bool { 0.0 <= limit <= 10_000_000.0 }
 pub spec fn is_valid_set(axle_limit: F64, gross_limit: F64, tables: [AxleTable]) -> Bool {
   is_valid_limit(axle_limit)
     and is_valid_limit(gross_limit)
-    and tables.size <= 19
+    and are_well_numbered(tables)
     and every given in tables { is_valid(given.points) }
+}
+
+spec fn are_well_numbered(tables: [AxleTable]) -> Bool {
+  (every given in tables { 2 <= given.axles <= 20 })
+    and every at in 1..tables.size { tables[at - 1].axles < tables[at].axles }
 }
 
 // Whether the fault that's named is real, and nothing that comes before it has any.
@@ -148,12 +183,28 @@ pub spec fn SetRejection.is_true_of(
   match self {
     :axle_limit(fault) => fault.is_true_of(axle_limit)
     :gross_limit(fault) => is_valid_limit(axle_limit) and fault.is_true_of(gross_limit)
-    :too_many_tables => are_limits_valid and tables.size > 19
+    :axles_out_of_range(_) | :axles_not_increasing(_) =>
+      are_limits_valid and @names_first_faulty_number(tables)
     :faulty_table(fault) => are_limits_valid
-      and 0 <= fault.axles - 2 < tables.size <= 19
-      and (every at in 0..fault.axles - 2 { is_valid(tables[at].points) })
-      and fault.reason.names_first_fault(tables[fault.axles - 2].points)
+      and are_well_numbered(tables)
+      and any at, given in tables {
+        given.axles == fault.axles
+          and fault.reason.names_first_fault(given.points)
+          and every earlier in 0..at { is_valid(tables[earlier].points) }
+      }
     :id_size_out_of_range => is_valid_set(axle_limit, gross_limit, tables) and not is_valid_id(id)
+  }
+}
+
+// Whether a number of axles is named that has that fault, and none before it has any.
+spec fn SetRejection.names_first_faulty_number(self, tables: [AxleTable]) -> Bool {
+  any at, given in tables {
+    are_well_numbered(tables[..at]) and match self {
+      :axles_out_of_range(axles) => axles == given.axles and not (2 <= axles <= 20)
+      :axles_not_increasing(axles) =>
+        axles == given.axles and at > 0 and axles <= tables[at - 1].axles
+      else => false
+    }
   }
 }
 
@@ -174,8 +225,13 @@ pub spec fn RatingSet.is_packed_from(
 ) -> Bool {
   is_stored_limit(@axle_limit, axle_limit)
     and is_stored_limit(@gross_limit, gross_limit)
-    and @tables.size == tables.size
-    and every at, packed in @tables { packed.is_packed_from(tables[at].points) }
+    and @tables.size == (tables.last()?.axles else 1) - 1
+    and (every given in tables {
+      0 <= given.axles - 2 < @tables.size and @tables[given.axles - 2].is_packed_from(given.points)
+    })
+    and every at, packed in @tables {
+      packed.size() == 0 or any given in tables { given.axles == at + 2 }
+    }
 }
 
 // This is what's claimed of a stored capacity, in a table with no other.

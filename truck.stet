@@ -42,8 +42,8 @@ pub fn RatingSet.check(self, weights: [F64], gaps: [F64], step: Step? = none) ->
     invariant @is_judged_up_to(Group { first_axle, axles: 1 }, worst, unrated, weights, gaps, step)
 
     // The first group that has no table stands for all the longer ones, so the time is linear.
-    most_axles = min(weights.size - first_axle, @tables.size + fewest_axles)
-    for axles in 1..most_axles + 1 {
+    longest = min(weights.size - first_axle, @tables.size + fewest_axles)
+    for axles in 1..longest + 1 {
       // Of the groups so far, `worst` is the furthest over, and `unrated` the first with no rating.
       invariant @is_judged_up_to(Group { first_axle, axles }, worst, unrated, weights, gaps, step)
 
@@ -58,7 +58,7 @@ pub fn RatingSet.check(self, weights: [F64], gaps: [F64], step: Step? = none) ->
 
     proof longer_groups_are_judged(
       self,
-      Group { first_axle, axles: most_axles + 1 },
+      Group { first_axle, axles: longest + 1 },
       worst,
       unrated,
       weights,

@@ -1,5 +1,9 @@
-import ../helpers { Steps, points_of, repeated, sample_id, sample_set, sample_tables, table_of }
-import ../ratings { AxleTable, LimitFault, Load, SetRejection, TableFault, pack, pack_set }
+import ../helpers {
+  Steps, points_of, repeated, sample_id, sample_set, sample_tables, table_for, table_of,
+}
+import ../ratings {
+  AxleTable, LimitFault, Load, RatingSet, SetRejection, TableFault, pack, pack_set,
+}
 
 test "a set holds its id, its limits and its tables" {
   set = sample_set()
@@ -57,7 +61,41 @@ test "a set may have up to 19 tables" {
     1.0,
     1.0,
     repeated(20, sample_tables()[0].points),
-  ) fails :too_many_tables
+  ) fails :axles_out_of_range(21)
+}
+
+fn numbered(numbers: [Int]) -> List<AxleTable> {
+  numbers.map(axles => table_for(axles, [(4.0, 30.0), (8.0, 40.0)]))
+}
+
+fn set_for(numbers: [Int]) -> RatingSet { pack_set(sample_id, 1.0, 1.0, numbered(numbers)) }
+
+test "numbers of axles have to be from 2 to 20 and increase, or the first faulty one is named" {
+  axles = each(1, 0, 21, Int.min_value(), Int.max_value())
+  expect set_for([axles]) fails :axles_out_of_range(found) and found == axles
+  expect set_for([2, axles]) fails :axles_out_of_range(found) and found == axles
+  expect set_for([2, 3, 3]) fails :axles_not_increasing(3)
+  expect set_for([4, 2]) fails :axles_not_increasing(2)
+  expect set_for([4, 3, 21]) fails :axles_not_increasing(3)
+  expect set_for([21, 4, 3]) fails :axles_out_of_range(21)
+}
+
+test "a faulty number of axles is named after a limit, and before any table's point" {
+  var tables = numbered([4, 2])
+  tables[0].points[0].capacity = -1.0
+  expect pack_set(sample_id, 1.0, 1.0, tables) fails :axles_not_increasing(2)
+  expect pack_set(sample_id, 1.0, F64.nan(), tables) fails :gross_limit(:not_finite)
+}
+
+test "numbers of axles may be left out, and a faulty table is still named by its own" {
+  expect set_for([2, 20]).tables.map(packed => packed.size()) == [2] + List.filled(17, 0) + [2]
+
+  var tables = numbered([2, 20])
+  tables[1].points[1].capacity = -1.0
+  expect pack_set(sample_id, 1.0, 1.0, tables) fails :faulty_table(TableFault {
+    axles: 20,
+    reason: :capacity_negative(1),
+  })
 }
 
 test "of several faults, the first is named" {
@@ -65,7 +103,7 @@ test "of several faults, the first is named" {
   tables[0].points.clear()
   expect pack_set("", -1.0, -1.0, tables) fails :axle_limit(:negative)
   expect pack_set("", 1.0, -1.0, tables) fails :gross_limit(:negative)
-  expect pack_set("", 1.0, 1.0, tables) fails :too_many_tables
+  expect pack_set("", 1.0, 1.0, tables) fails :axles_out_of_range(21)
   expect pack_set("", 1.0, 1.0, tables[..19]) fails :faulty_table(TableFault {
     axles: 3,
     reason: :spacing_not_increasing(1),
@@ -83,7 +121,10 @@ test "each rejection of a set says what's wrong, and where" {
   expect "{SetRejection.axle_limit(:not_finite)}" == "the axle limit isn't finite"
   expect "{SetRejection.axle_limit(:negative)}" == "the axle limit is negative"
   expect "{SetRejection.gross_limit(:too_large)}" == "the gross limit is more than 10000000"
-  expect "{SetRejection.too_many_tables}" == "there are more than 19 tables"
+  expect "{SetRejection.axles_out_of_range(21)}"
+    == "a table's number of axles, 21, isn't from 2 to 20"
+  expect "{SetRejection.axles_not_increasing(3)}"
+    == "a table's number of axles, 3, isn't more than the one before it"
   expect "{SetRejection.faulty_table(TableFault { axles: 3, reason: :capacity_negative(1) })}"
     == "in the table for 3 axles, the capacity at index 1 is negative"
   expect "{SetRejection.id_size_out_of_range}" == "the bridge's id isn't from 1 to 32 bytes long"

@@ -25,6 +25,14 @@ test "a set's layout is as documented" {
     ].join("")
 }
 
+test "a number of axles that's left out is written as an empty table" {
+  for_three = table_for(3, [(4.0, 42_000.0), (32.0, 60_000.0)])
+  bytes = pack_set(sample_id, 20_000.0, 80_000.0, [for_three]).to_bytes()
+  expect bytes.size == 85 and codec.hex(bytes).ends_with("41f45e84")
+  expect bytes == pack_set(sample_id, 20_000.0, 80_000.0, [table_for(2, []), for_three]).to_bytes()
+  expect sample().size == 173 and codec.hex(sample()).ends_with("c3f32069")
+}
+
 test "any set is read under its own id, and no other" (
   id: BridgeId,
   other: Text,
