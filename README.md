@@ -9,10 +9,10 @@ import bridge/ratings { Point, Table }
 fn main() {
   // In the office:
   points = [Point { spacing: 2.0, capacity: 20.0 }, Point { spacing: 4.0, capacity: 30.0 }]
-  bytes = ratings.pack("B-1041", points).to_bytes()
+  bytes = ratings.pack("B-1041/2027", points).to_bytes()
 
   // On the unit:
-  bridge = Table.from_bytes("B-1041", bytes)  // Fails if they're damaged, or another bridge's.
+  bridge = Table.from_bytes("B-1041/2027", bytes)  // Fails if they're damaged, or another bridge's.
   for spacing in [3.0, 4.5] {
     match bridge.allowed_load(spacing) {
       some(load) => Console.print("{spacing} m: up to {load} t")  // 3 m: up to 25 t
@@ -29,6 +29,8 @@ fn main() {
 | `to_bytes()` | Returns 24 bytes, the id's own, and 4 more for each point. bytes.stet has the layout. |
 | `Table.from_bytes(expected_id, bytes)` | Reads them back. Fails with `OtherBridge`, which gives their `id`, if they're intact but not for exactly that id. Fails with `Damaged` if they aren't intact, even in the id. Its checksum catches accidents, not forgery. Unsound rows or ends are refused even if the checksum matches. |
 | `bridge_id`, `size()`, `stored_point(index)` | Show what's stored. |
+
+**Put the edition in the id, as in "B-1041/2027", and change it whenever the figures or units change,** even within a year. That goes for sets too. The bytes carry no date or units, so the id is all that tells a unit that a file is outdated. Tell each unit the new id separately from the file. It then refuses the old file as another bridge's, but until then it still accepts that.
 
 Bytes in the older layout, which named no bridge, are refused as `Damaged`. Pack those tables again.
 
@@ -47,10 +49,10 @@ fn main() {
   two_axles = [Point { spacing: 1.0, capacity: 18.0 }, Point { spacing: 12.0, capacity: 29.0 }]
   three_axles = [Point { spacing: 2.0, capacity: 24.0 }, Point { spacing: 14.0, capacity: 36.0 }]
   tables = [AxleTable { axles: 2, points: two_axles }, AxleTable { axles: 3, points: three_axles }]
-  bytes = ratings.pack_set("B-1041", 11.5, 44.0, tables).to_bytes()
+  bytes = ratings.pack_set("B-1041/2027", 11.5, 44.0, tables).to_bytes()
 
   // On the unit, with the axles' weights from front to back, and the gaps between them:
-  bridge = RatingSet.from_bytes("B-1041", bytes)
+  bridge = RatingSet.from_bytes("B-1041/2027", bytes)
   match bridge.check([7.0, 10.0, 10.0], [4.5, 1.5]) {
     :pass(_) => Console.print("pass")
     :overweight(over) => Console.print("{over.weight} t, {over.allowed} allowed")  // 20 t, 18.5
@@ -98,11 +100,11 @@ fn main() {
     Point { spacing: 10.0, capacity: 40_000.0 },
   ]
   tables = [AxleTable { axles: 2, points: two_axles }]
-  bytes = ratings.pack_set("B-1041", 20_000.0, 80_000.0, tables).to_bytes()
+  bytes = ratings.pack_set("B-1041/2027", 20_000.0, 80_000.0, tables).to_bytes()
 
   // On the unit:
   step = Step(20)  // Fails unless it's from 1 to 10,000.
-  bridge = RatingSet.from_bytes("B-1041", bytes)
+  bridge = RatingSet.from_bytes("B-1041/2027", bytes)
   if bridge.check([17_000.0, 17_000.0], [4.0], step) is :overweight(over) {
     Console.print("{over.weight} lb, {over.allowed} allowed")  // 34000 lb, 33980 allowed
   }
@@ -174,7 +176,7 @@ The third and fourth of these are exact for a single reading or a sum of whole n
 - A lookup or a check never panics, always ends, and never allocates or frees memory. Memory use is checked in this package's native build, and not again in your program's.
 - Packing, writing and reading a table or a set never panic and always end, unless memory runs out.
 
-**Where the proofs stop.** "The engineer's figures" are the ones that were packed into the bytes that the unit was given. The bytes carry no date or units, so an outdated table or set for the same bridge is accepted. Deliberate forgery isn't caught either: any sound table or set with the expected id and a matching checksum is accepted. The proofs also take as given the definitions in exact.stet of what a float's bits are worth, and the claims of Stet's standard library.
+**Where the proofs stop.** "The engineer's figures" are the ones that were packed into the bytes that the unit was given. The bytes carry no date or units, so an outdated table or set is accepted if it has the id that the unit expects. Deliberate forgery isn't caught either: any sound table or set with the expected id and a matching checksum is accepted. The proofs also take as given the definitions in exact.stet of what a float's bits are worth, and the claims of Stet's standard library.
 
 ## What's checked at run time
 `pack` checks the engineer's points and the id. `Table.from_bytes` checks the layout, the size, the checksum, the rows and ends (shape.stet) and the id, on every call. The rules for every table rest on that check, which is proved never to refuse what `to_bytes` wrote for that bridge.

@@ -1,6 +1,10 @@
 // An office packs a bridge's rating set, and a roadside unit checks whole trucks against it.
 import ratings { AxleTable, Group, Point, RatedGroup, RatingSet, Step, Verdict }
 
+// The edition is part of the id, so that a unit refuses any other. The office changes it whenever
+// the figures or their units change.
+const bridge_id = "B-1041/2027"
+
 data Truck { weights: List<F64>, gaps: List<F64> }
 
 // Spacings are in feet, and loads are in pounds.
@@ -11,7 +15,8 @@ fn publish() -> List<u8> {
     table_for(4, [(12.0, 50_000.0), (57.0, 80_000.0), (70.0, 80_000.0)]),
     table_for(5, [(16.0, 58_000.0), (64.0, 88_000.0)]),
   ]
-  ratings.pack_set("B-1041", axle_limit: 20_000.0, gross_limit: 80_000.0, tables: tables).to_bytes()
+  ratings.pack_set(bridge_id, axle_limit: 20_000.0, gross_limit: 80_000.0, tables: tables)
+    .to_bytes()
 }
 
 fn table_for(axles: Int, pairs: [(F64, F64)]) -> AxleTable {
@@ -41,7 +46,7 @@ fn main() {
   bytes = publish()
   Console.print("The set takes {bytes.size} bytes.")
 
-  bridge = RatingSet.from_bytes("B-1041", bytes)
+  bridge = RatingSet.from_bytes(bridge_id, bytes)
   step = Step(20)  // This unit's scale weighs in steps of 20 lb.
   laden = [12_000.0, 16_000.0, 16_000.0, 16_000.0, 16_000.0]
   trucks = [

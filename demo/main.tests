@@ -1,3 +1,4 @@
+import ratings { OtherBridge }
 import system { FakeLog, FakeStdout }
 
 test "only the truck whose groups are all within their ratings passes" {
@@ -5,7 +6,7 @@ test "only the truck whose groups are all within their ratings passes" {
   code = with Console = edit stdout, Log = FakeLog.new() { main() }
   expect code == 0
   expect stdout.out.utf8_lossy().lines() == [
-    "The set takes 173 bytes.",
+    "The set takes 178 bytes.",
     "[12000, 16000, 16000, 16000, 16000] lb, [12, 4, 32, 4] ft apart",
     "  pass, least to spare: 2 axles from axle 1, 32000 lb with 33980 allowed",
     "[12000, 16000, 16000, 16000, 16000] lb, [12, 4, 20, 4] ft apart",
@@ -15,4 +16,8 @@ test "only the truck whose groups are all within their ratings passes" {
     "[30000, 16000, NaN] lb, [12, 4] ft apart",
     "  stop, bad reading at axle 2",
   ]
+}
+
+test "the set that's published names its edition" {
+  expect RatingSet.from_bytes("B-1041", publish()) fails OtherBridge { id: "B-1041/2027" }
 }

@@ -1,5 +1,7 @@
 import codec
-import ../helpers { Steps, repeated, resealed, sample_id, sample_set, table_for, table_of }
+import ../helpers {
+  Steps, repeated, resealed, sample_id, sample_set, sample_tables, table_for, table_of,
+}
 import ../ratings {
   AxleTable, BridgeId, Damaged, Load, OtherBridge, Point, RatingSet, Table, pack_set,
 }
@@ -74,6 +76,11 @@ test "a unit refuses another bridge's set" {
   expect RatingSet.from_bytes(each("B-1042", "b-1041", "B-104", ""), sample()) fails OtherBridge {
     id: "B-1041",
   }
+}
+
+test "a unit refuses an outdated set, if the edition is in the id" {
+  outdated = pack_set("B-1041/2026", 20_000.0, 80_000.0, sample_tables()).to_bytes()
+  expect RatingSet.from_bytes("B-1041/2027", outdated) fails OtherBridge { id: "B-1041/2026" }
 }
 
 test "every flipped bit in a set is damage, even if it makes the id that's expected" {
