@@ -72,6 +72,35 @@ test "a group with no rating isn't overweight, whatever the gross limit" {
   expect set_of(20.0, 30.0, []).check([20.0, 20.0], [1.0]) == unrated(2, 0)
 }
 
+test "a group with no table is overweight if it's above the gross limit" {
+  expect check([12_000.0] + List.filled(6, 14_000.0), [14.0, 5.0, 5.0, 30.0, 5.0, 5.0])
+    == :overweight(rated(7, 0, 96_000.0, 80_000.0))
+}
+
+test "so is one outside its table, going by the limit as it's stored and rounded to any step" {
+  gaps = List.filled(4, 3.0)
+  expect check(semi(20_000.0, 20_000.0), gaps) == :overweight(rated(5, 0, 100_000.0, 80_000.0))
+  expect check(semi(16_000.0, 16_000.0), gaps) == unrated(2, 0)
+  expect check_in_steps(3000, semi(16_000.0, 16_000.0), gaps)
+    == :overweight(rated(5, 0, 80_000.0, 78_000.0))
+  expect set_of(20_000.0, 34_000.0, []).check([17_000.0, 17_000.0], [4.0])
+    == :overweight(rated(2, 0, 34_000.0, 33_984.0))
+}
+
+test "an unrated group that's above the gross limit is ranked with the other overweight ones" {
+  gaps = [14.0, 4.0, 30.0, 4.0, 4.0]
+  expect check(List.filled(6, 15_000.0), gaps) == :overweight(rated(6, 0, 90_000.0, 80_000.0))
+  expect check(List.filled(3, 11_000.0) + List.filled(3, 16_000.0), gaps)
+    == :overweight(rated(3, 3, 48_000.0, 41_984.0))
+}
+
+test "only groups of up to 20 axles are held to the gross limit" {
+  axles = each(25, 100_000)
+  gaps = List.filled(axles - 1, 10.0)
+  expect check(List.filled(axles, 5000.0), gaps) == :overweight(rated(20, 0, 100_000.0, 80_000.0))
+  expect check(List.filled(axles, 4000.0), gaps) == unrated(6, 0)
+}
+
 test "the tables after an empty one still apply" {
   set = set_of(20.0, 100.0, [table_for(2, []), table_for(3, [(2.0, 30.0)])])
   expect set.check([10.0, 10.0, 10.0], [1.0, 1.0]) == unrated(2, 0)
