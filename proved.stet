@@ -6,7 +6,7 @@ import ./ratings {
   clear_truck_passes_with_step, encoding_is_read, is_legal, is_nearly_reached, is_permitted,
   is_valid, is_valid_id, is_valid_set, is_well_read, lookup_is_close, lookup_is_safe, pack,
   pack_set, passed_group_is_legal_with_step, point_is_reached, rounded_lookup_is_safe, scale_of,
-  set_encoding_is_read, stored_capacity_is_close, stored_point_is_nearest,
+  set_encoding_is_read, stored_capacity_is_close, stored_point_is_nearest, weigh_more_than,
 }
 
 // Every table reads back from its bytes, with no change at all. So what's claimed below of the
@@ -241,6 +241,11 @@ pub fn deliver_and_check(
   // Nor does it pass with an axle that weighs nothing, which would count toward a larger group.
   claim if succeeds and result.1 is :pass(_) {
     every weight in weights { weight > 0.0 }
+  }
+
+  // A truck of up to 20 axles that's above the engineer's gross limit is called overweight.
+  claim if succeeds and is_well_read(weights, gaps) and weights.size <= 20 {
+    if weigh_more_than(weights, gross_limit) { result.1 is :overweight(_) }
   }
 
   // A verdict agrees with its own figures.

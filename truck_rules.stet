@@ -36,6 +36,9 @@ pub spec fn RatingSet.clears_with_step(self, weights: [F64], gaps: [F64], step: 
   }
 }
 
+// Whether the exact sum of some weights is above a limit.
+pub spec fn weigh_more_than(weights: [F64], limit: F64) -> Bool { total(weights) > value(limit) }
+
 // The next three are about one group, and are given just its weights and the gaps within it.
 
 // Whether the engineer's own figures rate a group and allow its weight, going by exact sums. Only a

@@ -79,18 +79,28 @@ fn Case.allowed(self, group: Group, spacing: F64) -> F64? {
     try pack(sample_id, try @points_of(group)).allowed_load(spacing)
   }
 
-  load = min(rating, try table_of([(0.0, @gross_limit)]).allowed_load(0.0))
+  min(@rounded(rating), @gross_allowed())
+}
+
+fn Case.gross_allowed(self) -> F64 {
+  @rounded(table_of([(0.0, @gross_limit)]).allowed_load(0.0) else panic("it's in the table"))
+}
+
+fn Case.rounded(self, load: F64) -> F64 {
   size = @step?.size else return load
-  F64((try load.floor().to_int()) / size * size)
+  F64((load.floor().to_int() else panic("it's finite")) / size * size)
 }
 
 // Floats add whole numbers exactly, so this is the only right verdict if every reading is one.
 fn Case.plain_verdict(self) -> Verdict {
   var rated = List<RatedGroup>(), unrated = List<Group>()
+  gross = @gross_allowed()
   for group in @groups() {
     weight = @weights_of(group).sum()
     match @allowed(group, @gaps_of(group).sum()) {
       some(allowed) => rated.push(RatedGroup { group, weight, allowed })
+      none if group.axles <= 20 and weight > gross =>
+        rated.push(RatedGroup { group, weight, allowed: gross })
       none => unrated.push(group)
     }
   }
@@ -150,7 +160,7 @@ fn Case.is_clear(self, group: Group) -> Bool {
 }
 
 test "other readings pass only if they're legal, and always if they're clear" {
-  var rng = random.new(3), passes = 0, clear = 0
+  var rng = random.new(3), passes = 0, clear = 0, heavy = 0
   (unit, step) = each(with_steps([0.1, 0.25, 1.0, 307.1], [(1.1, 1), (307.1, 50)]))
   for _ in 0..1000 {
     var case = Case { ..draw(edit rng, unit), step }
@@ -168,6 +178,12 @@ test "other readings pass only if they're legal, and always if they're clear" {
       expect verdict is :pass(_)
     }
 
+    if case.weights.size <= 20
+        and not is_at_most(exact_sum(case.weights), whole(case.gross_limit)) {
+      heavy += 1
+      expect verdict is :overweight(_)
+    }
+
     if verdict is :pass(named) | :overweight(named) {
       exact = exact_sum(case.weights_of(named.group))
       expect is_at_most(exact, whole(named.weight))
@@ -176,7 +192,7 @@ test "other readings pass only if they're legal, and always if they're clear" {
     }
   }
 
-  expect passes > 100 and clear > 100
+  expect passes > 100 and clear > 100 and heavy > 50
 }
 
 // Returns x, or the float on either side of it.
