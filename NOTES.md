@@ -19,6 +19,7 @@
 16. A step changes only allowed loads, and the verdicts and rankings that follow from them. It has no effect on weights, gaps, bad readings, what has a rating, or any bytes.
 17. A verdict agrees with its own figures: an overweight group weighs more than the allowed load that's given, and a passing one doesn't.
 18. A truck never passes with an axle that weighs nothing, or by a table that was given for another number of axles.
+19. A truck of up to 20 axles, with good readings, that weighs more than the gross limit is always overweight.
 
 ## Other rules
 - An empty table is accepted, and rates nothing. A table of one point rates just that spacing.
@@ -33,7 +34,6 @@
 - A set's table may be empty. It rates no group of that many axles, and the tables after it still apply. It's written like any other, even if it's the last.
 - A truck with no axles, or with the wrong number of gaps, is a bad reading that names no axle, whatever its weights and gaps are.
 - Of several unrated groups, the frontmost is named, and then the one with the fewest axles.
-- A group with no rating is never overweight, even if it's above the gross limit.
 - A group's weight is given as it was judged, so a sum that isn't exact is a little high. Groups are ranked by the weights and allowed loads that would be given for them.
 - Where a sum of gaps isn't exact, the group gets the lowest load that its table gives at any spacing that the sum could be.
 - A set's bytes are also refused if they have more than 19 tables, anything left over, or a limit that `pack_set` wouldn't have stored.

@@ -70,12 +70,12 @@ fn main() {
 | `RatingSet.from_bytes(expected_id, bytes)` | Reads them back, or fails as `Table.from_bytes` does. Either kind of bytes, read as the other, is `Damaged`. |
 | `bridge_id`, `axle_limit`, `gross_limit`, `tables` | Show what's stored. `tables` starts with the one for 2 axles, and has an empty one for each number that's left out below the last. |
 
-One axle's rating is the axle limit. A larger group's is what the table for its number of axles gives at the sum of its gaps. Its allowed load is the lower of its rating and the gross limit. The verdict is the first of these that applies:
+One axle's rating is the axle limit. A larger group's is what the table for its number of axles gives at the sum of its gaps. Its allowed load is the lower of its rating and the gross limit. A group of up to 20 axles that has no rating is still overweight if it weighs more than the gross limit, as that's stored and rounded down to any step. That limit is then given as its allowed load. The verdict is the first of these that applies:
 
 | Verdict | When | What it names |
 |-|-|-|
 | `:bad_reading` | There are no axles, or the wrong number of gaps. Or a weight isn't above 0 and at most 10,000,000, or a gap isn't above 0 and at most 65,504. | `:no_axles`, `:wrong_number_of_gaps`, or the first `:faulty_axle`. A gap belongs to the axle behind it. |
-| `:overweight` | A rated group weighs more than its allowed load. | The `group` that's furthest over, with its `weight` and what's `allowed`. |
+| `:overweight` | A rated group weighs more than its allowed load, or an unrated one of up to 20 axles more than the gross limit. | The `group` of either kind that's furthest over, with its `weight` and what's `allowed`. |
 | `:no_rating` | A group has no table, or is outside it. | That group. |
 | `:pass` | Otherwise. | The `group` with the least to spare, with its `weight` and what's `allowed`. |
 
@@ -85,7 +85,7 @@ A `Group` is its `first_axle`, counting from 0, and its number of `axles`. Among
 
 A single reading, or a sum of whole numbers, is used exactly. Any other sum may be taken as up to 0.00001 off, on the safe side. So weights of 8.9 and 9.1 are over a limit of 18, and gaps of 1.2 and 1.2 get no rating from a table that starts at 2.4. Give each table a little room at both ends.
 
-A truck may have any number of axles. At most 21 groups are tried for each, so the time grows in proportion: about 5 µs an axle, with all 19 tables.
+A truck may have any number of axles, but **no group of more than 20 is weighed.** So a longer truck never passes, but may get only `:no_rating` though it's above the gross limit. At most 21 groups are tried for each, so the time grows in proportion: about 5 µs an axle, with all 19 tables.
 
 ## Round figures
 A scale weighs in steps, such as 20 lb or 50 kg. Give its `Step` to a lookup or a check, and every allowed load is rounded **down** to a whole multiple of it, including one that comes from the axle limit or the gross limit.
@@ -115,7 +115,7 @@ fn main() {
 |-|-|
 | `Step(size)` | Returns a `Step`, for a whole number from 1 to 10,000 in the units of the table or set. Fails with `StepOutOfRange` for any other, so a bad step never reaches a lookup or a check. For tenths of a tonne, pack in kilograms. |
 | `allowed_load(spacing, step)` | Returns the rounded load, or none outside the table. |
-| `check(weights, gaps, step)` | Judges and ranks the groups by their rounded loads, so a truck that only just passes without a step may be overweight with one. |
+| `check(weights, gaps, step)` | Judges and ranks the groups by their rounded loads, so a truck that passes or has no rating without a step may be overweight with one. |
 
 Weights and gaps aren't rounded, and needn't be multiples of the step. It has no effect on what has a rating, or on what's a bad reading. It isn't packed, so units with different scales can use the same bytes.
 
@@ -159,12 +159,13 @@ If every figure fits in 16 bits, as whole numbers up to 2,048 do, a lookup at on
 **Checking a truck,** with or without a step (proved.stet, `check` and `rating_is_fair`, in terms that truck_rules.stet defines)
 - A truck never passes if a reading is bad, or any group is outside the engineer's tables, or above their line or either of their limits. That goes by the exact sums of its readings, with no tolerance.
 - A truck never passes with an axle that weighs nothing, or by a table that was given for another number of axles.
+- A truck of up to 20 axles, with good readings, is always overweight if the exact sum of its weights is above the engineer's gross limit.
 - A truck with good readings passes if every group is rated and within its allowed load. That's the unit's load, which may be below the engineer's, so a legal truck can be stopped.
-- A rated group's weight is the sum of its axles' weights, and never less. Its allowed load, or a group's lack of a rating, is what the set gives at the sum of its gaps, rounded down to any step.
+- A rated group's weight is the sum of its axles' weights, and never less. Its allowed load, or a group's lack of a rating, is what the set gives at the sum of its gaps, rounded down to any step. An unrated group of up to 20 axles is overweight exactly when it's above the gross limit, as that's stored and rounded down to any step, and is given that limit.
 - Going by those figures, the verdict is the first that applies and names the right group, ties included. An overweight group weighs more than the allowed load that's given, and a passing one doesn't.
 - A bad reading names a real fault, and the first faulty axle.
 
-The third and fourth of these are exact for a single reading or a sum of whole numbers. Any other sum may be taken as up to 0.00001 off, so a truck needs that much room to be sure of passing.
+The fourth and fifth of these are exact for a single reading or a sum of whole numbers. Any other sum may be taken as up to 0.00001 off, so a truck needs that much room to be sure of passing.
 
 **Steps** (`Step.new`, proved.stet and proofs/step.stet)
 - A step is accepted exactly when it's from 1 to 10,000.

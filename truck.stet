@@ -4,10 +4,11 @@ part of ratings
 // A run of neighboring axles. The front axle is number 0.
 pub data Group { first_axle: Size, axles: Size }
 
-// This has room for 20 axles, which is the largest group that can have a rating.
+// This has room for 20 axles, which is the largest group that's ever weighed.
 pub type Weight = F64 where 0.0 <= it <= 20.0 * largest_figure
 
-// A group that has a rating. If its weight couldn't be added up exactly, it's a little high.
+// A group that has a rating, or else is overweight by the gross limit alone. If its weight couldn't
+// be added up exactly, it's a little high.
 pub data RatedGroup { group: Group, weight: Weight, allowed: Load }
 
 // A gap belongs to the axle behind it.
@@ -41,8 +42,8 @@ pub fn RatingSet.check(self, weights: [F64], gaps: [F64], step: Step? = none) ->
   for first_axle in 0..weights.size {
     invariant @is_judged_up_to(Group { first_axle, axles: 1 }, worst, unrated, weights, gaps, step)
 
-    // The first group that has no table stands for all the longer ones, so the time is linear.
-    longest = min(weights.size - first_axle, @tables.size + fewest_axles)
+    // The first group that's too long to weigh stands for all longer ones, so the time is linear.
+    longest = min(weights.size - first_axle, most_axles + 1)
     for axles in 1..longest + 1 {
       // Of the groups so far, `worst` is the furthest over, and `unrated` the first with no rating.
       invariant @is_judged_up_to(Group { first_axle, axles }, worst, unrated, weights, gaps, step)
@@ -86,8 +87,9 @@ fn bad_reading(weights: [F64], gaps: [F64]) -> BadReading? {
   none
 }
 
-// Returns a group's weight and allowed load, or none if it has no rating. With a `proved require`,
-// an importer that must not panic couldn't call `check`.
+// Returns a group's weight and allowed load, or none if it has no rating and the gross limit
+// doesn't make it overweight. With a `proved require`, an importer that must not panic couldn't
+// call `check`.
 // allow(slow-guard): It tests just the group's own readings, and goes through those anyway.
 fn RatingSet.rate(self, weights: [F64], gaps: [F64], group: Group, step: Step?) -> RatedGroup? {
   require group.axles >= 1,
@@ -104,7 +106,7 @@ fn RatingSet.rate(self, weights: [F64], gaps: [F64], group: Group, step: Step?) 
   claim never panics
   claim terminates
   claim if group.axles == 1 { result is not none }
-  claim if group.axles >= @tables.size + fewest_axles { result is none }
+  claim if group.axles > most_axles { result is none }
   claim if result is some(rated) { rated.group == group and @can_rank(rated, step) }
 
   (start, end) = (group.first_axle, group.first_axle + group.axles)
@@ -113,11 +115,15 @@ fn RatingSet.rate(self, weights: [F64], gaps: [F64], group: Group, step: Step?) 
     return RatedGroup { group, weight: weights[start], allowed: @capped(@axle_limit, step) }
   }
 
-  packed = try @tables.get(group.axles - fewest_axles)
-  rating = try packed.allowed_for(gaps[start..end - 1])
+  if group.axles > most_axles { return none }
+  rating = @tables.get(group.axles - fewest_axles)?.allowed_for(gaps[start..end - 1])
   weight = ticks.to_float(ticks.add_up(weights[start..end]).high)
+  allowed = @capped(rating else @gross_limit, step)
+
+  // The gross limit can stop a group that has no rating, but it can never clear one.
+  if rating is none and weight <= allowed { return none }
   proof limits_are_whole_ticks(self)
-  RatedGroup { group, weight, allowed: @capped(rating, step) }
+  RatedGroup { group, weight, allowed }
 }
 
 // Returns the load that's allowed for a group with this rating.

@@ -80,7 +80,8 @@ pub spec fn RatingSet.is_clear_with_step(self, weights: [F64], gaps: [F64], step
 }
 
 // Whether a group's weight and allowed load, or its lack of a rating, are what the set gives at
-// sums that are no further off than they may be.
+// sums that are no further off than they may be. A group of up to 20 axles that has no rating is
+// given the gross limit if it weighs more than that, and otherwise nothing.
 spec fn RatingSet.is_fair(
   self,
   found: RatedGroup?,
@@ -90,22 +91,25 @@ spec fn RatingSet.is_fair(
 ) -> Bool {
   opaque
 
-  index = weights.size - 2
-  rated = found
-    else return index >= @tables.size
-      or (index >= 0 and any spacing: F64 {
-        may_be_sum(spacing, gaps) and @tables[index].allowed_load(spacing) is none
-      })
+  (index, gross) = (weights.size - 2, in_steps(value(@gross_limit), step))
+  is_unrated = index >= @tables.size
+    or (index >= 0 and any spacing: F64 {
+      may_be_sum(spacing, gaps) and @tables[index].allowed_load(spacing) is none
+    })
 
-  total(weights) <= value(rated.weight) <= total(weights) + leeway(weights)
+  rated = found else return is_unrated and (weights.size > 20 or total(weights) <= gross)
+
+  weights.size <= 20
+    and total(weights) <= value(rated.weight) <= total(weights) + leeway(weights)
     and if weights.size == 1 {
       value(rated.allowed) == in_steps(min(value(@axle_limit), value(@gross_limit)), step)
     } else {
-      0 <= index < @tables.size and any spacing: F64 {
-        may_be_sum(spacing, gaps)
-          and @tables[index].allowed_load(spacing) is some(load)
-          and value(rated.allowed) == in_steps(min(value(load), value(@gross_limit)), step)
-      }
+      (is_unrated and value(rated.allowed) == gross and value(rated.weight) > gross)
+        or (0 <= index < @tables.size and any spacing: F64 {
+          may_be_sum(spacing, gaps)
+            and @tables[index].allowed_load(spacing) is some(load)
+            and value(rated.allowed) == in_steps(min(value(load), value(@gross_limit)), step)
+        })
     }
 }
 
@@ -231,6 +235,7 @@ spec fn RatedGroup.overload(self) -> Int {
 }
 
 // Whether a step rounds a group's allowed load, and leaves its weight or its lack of a rating.
+// An unrated group may be overweight only once the gross limit is rounded.
 pub spec fn RatingSet.only_rounds_load(
   self,
   step: Step,
@@ -241,7 +246,11 @@ pub spec fn RatingSet.only_rounds_load(
   require is_well_read(weights, gaps), group.is_on(weights)
 
   found = @rate(weights, gaps, group, step)
-  plain = @rate(weights, gaps, group, none) else return found is none
+  plain = @rate(weights, gaps, group, none)
+    else return if found is some(over) {
+      over.weight > over.allowed and step.rounds(@gross_limit, over.allowed)
+    }
+
   found is some(rated)
     and identical(rated.weight, plain.weight)
     and step.rounds(plain.allowed, rated.allowed)

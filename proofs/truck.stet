@@ -59,7 +59,7 @@ proof fn group_is_judged(
   }
 }
 
-// A check can go on to the next axle at the truck's end, or after a group that has no table.
+// A check can go on to the next axle at the truck's end, or after a group that's too long to weigh.
 proof fn longer_groups_are_judged(
   set: RatingSet,
   next: Group,
@@ -70,7 +70,7 @@ proof fn longer_groups_are_judged(
   step: Step?,
 ) {
   require is_well_read(weights, gaps), next.first_axle < weights.size
-  require next.axles == min(weights.size - next.first_axle, set.tables.size + fewest_axles) + 1
+  require next.axles == min(weights.size - next.first_axle, most_axles + 1) + 1
   require set.is_judged_up_to(next, worst, unrated, weights, gaps, step)
 
   claim set.is_judged_up_to(

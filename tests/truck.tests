@@ -57,19 +57,22 @@ test "a group outside its table has no rating, but an overweight one comes first
 }
 
 test "a group with no table has no rating, however long the truck" {
-  axles = each(6, 100_000)
-  expect check(List.filled(axles, 5000.0), List.filled(axles - 1, 10.0)) == unrated(6, 0)
+  (axles, weight) = each((6, 5000.0), (100_000, 4000.0))
+  expect check(List.filled(axles, weight), List.filled(axles - 1, 10.0)) == unrated(6, 0)
 }
 
 test "an overweight axle is found at the far end of a long truck" {
-  var weights = List.filled(100_000, 5000.0)
+  var weights = List.filled(100_000, 3000.0)
   weights[99_999] = 20_001.0
   expect check(weights, List.filled(99_999, 10.0))
     == :overweight(rated(1, 99_999, 20_001.0, 20_000.0))
 }
 
-test "a group with no rating isn't overweight, whatever the gross limit" {
-  expect set_of(20.0, 30.0, []).check([20.0, 20.0], [1.0]) == unrated(2, 0)
+test "a group with no rating is overweight as soon as it's above the gross limit" {
+  set = set_of(20.0, 30.0, [])
+  expect set.check([20.0, 20.0], [1.0]) == :overweight(rated(2, 0, 40.0, 30.0))
+  expect set.check([20.0, 10.0], [1.0]) == unrated(2, 0)
+  expect set.check([20.0, 10.0, 1e-20], [1.0, 1.0]) is :overweight(over) and over.group.axles == 3
 }
 
 test "a group with no table is overweight if it's above the gross limit" {
@@ -157,7 +160,9 @@ test "the least and the largest readings are judged" {
   set = set_of(1e7, 1e7, repeated(19, points_of([(0.0, 8.0), (65_504.0, 8.0)])))
   weights = List.filled(21, 1e7)
   expect set.check(weights, List.filled(20, 1.0)) == :overweight(rated(20, 0, 2e8, 8.0))
-  expect set.check(weights, List.filled(20, 65_504.0)) == :overweight(rated(2, 0, 2e7, 8.0))
+  expect set.check(weights, List.filled(20, 65_504.0))
+    == :overweight(rated(20, 0, 2e8, 9_994_240.0))
+  expect set.check(weights[..2], [65_504.0]) == :overweight(rated(2, 0, 2e7, 8.0))
 }
 
 test "a sum that a float would round is taken on the safe side" {
