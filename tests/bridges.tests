@@ -1,5 +1,5 @@
 import ../helpers { Steps, table_of }
-import ../ratings { BridgeId, Damaged, OtherBridge, Table, pack }
+import ../ratings { BridgeId, Damaged, OtherBridge, RatingSet, Table, pack, pack_set }
 
 fn weaker() -> List<u8> { table_of([(2.0, 20.0), (4.0, 30.0)], "B-1041").to_bytes() }
 
@@ -53,3 +53,22 @@ test "a faulty point is named before a faulty id" {
 }
 
 expect "{OtherBridge { id: "B-1042 " }}" == `the table is for another bridge, "B-1042 "`
+
+test "the error for another bridge spells out each byte of its id that could mislead" {
+  (id, shown) = each(
+    ("B-1041\r", `B-1041\x0d`),
+    ("\u{feff}B-1041", `\xef\xbb\xbfB-1041`),
+    ("Pont é\\2", `Pont \xc3\xa9\x5c2`),
+    ("\u{0}\u{1f} \"~\u{7f}", `\x00\x1f \x22~\x7f`),
+    ("B-1042", "B-1042"),
+  )
+  message = "the table is for another bridge, \"{shown}\""
+  expect Table.from_bytes("B-1041", table_of([], id).to_bytes()) fails OtherBridge(refusal)
+    and refusal.id == id
+    and "{refusal}" == message
+  expect RatingSet.from_bytes("B-1041", pack_set(id, 1.0, 1.0, []).to_bytes()) fails OtherBridge(
+    refusal
+  )
+    and refusal.id == id
+    and "{refusal}" == message
+}
