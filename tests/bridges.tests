@@ -1,3 +1,4 @@
+import codec
 import ../helpers { Steps, table_of }
 import ../ratings { BridgeId, Damaged, OtherBridge, RatingSet, Table, pack, pack_set }
 
@@ -71,4 +72,24 @@ test "the error for another bridge spells out each byte of its id that could mis
   )
     and refusal.id == id
     and "{refusal}" == message
+}
+
+// Reads an id back from an error's message, as a person could.
+fn id_in(message: Str) -> List<u8>? {
+  [_, quoted, ""] = message.split('"').list() else return none
+  parts = quoted.split_text(`\x`).list()
+  var id = copy parts[0].bytes
+  for part in parts[1..] {
+    id.extend(try codec.from_hex(try part.slice(0, 2)))
+    id.extend(part[2..])
+  }
+
+  id
+}
+
+test "any id can be read back from what's visible of its error" (any_id: BridgeId) {
+  id = each(Text(any_id), `\x0d`, `\x5cx0d`, `a", not "b`, "\u{200b}".repeat(10))
+  message = "{OtherBridge { id }}"
+  expect message.bytes.all(byte => ' ' <= byte <= '~')
+  expect id_in(message) == id.bytes
 }
