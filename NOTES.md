@@ -20,6 +20,7 @@
 17. A verdict agrees with its own figures: an overweight group weighs more than the allowed load that's given, and a passing one doesn't.
 18. A truck never passes with an axle that weighs nothing, or by a table that was given for another number of axles.
 19. A truck of up to 20 axles, with good readings, that weighs more than the gross limit is always overweight.
+20. Different ids never read alike in an error.
 
 ## Other rules
 - An empty table is accepted, and rates nothing. A table of one point rates just that spacing.

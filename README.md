@@ -32,6 +32,8 @@ fn main() {
 
 **Put the edition in the id, as in "B-1041/2027", and change it whenever the figures or units change,** even within a year. That goes for sets too. The bytes carry no date or units, so the id is all that tells a unit that a file is outdated. Tell each unit the new id separately from the file. It then refuses the old file as another bridge's, but until then it still accepts that.
 
+The message of an `OtherBridge` writes each byte of the id that's outside space to `~`, and each backslash and double quote, as `\x` and two lowercase hex digits. So a stray carriage return shows as `"B-1041\x0d"`. Its `id` is left as it was packed, so print the error and not that field.
+
 Bytes in the older layout, which named no bridge, are refused as `Damaged`. Pack those tables again.
 
 demo/main.stet checks a few whole trucks against a bridge, with a step of 20 lb. bench/main.stet times lookups, which take about 60 ns in a table of 8 to 32 points, and checks, which take 1 to 2 µs for five axles.

@@ -32,7 +32,21 @@ Damaged is Shown {
 pub data OtherBridge { id: BridgeId }
 
 OtherBridge is Shown {
-  fn text(self) -> Text { "the table is for another bridge, \"{@id}\"" }
+  fn text(self) -> Text { "the table is for another bridge, \"{escaped(@id)}\"" }
+}
+
+// Writes in hex each byte that could be invisible, look like another, or seem to end the id.
+fn escaped(id: Str) -> Text {
+  var text = ""
+  for byte in id.bytes {
+    if byte is ' '..='~' and byte is not '\\' | '"' {
+      text.push(byte)
+    } else {
+      text.add("\\x{byte.hex(2)}")
+    }
+  }
+
+  text
 }
 
 // Returns 24 bytes, the id's own, and 4 more for each point.
