@@ -3,10 +3,11 @@
 import ./exact { fits_in_half, is_nearest_half_below, order_is_kept, value }
 import ./ratings {
   AxleTable, Damaged, Group, OtherBridge, Point, RatingSet, Step, Table, Verdict,
-  clear_truck_passes_with_step, encoding_is_read, is_legal, is_nearly_reached, is_permitted,
-  is_valid, is_valid_id, is_valid_set, is_well_read, lookup_is_close, lookup_is_safe, pack,
-  pack_set, passed_group_is_legal_with_step, point_is_reached, rounded_lookup_is_safe, scale_of,
-  set_encoding_is_read, stored_capacity_is_close, stored_point_is_nearest, weigh_more_than,
+  clear_truck_passes_with_step, encoding_is_read, heavy_group_is_overweight, is_legal,
+  is_nearly_reached, is_permitted, is_valid, is_valid_id, is_valid_set, is_well_read,
+  lookup_is_close, lookup_is_safe, pack, pack_set, passed_group_is_legal_with_step,
+  point_is_reached, rounded_lookup_is_safe, scale_of, set_encoding_is_read,
+  stored_capacity_is_close, stored_point_is_nearest, weigh_more_than,
 }
 
 // Every table reads back from its bytes, with no change at all. So what's claimed below of the
@@ -265,6 +266,16 @@ pub fn deliver_and_check(
     passed_group_is_legal_with_step(
       bridge, axle_limit, gross_limit, tables, weights, gaps, group, step,
     )
+  }
+
+  spec truck = Group { first_axle: 0, axles: weights.size }
+  prove if is_well_read(weights, gaps)
+      and weights.size <= 20
+      and weigh_more_than(weights, gross_limit) {
+    verdict is :overweight(_)
+  } by {
+    order_is_kept(bridge.gross_limit, gross_limit)
+    heavy_group_is_overweight(bridge, weights, gaps, truck, step)
   }
 
   proof clear_truck_passes_with_step(bridge, weights, gaps, step)

@@ -122,6 +122,12 @@ fn check_numbers(tables: [AxleTable]) fails SetRejection {
 
 // Returns the points that were given for a number of axles, which are none if it was left out.
 fn points_for(axles: Int, tables: [AxleTable]) -> [Point] {
+  claim result.size == 0
+    or any given in tables { given.axles == axles and identical(result, given.points) }
+  claim every given in tables {
+    if are_well_numbered(tables) and given.axles == axles { identical(result, given.points) }
+  }
+
   given = tables.first_where(one => one.axles == axles) else return []
   given.points
 }

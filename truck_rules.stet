@@ -173,8 +173,11 @@ pub spec fn RatingSet.is_verdict_with_step(
     :bad_reading(_) => false
     :overweight(named) => named.weight > named.allowed and @is_worst(named, weights, gaps, step)
     :no_rating(named) => @is_first_unrated(named, weights, gaps, step) and every group: Group {
-      if group.is_on(weights) and @rate(weights, gaps, group, step) is some(rated) {
-        rated.overload() <= 0
+      if group.is_on(weights) {
+        match @rate(weights, gaps, group, step) {
+          some(rated) => rated.overload() <= 0
+          none => @is_answered(group, weights, gaps, step)
+        }
       }
     }
     :pass(named) => named.weight <= named.allowed
@@ -183,6 +186,20 @@ pub spec fn RatingSet.is_verdict_with_step(
         if group.is_on(weights) { @rate(weights, gaps, group, step) is not none }
       }
   }
+}
+
+// Whether `rate` has answered for a group, if it's short enough to weigh. To a proof, a call that
+// never returns gives none too.
+spec fn RatingSet.is_answered(
+  self,
+  group: Group,
+  weights: [F64],
+  gaps: [F64],
+  step: Step?,
+) -> Bool {
+  require is_well_read(weights, gaps), group.is_on(weights)
+
+  group.axles > 20 or @rate(weights, gaps, group, step) returns _
 }
 
 spec fn RatingSet.is_worst(

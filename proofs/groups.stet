@@ -21,6 +21,7 @@ pub proof fn passed_group_is_legal_with_step(
   rated = set.rate(weights, gaps, group, step) else never
   overload_has_sign(named)
   prove named.outranks(rated)
+  overload_has_sign(rated)
   rating_is_fair(set, weights, gaps, group, step)
   prove total(loads) <= value(rated.allowed) <= value(set.gross_limit)
   order_is_kept(set.gross_limit, gross_limit)
@@ -31,7 +32,9 @@ pub proof fn passed_group_is_legal_with_step(
     rating = packed.allowed_for(within) else never
     order_is_kept(rating, set.gross_limit)
     prove total(loads) <= value(rating)
-    sum_of_gaps_is_safe(packed, tables[group.axles - 2].points, within, rating, total(loads))
+    prove packed.size() > 0
+    at = tables.find_where(given => given.axles == group.axles) else never
+    sum_of_gaps_is_safe(packed, tables[at].points, within, rating, total(loads))
   }
 }
 
@@ -230,7 +233,12 @@ proof fn rating_is_fair(set: RatingSet, weights: [F64], gaps: [F64], group: Grou
 
   if group.axles == 1 {
     order_is_kept(set.axle_limit, set.gross_limit)
-  } else if set.tables.get(group.axles - 2) is some(packed) {
+    return
+  }
+
+  if group.axles > most_axles { return }
+  order_is_kept(ticks.to_float(ticks.add_up(loads).high), set.capped(set.gross_limit, step))
+  if set.tables.get(group.axles - 2) is some(packed) {
     spacing_is_fair(packed, within)
     if packed.allowed_for(within) is some(rating) {
       order_is_kept(rating, set.gross_limit)
@@ -278,6 +286,46 @@ spec fn Table.gives(self, spacing: F64, rating: Load?) -> Bool {
     some(load) => rating is some(found) and value(found) == value(load)
     none => rating is none
   }
+}
+
+// Whatever the tables are, a group of up to 20 axles that's above the gross limit makes its truck
+// overweight.
+pub proof fn heavy_group_is_overweight(
+  set: RatingSet,
+  weights: [F64],
+  gaps: [F64],
+  group: Group,
+  step: Step?,
+) {
+  require is_well_read(weights, gaps), group.is_on(weights), group.axles <= 20
+  require weigh_more_than(group.weights_in(weights), set.gross_limit)
+
+  claim set.check(weights, gaps, step) is :overweight(_)
+
+  verdict = set.check(weights, gaps, step)
+  if verdict is :overweight(_) { return }
+  prove set.rate(weights, gaps, group, step) returns _
+  found = set.rate(weights, gaps, group, step)
+  rating_is_fair(set, weights, gaps, group, step)
+  fair_rating_is_over(set, found, group.weights_in(weights), group.gaps_in(gaps), step)
+  rated = found else never
+  if verdict is :pass(named) {
+    prove named.outranks(rated)
+    overload_has_sign(named)
+  }
+}
+
+proof fn fair_rating_is_over(
+  set: RatingSet,
+  found: RatedGroup?,
+  weights: [F64],
+  gaps: [F64],
+  step: Step?,
+) {
+  require set.is_fair(found, weights, gaps, step)
+  require weights.size <= 20, weigh_more_than(weights, set.gross_limit)
+
+  claim found is some(rated) and rated.overload() > 0
 }
 
 pub proof fn clear_truck_passes_with_step(

@@ -77,8 +77,10 @@ pub proof fn group_is_rounded(
 
   claim set.only_rounds_load(step, weights, gaps, group)
 
+  load_is_rounded(set.gross_limit, step)
   plain = set.rate(weights, gaps, group, none) else return
   load_is_rounded(plain.allowed, step)
+  order_is_kept(round_to_step(set.gross_limit, step), set.gross_limit)
 }
 
 // Every real list is within `max_items`, but an importer's proof doesn't assume that of a lemma's.
@@ -114,8 +116,14 @@ pub proof fn step_is_no_laxer(set: RatingSet, weights: [F64], gaps: [F64], step:
       overload_has_sign(named)
       order_is_kept(over.allowed, over.weight)
     }
-    // A group with no rating has none with a step either.
-    :no_rating(group) => group_is_rounded(set, weights, gaps, group, step)
+    // With a step, a group with no rating still has none, or is overweight.
+    :no_rating(group) => {
+      group_is_rounded(set, weights, gaps, group, step)
+      rated = set.rate(weights, gaps, group, step) else never
+      prove named.outranks(rated)
+      overload_has_sign(named)
+      overload_has_sign(rated)
+    }
     else => {}
   }
 }

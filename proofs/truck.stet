@@ -24,7 +24,7 @@ spec fn RatingSet.is_judged_up_to(
       if group.is_on(weights) and group.precedes(next) {
         match @rate(weights, gaps, group, step) {
           some(rated) => worst.outranks(rated)
-          none => unrated is not none
+          none => unrated is not none and @is_answered(group, weights, gaps, step)
         }
       }
     }
