@@ -138,6 +138,7 @@ If every figure fits in 16 bits, as whole numbers up to 2,048 do, a lookup at on
 **Packing and reading a table** (stated in proved.stet, `pack` and bytes.stet)
 - A table is accepted in the office exactly when its id has 1 to 32 bytes, its spacings strictly increase and are within ±65,504, and its capacities are from 0 to 10,000,000. A rejection names the first faulty point and a fault that it has, or else a faulty id.
 - A unit always accepts its own bridge's table, unchanged, and never one with another id. For another bridge's table, the error gives that id.
+- Two different ids never get the same message in that error, for a table or a set, and a message has only characters from space to `~`.
 - Bytes with a wrong checksum, or in the older layout, are refused as damaged.
 - Each spacing and capacity is stored as the nearest 16-bit float that isn't above the engineer's figure. In a scaled table, a capacity is the nearest such float times 256.
 - So no stored capacity is above the engineer's, and none loses more than 0.1% plus 0.0001.
@@ -193,4 +194,4 @@ The fourth and fifth of these are exact for a single reading or a sum of whole n
 - That a lookup right beside a point loses no more than "Units and accuracy" says. Within 0.1% (plus 2^-23) of a point, the proof also lets "nearby" be measured by the pair of spacings on the point's other side, which may be larger. The tests compare loads with exact fractions.
 - That a program which relies on these claims can prove them again, as its release has to. slow/importers.sh tries the three examples above, and programs that use the rest. The gate doesn't run it, so run it after you change a proof.
 - That a check's time grows only in proportion to the axles. The tests check trucks of 100,000 axles, and bench/main.stet times one of a million.
-- The wording of the errors.
+- The wording of the errors, including which bytes of an id are written in hex.

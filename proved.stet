@@ -281,3 +281,11 @@ pub fn deliver_and_check(
   proof clear_truck_passes_with_step(bridge, weights, gaps, step)
   (bridge, verdict)
 }
+
+// Different ids never read alike in an error: their messages differ, and have nothing invisible.
+pub fn describe_both(a: OtherBridge, b: OtherBridge) -> (Text, Text) {
+  claim if a.id != b.id { result.0 != result.1 }
+  claim every byte in result.0.bytes { ' ' <= byte <= '~' }
+
+  ("{a}", "{b}")
+}
