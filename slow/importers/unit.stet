@@ -1,7 +1,7 @@
 // An importer that relies on what any accepted bytes promise. importers.sh proves it as one.
 must not panic
 
-import ratings { Table, ends_are_sound, rows_are_sound }
+import ratings { OtherBridge, Table, ends_are_sound, rows_are_sound }
 
 fn look_up(bridge: Table, spacing: F64) -> F64? {
   claim never allocates
@@ -18,7 +18,15 @@ fn look_up(bridge: Table, spacing: F64) -> F64? {
   bridge.allowed_load(spacing)
 }
 
+// Different ids never read alike in an error.
+fn read_alike(a: OtherBridge, b: OtherBridge) -> Bool {
+  claim result == (a.id == b.id)
+
+  "{a}" == "{b}"
+}
+
 fn main() {
   bridge = Table.from_bytes("B-1041", [])
   Console.print("{look_up(bridge, 3.0) else 0.0}")
+  Console.print("{read_alike(OtherBridge { id: "B-1041" }, OtherBridge { id: "B-1041\r" })}")
 }
