@@ -42,9 +42,8 @@ fn escaped(id: Str) -> Text {
 
   var text = ""
   for at, byte in id.bytes {
+    // The text so far reads back as the bytes so far, and no escape in it is left unfinished.
     invariant is_printable(text.bytes) and unescaped(text.bytes) == id.bytes[..at]
-
-    // No escape is left unfinished.
     invariant every i in max(text.size - 3, 0)..text.size { text.bytes[i] != '\\' }
 
     if byte is ' '..='~' and byte is not '\\' | '"' {

@@ -32,7 +32,6 @@ pub proof fn passed_group_is_legal_with_step(
     rating = packed.allowed_for(within) else never
     order_is_kept(rating, set.gross_limit)
     prove total(loads) <= value(rating)
-    prove packed.size() > 0
     at = tables.find_where(given => given.axles == group.axles) else never
     sum_of_gaps_is_safe(packed, tables[at].points, within, rating, total(loads))
   }
@@ -304,15 +303,10 @@ pub proof fn heavy_group_is_overweight(
 
   verdict = set.check(weights, gaps, step)
   if verdict is :overweight(_) { return }
-  prove set.rate(weights, gaps, group, step) returns _
   found = set.rate(weights, gaps, group, step)
   rating_is_fair(set, weights, gaps, group, step)
   fair_rating_is_over(set, found, group.weights_in(weights), group.gaps_in(gaps), step)
-  rated = found else never
-  if verdict is :pass(named) {
-    prove named.outranks(rated)
-    overload_has_sign(named)
-  }
+  if verdict is :pass(named) { overload_has_sign(named) }
 }
 
 proof fn fair_rating_is_over(
