@@ -33,6 +33,7 @@
 - Bytes are also refused if they have a -0 in a row, an exactness flag that the rows or ends contradict, a scale of 256 with no capacity of 65,504 or more, an empty table whose ends aren't 0, or one row with two different ends. `pack` makes none of those.
 - A unit doesn't count whether there are enough 64-bit floats for the rows that share an end's spacing. So it accepts three rows between ends that are neighboring floats, though `pack` can't make them. A lookup there gets at most the lowest of their loads.
 - A set's table may be empty. It rates no group of that many axles, and the tables after it still apply. It's written like any other, even if it's the last.
+- A table's number of axles that's both out of range and no more than the one before it is rejected as out of range.
 - A truck with no axles, or with the wrong number of gaps, is a bad reading that names no axle, whatever its weights and gaps are.
 - Of several unrated groups, the frontmost is named, and then the one with the fewest axles.
 - A group's weight is given as it was judged, so a sum that isn't exact is a little high. Groups are ranked by the weights and allowed loads that would be given for them.

@@ -173,7 +173,7 @@ The fourth and fifth of these are exact for a single reading or a sum of whole n
 **Steps** (`Step.new`, proved.stet and proofs/step.stet)
 - A step is accepted exactly when it's from 1 to 10,000.
 - With a step, every allowed load is a whole multiple of it. It's at most the load without the step, and less than one step below that. So it's never above the engineer's figures or line.
-- A step doesn't change which spacings and groups have a rating, a group's weight, or the verdict on a bad reading.
+- A step doesn't change which spacings have a rating, a group's weight, or the verdict on a bad reading. A rated group stays rated. An unrated one stays unrated, or is overweight by the rounded gross limit.
 - A truck that passes with a step would pass without it.
 
 **Always answering**
