@@ -80,6 +80,11 @@ test "of several faulty points, the first is named" {
   expect table_of([(1.0, -1.0), (2.0, 2e7)]) fails :capacity_negative(0)
 }
 
+test "a point with two faults is rejected for its spacing" {
+  expect table_of([(2.0, 9.0), (2.0, F64.nan())]) fails :spacing_not_increasing(1)
+  expect table_of([(2.0, 9.0), (-70_000.0, -1.0)]) fails :spacing_out_of_range(1)
+}
+
 test "each rejection says what's wrong, and where" {
   expect "{Rejection.spacing_out_of_range(0)}"
     == "the spacing at index 0 isn't a number from -65504 to 65504"

@@ -16,6 +16,13 @@ test "the layout is as documented" {
     == "00000000000000400000000000001040020106010040e2580044e25c422d31303431dc986da6"
 }
 
+test "an id is written in UTF-8, after the rows if there are any" {
+  expect codec.hex(table_of([(1.2, 18_000.0), (9.6, 70_000.0)], "Pont é").to_bytes())
+    == "333333333333f33f333333333333234002000701cc3c6554cc48455c506f6e7420c3a931b3014f"
+  expect codec.hex(table_of([], "Pont é").to_bytes())
+    == "0000000000000000000000000000000002010700506f6e7420c3a97b9e0da6"
+}
+
 test "a table reads back the same, from 4 bytes a point" (steps: Steps) {
   points = steps.points()
   packed = pack(sample_id, points)

@@ -41,6 +41,13 @@ test "one point rates one spacing, and no points rate none" {
   expect table_of([]).allowed_load(each(0.0, 1.0)) is none
 }
 
+test "spacings may be zero or negative" {
+  packed = table_of([(-4.0, 30.0), (0.0, 20.0), (4.0, 10.0)])
+  (spacing, load) = each((-2.0, 25.0), (-0.0, 20.0), (3.0, 12.5))
+  expect packed.allowed_load(spacing) == load
+  expect packed.allowed_load(-4.5) is none
+}
+
 test "rounding a spacing down doesn't lift a rising line" {
   // These are stored as 2048 and 2052. A line through those allows 50 at 2050, where the engineer
   // allows 12.5.

@@ -2,7 +2,7 @@ import ../helpers {
   Steps, points_of, repeated, sample_id, sample_set, sample_tables, table_for, table_of,
 }
 import ../ratings {
-  AxleTable, LimitFault, Load, RatingSet, SetRejection, TableFault, pack, pack_set,
+  AxleTable, LimitFault, Load, RatingSet, Rejection, SetRejection, TableFault, pack, pack_set,
 }
 
 test "a set holds its id, its limits and its tables" {
@@ -51,6 +51,16 @@ test "a faulty table is named by its number of axles and its point" {
   })
 
   expect pack_set(sample_id, 20_000.0, F64.nan(), tables) fails :gross_limit(:not_finite)
+}
+
+test "a set's point with two faults is rejected for its spacing, as it would be alone" {
+  (point, reason) = each(
+    ((2.0, F64.nan()), Rejection.spacing_not_increasing(1)),
+    ((-70_000.0, -1.0), Rejection.spacing_out_of_range(1)),
+  )
+  tables = [table_for(3, [(2.0, 9.0), point])]
+  expect pack_set(sample_id, 1.0, 1.0, tables) fails :faulty_table(fault)
+    and fault == TableFault { axles: 3, reason }
 }
 
 test "a set may have up to 19 tables" {

@@ -35,6 +35,18 @@ test "a number of axles that's left out is written as an empty table" {
   expect sample().size == 173 and codec.hex(sample()).ends_with("c3f32069")
 }
 
+// Its first table isn't exact, its second is left out, and its third is scaled.
+fn mixed_set_bytes() -> List<u8> {
+  tables = [table_for(2, [(1.2, 18.0), (9.6, 29.0)]), table_for(4, [(3.0, 70_000.0)])]
+  pack_set("Pont é", 11.5, 44.1, tables).to_bytes()
+}
+
+test "a set with an id beyond ASCII and every kind of table is written and read back" {
+  bytes = mixed_set_bytes()
+  expect bytes.size == 114 and codec.hex(bytes).ends_with("597268bb")
+  expect RatingSet.from_bytes("Pont é", bytes).gross_limit == 44.09375
+}
+
 test "any set is read under its own id, and no other" (
   id: BridgeId,
   other: Text,
@@ -132,6 +144,14 @@ test "an unsound table makes the whole set damaged" {
   ] {
     expect RatingSet.from_bytes(id, bytes) fails Damaged {}
   }
+}
+
+test "a table that's wrongly marked as exact or scaled makes the whole set damaged" {
+  var bytes = mixed_set_bytes()
+  (at, right, wrong) = each((42, 8, 9), (74, 1, 3), (74, 1, 0), (98, 7, 6))
+  expect bytes[at] == right
+  bytes[at] = u8(wrong)
+  expect RatingSet.from_bytes(each("Pont é", "B-1041"), resealed(bytes)) fails Damaged {}
 }
 
 test "a twentieth table is damage" {

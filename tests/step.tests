@@ -8,6 +8,13 @@ test "a load is rounded to a multiple of the step, at the same spacings as witho
   expect packed.allowed_load(each(4.5, F64.nan()), Step(5)) is none
 }
 
+test "a load is rounded at a spacing that's zero or negative too" {
+  packed = table_of([(-4.0, 30.0), (0.0, 20.0), (4.0, 10.0)])
+  (spacing, load) = each((-2.0, 21.0), (-0.0, 14.0), (3.0, 7.0))
+  expect packed.allowed_load(spacing, Step(7)) == load
+  expect packed.allowed_load(-4.5, Step(7)) is none
+}
+
 test "one table can be used with any step, or none" {
   packed = pack(sample_id, sample_tables()[0].points)
   expect packed.allowed_load(4.0, Step(20)) == 33_980.0

@@ -97,11 +97,36 @@ test "an unrated group that's above the gross limit is ranked with the other ove
     == :overweight(rated(3, 3, 48_000.0, 41_984.0))
 }
 
+test "an unrated group that's as far over as a rated one is named if it comes first" {
+  set = set_of(20.0, 30.0, [])
+  expect set.check([25.0, 10.0], [1.0]) == :overweight(rated(1, 0, 25.0, 20.0))
+  expect set.check([10.0, 25.0], [1.0]) == :overweight(rated(2, 0, 35.0, 30.0))
+}
+
+test "a gross limit of 0 makes the heaviest group the furthest over" {
+  expect set_of(20.0, 0.0, []).check([1.0, 1.0], [1.0]) == :overweight(rated(2, 0, 2.0, 0.0))
+}
+
 test "only groups of up to 20 axles are held to the gross limit" {
   axles = each(25, 100_000)
   gaps = List.filled(axles - 1, 10.0)
   expect check(List.filled(axles, 5000.0), gaps) == :overweight(rated(20, 0, 100_000.0, 80_000.0))
   expect check(List.filled(axles, 4000.0), gaps) == unrated(6, 0)
+}
+
+test "20 axles can pass, and 21 have no rating unless some of them are overweight" {
+  set = set_of(20.0, 1000.0, repeated(19, points_of([(1.0, 200.0), (19.0, 200.0)])))
+  (twenty, gaps) = (List.filled(20, 10.0), List.filled(20, 1.0))
+  expect set.check(twenty, gaps[..19]) == :pass(rated(20, 0, 200.0, 200.0))
+  expect set.check(twenty + [10.0], gaps) == unrated(21, 0)
+  expect set.check(twenty + [11.0], gaps) == :overweight(rated(20, 1, 201.0, 200.0))
+}
+
+test "the table for 20 axles applies even if it's the only one" {
+  set = set_of(20.0, 1000.0, [table_for(20, [(1.0, 200.0), (19.0, 200.0)])])
+  (weights, gaps) = (List.filled(20, 10.0), List.filled(19, 1.0))
+  expect set.check(weights, gaps) == unrated(2, 0)
+  expect set.check(weights, gaps, Step(7)) == :overweight(rated(20, 0, 200.0, 196.0))
 }
 
 test "the tables after an empty one still apply" {
