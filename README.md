@@ -26,7 +26,7 @@ fn main() {
 |-|-|
 | `pack(id, points)` | Returns a `Table` for the bridge with that id, which is text of 1 to 32 bytes. Or fails with a `Rejection` that names the first faulty point, or else the id. |
 | `allowed_load(spacing)` | Returns the interpolated load, or none outside the table. It can also take a [step](#round-figures). |
-| `to_bytes()` | Returns 24 bytes, the id's own, and 4 more for each point. bytes.stet has the layout. |
+| `to_bytes()` | Returns 24 bytes, the id's own, and 4 more for each point. table_bytes.stet has the layout. |
 | `Table.from_bytes(expected_id, bytes)` | Reads them back. Fails with `OtherBridge`, which gives their `id`, if they're intact but not for exactly that id. Fails with `Damaged` if they aren't intact, even in the id. Its checksum catches accidents, not forgery. Unsound rows or ends are refused even if the checksum matches. |
 | `bridge_id`, `size()`, `stored_point(index)` | Show what's stored. |
 
@@ -135,7 +135,7 @@ Spacings and capacities are rounded downward, each by less than 0.1% (or 2^-24, 
 If every figure fits in 16 bits, as whole numbers up to 2,048 do, a lookup at one of the table's spacings gives exactly the engineer's capacity. If even one spacing doesn't fit, any point may give less, and much less where the line is steep. With 18 t at 2.4 m and 30 t at 2.401 m, a lookup at 2.401 m gives 21.7 t.
 
 ## What's proved
-**Packing and reading a table** (stated in proved.stet, `pack` and bytes.stet)
+**Packing and reading a table** (stated in proved.stet, `pack` and table_bytes.stet)
 - A table is accepted in the office exactly when its id has 1 to 32 bytes, its spacings strictly increase and are within ±65,504, and its capacities are from 0 to 10,000,000. A rejection names the first faulty point and a fault that it has, or else a faulty id.
 - A unit always accepts its own bridge's table, unchanged, and never one with another id. For another bridge's table, the error gives that id.
 - Two different ids never get the same message in that error, for a table or a set, and a message has only characters from space to `~`.

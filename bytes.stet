@@ -1,96 +1,106 @@
-// A table as bytes, to carry it from where it's packed to a unit. Numbers are little-endian.
-//
-//     8 bytes   the first spacing, as an F64
-//     8 bytes   the last spacing, as an F64
-//     1 byte    2, the number of this layout
-//     1 byte    1 if every stored spacing is exact, or else 0
-//     1 byte    n, the size of the bridge's id
-//     1 byte    1 if every stored capacity is to be multiplied by 256, or else 0
-//     4 bytes   for each point: its spacing and then its capacity, as F16s
-//     n bytes   the bridge's id, in UTF-8
-//     4 bytes   the CRC-32 of all of the above
-//
-// The layout before this one named no bridge. It always had 0 or 1 where this one has its number,
-// so neither can be read as the other.
+// What a lone table's bytes and a set's have in common: the checksum, the id and a table's body.
+// table_bytes.stet and set_bytes.stet each have a layout. Numbers are little-endian in both.
 part of ratings
 
 import crc
 
-const layout = 2
-const header_size = 20
-const row_size = 4
+// Both layouts keep their own number in the same place, so neither can be read as the other.
+const layout_at = 16
+const table_layout = 2
+const set_layout = 3
+
+const id_size_at = 18
 const checksum_size = 4
 
-// Returns 24 bytes, the id's own, and 4 more for each point.
-pub fn Table.to_bytes(self) -> List<u8> {
-  claim @is_encoded_by(result) and is_intact(result)
-  claim never panics
-  claim terminates
+// A table's *body* is laid out like this, whether it's alone or in a set:
+//
+//     8 bytes   the first spacing, as an F64
+//     8 bytes   the last spacing, as an F64
+//     some fields that each layout chooses, which say whether the table is exact and scaled
+//     4 bytes   for each point: its spacing and then its capacity, as F16s
+//
+// It's *exact* if no spacing had to be rounded, and *scaled* if every stored capacity is to be
+// multiplied by 256.
+const first_spacing_at = 0
+const last_spacing_at = 8
+const fields_at = 16
+const row_size = 4
+
+// Adds the CRC-32 of all the bytes so far.
+fn seal(edit bytes: List<u8>) {
+  claim is_intact(bytes)
+  claim bytes.size == old bytes.size + checksum_size and bytes[..old bytes.size] == old bytes
+
+  bytes.put_le32(crc.crc32(0, bytes))
+}
+
+// Returns the bytes without their checksum, if it matches and they start with that layout's header.
+// One flipped bit could double a capacity, so any damage is refused.
+fn unseal(bytes: [u8], layout: u8, header_size: Size) -> [u8] fails Damaged {
+  require layout_at < header_size
+
+  end = bytes.size - checksum_size
+  if end < header_size or bytes[layout_at] != layout { fail Damaged {} }
+  if crc.crc32(0, bytes[..end]) != bytes.load_le32(end) { fail Damaged {} }
+  bytes[..end]
+}
+
+fn read_id(bytes: [u8]) -> BridgeId fails Damaged {
+  id = bytes.utf8() else fail Damaged {}
+  BridgeId.of(id) else fail Damaged {}
+}
+
+// Call this last, since an id means nothing until all the bytes are known to be sound.
+fn check_id(found: BridgeId, expected: Str) fails OtherBridge {
+  if found != expected { fail OtherBridge { id: found } }
+}
+
+fn Table.to_body(self, fields: [u8]) -> List<u8> {
+  spec rows_at = fields_at + fields.size
+  claim result.size == rows_at + @rows.size * row_size and @has_body(result, rows_at)
+  claim result[fields_at..rows_at] == fields
 
   var bytes = List<u8>()
   bytes.put_le64(@first_spacing.bits())
   bytes.put_le64(@last_spacing.bits())
-  bytes.push(layout)
-  bytes.push(if @are_spacings_exact { 1 } else { 0 })
-  bytes.push(u8(@bridge_id.size))
-  bytes.push(if @scale == large_scale { 1 } else { 0 })
+  bytes.extend(fields)
   for at, row in @rows {
-    invariant bytes.size == header_size + at * row_size and @has_header(bytes)
-    invariant every done in 0..at { is_row_at(bytes, done, @rows[done]) }
+    invariant bytes.size == rows_at + at * row_size and @has_ends(bytes)
+    invariant bytes[fields_at..rows_at] == fields
+    invariant every done in 0..at { is_row_at(bytes, rows_at + done * row_size, @rows[done]) }
 
     bytes.put_le16(row.spacing.bits())
     bytes.put_le16(row.capacity.bits())
   }
 
-  bytes.extend(@bridge_id)
-  bytes.put_le32(crc.crc32(0, bytes))
   bytes
 }
 
-// Reads what `to_bytes` wrote, if it's for the bridge that has exactly this id.
-pub fn Table.from_bytes(expected_id: Str, bytes: [u8]) -> Table fails Damaged | OtherBridge {
-  claim never panics
-  claim terminates
-  claim if succeeds {
-    result.bridge_id == expected_id and result.is_encoded_by(bytes) and is_intact(bytes)
-  }
+// Reads a body, given what its fields say. Rows and ends that `pack` wouldn't have made are
+// refused, even though the checksum matched.
+fn read_body(
+  take bridge_id: BridgeId,
+  body: [u8],
+  rows_at: Size,
+  are_spacings_exact: Bool,
+  is_scaled: Bool,
+) -> Table fails Damaged {
+  require fields_at <= rows_at <= body.size
 
-  // Damage is never taken for another bridge's table, and nor is a set, or the layout that named no
-  // bridge.
-  claim if not is_intact(bytes) or bytes.get(16) is some(0 | 1 | 3) { fails Damaged }
-
-  // The id is compared last, since it means nothing until the bytes are known to be intact.
-  found = decode(bytes)
-  if found.bridge_id != expected_id { fail OtherBridge { id: found.bridge_id } }
-  found
-}
-
-// One flipped bit could double a capacity, so damage is refused. So are rows and ends that `pack`
-// wouldn't have made, even if the checksum matches.
-fn decode(bytes: [u8]) -> Table fails Damaged {
-  claim if succeeds { result.is_encoded_by(bytes) and is_intact(bytes) }
-
-  end = bytes.size - checksum_size
-  if end < header_size or bytes[16] != layout { fail Damaged {} }
-  if crc.crc32(0, bytes[..end]) != bytes.load_le32(end) { fail Damaged {} }
-
-  id_start = end - bytes[18]
-  if id_start < header_size or (id_start - header_size) % row_size != 0 { fail Damaged {} }
-  id = bytes[id_start..end].utf8() else fail Damaged {}
-  bridge_id = BridgeId.of(id) else fail Damaged {}
-
-  first_spacing = InRange.of(F64.from_bits(bytes.load_le64(0))) else fail Damaged {}
-  last_spacing = InRange.of(F64.from_bits(bytes.load_le64(8))) else fail Damaged {}
-  if bytes[17] > 1 or bytes[19] > 1 { fail Damaged {} }
-
-  rows = read_rows(bytes[header_size..id_start])
-  are_spacings_exact = bytes[17] == 1
-  scale: Scale = if bytes[19] == 1 { large_scale } else { 1 }
+  if (body.size - rows_at) % row_size != 0 { fail Damaged {} }
+  first_spacing = read_end(body.load_le64(first_spacing_at))
+  last_spacing = read_end(body.load_le64(last_spacing_at))
+  rows = read_rows(body[rows_at..])
+  scale: Scale = if is_scaled { large_scale } else { 1 }
   if not is_well_formed(rows, first_spacing, last_spacing, are_spacings_exact, scale) {
     fail Damaged {}
   }
 
   Table { bridge_id, rows, first_spacing, last_spacing, are_spacings_exact, scale }
+}
+
+fn read_end(bits: u64) -> InRange fails Damaged {
+  InRange.of(F64.from_bits(bits)) else fail Damaged {}
 }
 
 fn read_rows(bytes: [u8]) -> List<Row> {
@@ -106,34 +116,25 @@ fn read_row(bytes: [u8], at: Size) -> Row {
   }
 }
 
-// Whether the bytes hold this table, in the layout above. This leaves out the checksum's value.
-spec fn Table.is_encoded_by(self, bytes: [u8]) -> Bool {
-  id_start = header_size + @rows.size * row_size
-  bytes.size == id_start + @bridge_id.size + checksum_size
-    and @has_header(bytes)
-    and bytes[id_start..id_start + @bridge_id.size] == @bridge_id.bytes
-    and every at, row in @rows { is_row_at(bytes, at, row) }
-}
-
-spec fn Table.has_header(self, bytes: [u8]) -> Bool {
-  bytes.size >= header_size
-    and bytes.load_le64(0) == @first_spacing.bits()
-    and bytes.load_le64(8) == @last_spacing.bits()
-    and bytes[16] == layout
-    and bytes[17] == (if @are_spacings_exact { 1 } else { 0 })
-    and bytes[18] == @bridge_id.size
-    and bytes[19] == (if @scale == 256 { 1 } else { 0 })
-}
-
-spec fn is_row_at(bytes: [u8], index: Int, row: Row) -> Bool {
-  at = header_size + index * row_size
-  index >= 0
-    and at + row_size <= bytes.size
-    and bytes.load_le16(at) == row.spacing.bits()
-    and bytes.load_le16(at + 2) == row.capacity.bits()
-}
-
 spec fn is_intact(bytes: [u8]) -> Bool {
   end = bytes.size - checksum_size
   end >= 0 and crc.crc32_of(0, bytes[..end]) == bytes.load_le32(end)
+}
+
+// Whether the bytes start with this table's body. This leaves out the fields.
+spec fn Table.has_body(self, bytes: [u8], rows_at: Int) -> Bool {
+  @has_ends(bytes) and every at, row in @rows { is_row_at(bytes, rows_at + at * row_size, row) }
+}
+
+spec fn Table.has_ends(self, bytes: [u8]) -> Bool {
+  bytes.size >= fields_at
+    and bytes.load_le64(first_spacing_at) == @first_spacing.bits()
+    and bytes.load_le64(last_spacing_at) == @last_spacing.bits()
+}
+
+spec fn is_row_at(bytes: [u8], at: Int, row: Row) -> Bool {
+  0 <= at
+    and at + row_size <= bytes.size
+    and bytes.load_le16(at) == row.spacing.bits()
+    and bytes.load_le16(at + 2) == row.capacity.bits()
 }

@@ -6,19 +6,19 @@
 //     1 byte    the number of tables
 //     1 byte    n, the size of the bridge's id
 //     n bytes   the bridge's id, in UTF-8
-//     for each table:
+//     for each table, a *section*, which is the body that bytes.stet describes:
 //       8 bytes   the first spacing, as an F64
 //       8 bytes   the last spacing, as an F64
 //       8 bytes   4 times the number of points, plus 2 if it's scaled, plus 1 if it's exact
 //       4 bytes   for each point: its spacing and then its capacity, as F16s
 //     4 bytes   the CRC-32 of all of the above
-//
-// The layout's number is where a lone table has its own, so neither can be read as the other.
-// bytes.stet says what scaled and exact mean.
 part of ratings
 
-const set_layout = 3
+const axle_limit_at = 0
+const gross_limit_at = 8
+const table_count_at = 17
 const set_header_size = 19
+
 const section_header_size = 24
 
 // Returns 23 bytes, the id's own, 24 for each table and 4 for each point.
@@ -37,7 +37,7 @@ pub fn RatingSet.to_bytes(self) -> List<u8> {
   bytes.push(u8(@bridge_id.size))
   bytes.extend(@bridge_id)
   bytes.extend(sections)
-  bytes.put_le32(crc.crc32(0, bytes))
+  seal(edit bytes)
   prove bytes[set_header_size + @bridge_id.size..bytes.size - checksum_size] == sections
   bytes
 }
@@ -54,24 +54,11 @@ fn write_sections(tables: [Table]) -> List<u8> {
   bytes
 }
 
-// Returns a table's part of a set's bytes.
 fn Table.to_section(self) -> List<u8> {
   claim @is_section(result)
 
-  var bytes = List<u8>()
-  bytes.put_le64(@first_spacing.bits())
-  bytes.put_le64(@last_spacing.bits())
   flags = (if @scale == large_scale { 2 } else { 0 }) + (if @are_spacings_exact { 1 } else { 0 })
-  bytes.put_le64(u64(4 * @rows.size + flags))
-  for at, row in @rows {
-    invariant bytes.size == section_header_size + at * row_size and @has_section_header(bytes)
-    invariant every done in 0..at { is_section_row_at(bytes, done, @rows[done]) }
-
-    bytes.put_le16(row.spacing.bits())
-    bytes.put_le16(row.capacity.bits())
-  }
-
-  bytes
+  @to_body(u64(4 * @rows.size + flags).le_bytes())
 }
 
 // Reads what `to_bytes` wrote, if it's for the bridge that has exactly this id.
@@ -84,31 +71,25 @@ pub fn RatingSet.from_bytes(expected_id: Str, bytes: [u8]) -> RatingSet
   }
 
   // Damage is never taken for another bridge's set, and nor is any layout of a lone table.
-  claim if not is_intact(bytes) or bytes.get(16) is some(0 | 1 | 2) { fails Damaged }
+  claim if not is_intact(bytes) or bytes.get(layout_at) is some(0 | 1 | 2) { fails Damaged }
 
-  // The id is compared last, since it means nothing until the bytes are known to be intact.
   found = decode_set(bytes)
-  if found.bridge_id != expected_id { fail OtherBridge { id: found.bridge_id } }
+  check_id(found.bridge_id, expected_id)
   found
 }
 
 fn decode_set(bytes: [u8]) -> RatingSet fails Damaged {
   claim if succeeds { result.is_encoded_by(bytes) and is_intact(bytes) }
 
-  end = bytes.size - checksum_size
-  if end < set_header_size or bytes[16] != set_layout { fail Damaged {} }
-  if crc.crc32(0, bytes[..end]) != bytes.load_le32(end) { fail Damaged {} }
-
-  id_end = set_header_size + Int(bytes[18])
-  if bytes[17] > max_tables or id_end > end { fail Damaged {} }
-  id = bytes[set_header_size..id_end].utf8() else fail Damaged {}
-  bridge_id = BridgeId.of(id) else fail Damaged {}
-
+  contents = unseal(bytes, set_layout, set_header_size)
+  id_end = set_header_size + Int(contents[id_size_at])
+  if contents[table_count_at] > max_tables or id_end > contents.size { fail Damaged {} }
+  bridge_id = read_id(contents[set_header_size..id_end])
   RatingSet {
     bridge_id,
-    axle_limit: read_limit(bytes.load_le64(0)),
-    gross_limit: read_limit(bytes.load_le64(8)),
-    tables: read_sections(bridge_id, bytes[17], bytes[id_end..end]),
+    axle_limit: read_limit(contents.load_le64(axle_limit_at)),
+    gross_limit: read_limit(contents.load_le64(gross_limit_at)),
+    tables: read_sections(bridge_id, contents[table_count_at], contents[id_end..]),
   }
 }
 
@@ -164,19 +145,15 @@ fn read_section(id: BridgeId, bytes: [u8]) -> Table fails Damaged {
   }
 
   if bytes.size < section_header_size { fail Damaged {} }
-  first_spacing = InRange.of(F64.from_bits(bytes.load_le64(0))) else fail Damaged {}
-  last_spacing = InRange.of(F64.from_bits(bytes.load_le64(8))) else fail Damaged {}
-  (points, flags) = (Int(bytes.load_le64(16) / 4), bytes.load_le64(16) % 4)
+  (points, flags) = (Int(bytes.load_le64(fields_at) / 4), bytes.load_le64(fields_at) % 4)
   if points > (bytes.size - section_header_size) / row_size { fail Damaged {} }
-
-  rows = read_rows(bytes[section_header_size..section_header_size + points * row_size])
-  are_spacings_exact = flags % 2 == 1
-  scale: Scale = if flags >= 2 { large_scale } else { 1 }
-  if not is_well_formed(rows, first_spacing, last_spacing, are_spacings_exact, scale) {
-    fail Damaged {}
-  }
-
-  Table { bridge_id: id, rows, first_spacing, last_spacing, are_spacings_exact, scale }
+  read_body(
+    id,
+    bytes[..section_header_size + points * row_size],
+    rows_at: section_header_size,
+    are_spacings_exact: flags % 2 == 1,
+    is_scaled: flags >= 2,
+  )
 }
 
 fn Table.section_size(self) -> Int { section_header_size + @rows.size * row_size }
@@ -185,11 +162,11 @@ fn Table.section_size(self) -> Int { section_header_size + @rows.size * row_size
 spec fn RatingSet.is_encoded_by(self, bytes: [u8]) -> Bool {
   id_end = set_header_size + @bridge_id.size
   bytes.size >= id_end + checksum_size
-    and bytes.load_le64(0) == @axle_limit.bits()
-    and bytes.load_le64(8) == @gross_limit.bits()
-    and bytes[16] == set_layout
-    and bytes[17] == @tables.size
-    and bytes[18] == @bridge_id.size
+    and bytes.load_le64(axle_limit_at) == @axle_limit.bits()
+    and bytes.load_le64(gross_limit_at) == @gross_limit.bits()
+    and bytes[layout_at] == set_layout
+    and bytes[table_count_at] == @tables.size
+    and bytes[id_size_at] == @bridge_id.size
     and bytes[set_header_size..id_end] == @bridge_id.bytes
     and are_sections(@tables, bytes[id_end..bytes.size - checksum_size])
 }
@@ -218,20 +195,8 @@ spec fn Table.starts(self, bytes: [u8]) -> Bool {
 spec fn Table.is_section(self, bytes: [u8]) -> Bool {
   opaque
 
-  bytes.size == @section_size()
-    and @has_section_header(bytes)
-    and every at, row in @rows { is_section_row_at(bytes, at, row) }
-}
-
-spec fn Table.has_section_header(self, bytes: [u8]) -> Bool {
   flags = (if @scale == 256 { 2 } else { 0 }) + (if @are_spacings_exact { 1 } else { 0 })
-  bytes.size >= section_header_size
-    and bytes.load_le64(0) == @first_spacing.bits()
-    and bytes.load_le64(8) == @last_spacing.bits()
-    and bytes.load_le64(16) == 4 * @rows.size + flags
-}
-
-// A section's header is one row longer than a lone table's.
-spec fn is_section_row_at(bytes: [u8], index: Int, row: Row) -> Bool {
-  is_row_at(bytes, index + 1, row)
+  bytes.size == @section_size()
+    and @has_body(bytes, section_header_size)
+    and bytes.load_le64(fields_at) == 4 * @rows.size + flags
 }

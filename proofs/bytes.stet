@@ -12,20 +12,20 @@ pub proof fn encoding_is_read(packed: Table, bytes: [u8]) {
 proof fn encoding_is_decoded(packed: Table, bytes: [u8]) {
   require packed.is_encoded_by(bytes), is_intact(bytes), bytes.size <= Size.max_items()
 
-  claim identical(decode(bytes), packed)
+  claim identical(decode_table(bytes), packed)
 
   // Without these, the search is too long in an importer.
-  id_start = header_size + packed.rows.size * row_size
-  prove bytes[id_start..bytes.size - checksum_size].utf8() == packed.bridge_id
-  rows_are_read(packed.rows, bytes)
+  id_at = table_header_size + packed.rows.size * row_size
+  prove bytes[id_at..bytes.size - checksum_size].utf8() == packed.bridge_id
+  rows_are_read(packed, bytes, table_header_size)
 }
 
-proof fn rows_are_read(rows: [Row], bytes: [u8]) {
-  spec end = header_size + rows.size * row_size
+proof fn rows_are_read(packed: Table, bytes: [u8], rows_at: Size) {
+  spec end = rows_at + packed.rows.size * row_size
 
-  require end <= bytes.size <= Size.max_items(), every at, row in rows { is_row_at(bytes, at, row) }
+  require end <= bytes.size <= Size.max_items(), packed.has_body(bytes, rows_at)
 
-  claim identical(read_rows(bytes[header_size..end]), rows)
+  claim identical(read_rows(bytes[rows_at..end]), packed.rows)
 }
 
 pub proof fn set_encoding_is_read(packed: RatingSet, bytes: [u8]) {
