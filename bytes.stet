@@ -1,5 +1,7 @@
 // What a lone table's bytes and a set's have in common: the checksum, the id and a table's body.
 // table_bytes.stet and set_bytes.stet each have a layout. Numbers are little-endian in both.
+//
+// Three readers are inline, since calling them makes a small table a few percent slower to read.
 part of ratings
 
 import crc
@@ -36,7 +38,7 @@ fn seal(edit bytes: List<u8>) {
 
 // Returns the bytes without their checksum, if it matches and they start with that layout's header.
 // One flipped bit could double a capacity, so any damage is refused.
-fn unseal(bytes: [u8], layout: u8, header_size: Size) -> [u8] fails Damaged {
+inline fn unseal(bytes: [u8], layout: u8, header_size: Size) -> [u8] fails Damaged {
   require layout_at < header_size
 
   end = bytes.size - checksum_size
@@ -45,7 +47,7 @@ fn unseal(bytes: [u8], layout: u8, header_size: Size) -> [u8] fails Damaged {
   bytes[..end]
 }
 
-fn read_id(bytes: [u8]) -> BridgeId fails Damaged {
+inline fn read_id(bytes: [u8]) -> BridgeId fails Damaged {
   id = bytes.utf8() else fail Damaged {}
   BridgeId.of(id) else fail Damaged {}
 }
@@ -61,6 +63,7 @@ fn Table.to_body(self, fields: [u8]) -> List<u8> {
   claim result[fields_at..rows_at] == fields
 
   var bytes = List<u8>()
+  bytes.reserve(fields_at + fields.size + @rows.size * row_size)
   bytes.put_le64(@first_spacing.bits())
   bytes.put_le64(@last_spacing.bits())
   bytes.extend(fields)
@@ -78,7 +81,7 @@ fn Table.to_body(self, fields: [u8]) -> List<u8> {
 
 // Reads a body, given what its fields say. Rows and ends that `pack` wouldn't have made are
 // refused, even though the checksum matched.
-fn read_body(
+inline fn read_body(
   take bridge_id: BridgeId,
   body: [u8],
   rows_at: Size,
