@@ -25,7 +25,7 @@ import ./segment {
 }
 import ./ticks {
   InRange, Scale, Span, Ticks, large_scale, largest_figure, largest_figure_ticks, largest_half,
-  largest_half_ticks, round_down, round_down_keeps_order,
+  largest_half_ticks, largest_total, most_axles, round_down, round_down_keeps_order,
 }
 
 // The load that's allowed at one axle spacing, in any units.

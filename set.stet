@@ -1,10 +1,8 @@
 // All that a bridge's engineer publishes: two limits, and a table for each number of axles.
 part of ratings
 
-// A table may be for this many axles.
+// A table may be for any number of axles from this to `most_axles`.
 const fewest_axles = 2
-const most_axles = 20
-
 const max_tables = most_axles - fewest_axles + 1
 
 // The engineer's table for groups of this many axles.

@@ -18,14 +18,19 @@ pub const largest_half_ticks = 65_504 << 24
 pub const largest_figure = 10_000_000.0
 pub const largest_figure_ticks = 10_000_000 << 24
 
+// The most axles that are ever weighed together, and so the most readings that are added up. The
+// terms for claims say 20 themselves, so that a slip here can't change a promise.
+pub const most_axles = 20
+pub const largest_total = F64(most_axles) * largest_figure
+
 // An F64 within the range of 16-bit floats.
 pub type InRange = F64 where -largest_half <= it <= largest_half
 
 // An F64 that may only be within that range once it's divided by `large_scale`.
 pub type Figure = F64 where -largest_figure <= it <= largest_figure
 
-// An F64 that may be the sum of 20 Figures.
-pub type Total = F64 where -20.0 * largest_figure <= it <= 20.0 * largest_figure
+// An F64 that may be the sum of a Figure for each axle.
+pub type Total = F64 where -largest_total <= it <= largest_total
 
 // The least power of two that brings every Figure within range. Dividing by a power of two only
 // changes a float's exponent, so it costs no digits, unless the float is tiny.
@@ -84,11 +89,11 @@ proof fn shift_rounds_down(digits: Int, place: Int) {
 // Returns bounds on the exact sum of some readings. They're equal if every reading is a whole
 // number of ticks, and otherwise at most a tick apart for each reading.
 pub fn add_up(readings: [F64]) -> Span {
-  require 2 <= readings.size <= 20, every x in readings { 0.0 <= x <= largest_figure }
+  require 2 <= readings.size <= most_axles, every x in readings { 0.0 <= x <= largest_figure }
 
   claim never panics
   claim terminates
-  claim 0 <= result.low <= result.high <= 20 * largest_figure_ticks
+  claim 0 <= result.low <= result.high <= most_axles * largest_figure_ticks
   claim value_of_ticks(result.low) <= total(readings) <= value_of_ticks(result.high)
   claim value_of_ticks(result.high - result.low) <= leeway(readings)
 

@@ -4,8 +4,8 @@ part of ratings
 // A run of neighboring axles. The front axle is number 0.
 pub data Group { first_axle: Size, axles: Size }
 
-// This has room for 20 axles, which is the largest group that's ever weighed.
-pub type Weight = F64 where 0.0 <= it <= 20.0 * largest_figure
+// This has room for the largest group that's ever weighed.
+pub type Weight = F64 where 0.0 <= it <= largest_total
 
 // A group that has a rating, or else is overweight by the gross limit alone. If its weight couldn't
 // be added up exactly, it's a little high.
@@ -96,7 +96,7 @@ fn RatingSet.rate(self, weights: [F64], gaps: [F64], group: Group, step: Step?) 
     group.first_axle + group.axles <= weights.size,
     gaps.size == weights.size - 1
   require every weight in weights[group.first_axle..group.first_axle + group.axles] {
-    0.0 <= weight <= largest_figure
+    0.0 < weight <= largest_figure
   }
 
   require every gap in gaps[group.first_axle..group.first_axle + group.axles - 1] {
@@ -133,7 +133,7 @@ fn RatingSet.capped(self, rating: Load, step: Step?) -> Load {
 
 // Returns the load that's allowed at the sum of some gaps. A single gap needs no rounding.
 fn Table.allowed_for(self, gaps: [F64]) -> Load? {
-  require 1 <= gaps.size <= 20, every gap in gaps { 0.0 < gap <= largest_half }
+  require 1 <= gaps.size < most_axles, every gap in gaps { 0.0 < gap <= largest_half }
 
   claim never panics
   claim terminates

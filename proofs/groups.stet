@@ -44,7 +44,7 @@ proof fn sum_of_gaps_is_safe(
   rating: Load,
   weight: Int,
 ) {
-  require packed.is_packed_from(points), 1 <= gaps.size <= 20
+  require packed.is_packed_from(points), 1 <= gaps.size < most_axles
   require every gap in gaps { 0.0 < gap <= largest_half }
   require identical(packed.allowed_for(gaps), some(rating)), weight <= value(rating)
 
@@ -249,7 +249,7 @@ proof fn rating_is_fair(set: RatingSet, weights: [F64], gaps: [F64], group: Grou
 }
 
 proof fn spacing_is_fair(packed: Table, gaps: [F64]) {
-  require 1 <= gaps.size <= 20, every gap in gaps { 0.0 < gap <= largest_half }
+  require 1 <= gaps.size < most_axles, every gap in gaps { 0.0 < gap <= largest_half }
 
   claim any spacing: F64 {
     may_be_sum(spacing, gaps) and packed.gives(spacing, packed.allowed_for(gaps))
