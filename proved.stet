@@ -3,11 +3,10 @@
 import ./exact { fits_in_half, is_nearest_half_below, order_is_kept, value }
 import ./ratings {
   AxleTable, Damaged, Group, OtherBridge, Point, RatingSet, Step, Table, Verdict,
-  clear_truck_passes_with_step, encoding_is_read, heavy_group_is_overweight, is_legal,
-  is_nearly_reached, is_permitted, is_valid, is_valid_id, is_valid_set, is_well_read,
-  lookup_is_close, lookup_is_safe, pack, pack_set, passed_group_is_legal_with_step,
-  point_is_reached, rounded_lookup_is_safe, scale_of, set_encoding_is_read,
-  stored_capacity_is_close, stored_point_is_nearest, weigh_more_than,
+  clear_truck_passes, encoding_is_read, heavy_group_is_overweight, is_legal, is_nearly_reached,
+  is_permitted, is_valid, is_valid_id, is_valid_set, is_well_read, lookup_is_close, lookup_is_safe,
+  pack, pack_set, passed_group_is_legal, point_is_reached, rounded_lookup_is_safe, scale_of,
+  set_encoding_is_read, stored_capacity_is_close, stored_point_is_nearest, weigh_more_than,
 }
 
 // Every table reads back from its bytes, with no change at all. So what's claimed below of the
@@ -254,7 +253,7 @@ pub fn deliver_and_check(
   claim if succeeds and result.1 is :pass(named) { named.weight <= named.allowed }
 
   // A truck whose groups are all rated and within their allowed loads passes.
-  claim if succeeds and result.0.clears_with_step(weights, gaps, step) { result.1 is :pass(_) }
+  claim if succeeds and result.0.clears(weights, gaps, step) { result.1 is :pass(_) }
 
   bridge = deliver_set_to(id, id, axle_limit, gross_limit, tables)
   verdict = bridge.check(weights, gaps, step)
@@ -263,9 +262,7 @@ pub fn deliver_and_check(
       is_legal(group.weights_in(weights), group.gaps_in(gaps), axle_limit, gross_limit, tables)
     }
   } by {
-    passed_group_is_legal_with_step(
-      bridge, axle_limit, gross_limit, tables, weights, gaps, group, step,
-    )
+    passed_group_is_legal(bridge, axle_limit, gross_limit, tables, weights, gaps, group, step)
   }
 
   spec truck = Group { first_axle: 0, axles: weights.size }
@@ -278,7 +275,7 @@ pub fn deliver_and_check(
     heavy_group_is_overweight(bridge, weights, gaps, truck, step)
   }
 
-  proof clear_truck_passes_with_step(bridge, weights, gaps, step)
+  proof clear_truck_passes(bridge, weights, gaps, step)
   (bridge, verdict)
 }
 

@@ -4,7 +4,7 @@ pub module
 
 must not panic
 
-part bytes, no_step, read_errors, set, set_bytes, shape, step, table_bytes, truck, truck_rules
+part bytes, read_errors, set, set_bytes, shape, step, table_bytes, truck, truck_rules
 part proofs/accuracy
 part proofs/bytes
 part proofs/groups

@@ -30,7 +30,7 @@ pub fn RatingSet.check(self, weights: [F64], gaps: [F64], step: Step? = none) ->
   claim never panics
   claim terminates
   claim if is_well_read(weights, gaps) {
-    @is_verdict_with_step(result, weights, gaps, step)
+    @is_verdict(result, weights, gaps, step)
   } else {
     result is :bad_reading(fault) and fault.is_true_of(weights, gaps)
   }

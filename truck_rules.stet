@@ -28,10 +28,10 @@ spec fn is_faulty(axle: Int, weights: [F64], gaps: [F64]) -> Bool {
 }
 
 // Whether a truck's readings are good, and each of its groups is clear.
-pub spec fn RatingSet.clears_with_step(self, weights: [F64], gaps: [F64], step: Step?) -> Bool {
+pub spec fn RatingSet.clears(self, weights: [F64], gaps: [F64], step: Step?) -> Bool {
   is_well_read(weights, gaps) and every group: Group {
     if group.is_on(weights) {
-      @is_clear_with_step(group.weights_in(weights), group.gaps_in(gaps), step)
+      @is_clear(group.weights_in(weights), group.gaps_in(gaps), step)
     }
   }
 }
@@ -62,7 +62,7 @@ pub spec fn is_legal(
 }
 
 // Whether a group is rated and within its allowed load, wherever its sums may be taken to be.
-pub spec fn RatingSet.is_clear_with_step(self, weights: [F64], gaps: [F64], step: Step?) -> Bool {
+pub spec fn RatingSet.is_clear(self, weights: [F64], gaps: [F64], step: Step?) -> Bool {
   opaque
 
   weight = total(weights) + leeway(weights)
@@ -160,7 +160,7 @@ spec fn Group.precedes(self, other: Group) -> Bool {
 }
 
 // Whether a verdict on good readings is the first that applies, and names the right group.
-pub spec fn RatingSet.is_verdict_with_step(
+pub spec fn RatingSet.is_verdict(
   self,
   verdict: Verdict,
   weights: [F64],

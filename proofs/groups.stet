@@ -1,7 +1,7 @@
 // Why each group's figures are safe, and no further off than they may be.
 part of ratings
 
-pub proof fn passed_group_is_legal_with_step(
+pub proof fn passed_group_is_legal(
   set: RatingSet,
   axle_limit: F64,
   gross_limit: F64,
@@ -322,15 +322,10 @@ proof fn fair_rating_is_over(
   claim found is some(rated) and rated.overload() > 0
 }
 
-pub proof fn clear_truck_passes_with_step(
-  set: RatingSet,
-  weights: [F64],
-  gaps: [F64],
-  step: Step?,
-) {
-  claim if set.clears_with_step(weights, gaps, step) { set.check(weights, gaps, step) is :pass(_) }
+pub proof fn clear_truck_passes(set: RatingSet, weights: [F64], gaps: [F64], step: Step?) {
+  claim if set.clears(weights, gaps, step) { set.check(weights, gaps, step) is :pass(_) }
 
-  if not set.clears_with_step(weights, gaps, step) { return }
+  if not set.clears(weights, gaps, step) { return }
   verdict = set.check(weights, gaps, step)
   if verdict is :overweight(named) {
     clear_group_is_within(set, weights, gaps, named.group, named, step)
@@ -350,7 +345,7 @@ proof fn clear_group_is_within(
   require is_well_read(weights, gaps),
     group.is_on(weights),
     identical(set.rate(weights, gaps, group, step), found)
-  require set.is_clear_with_step(group.weights_in(weights), group.gaps_in(gaps), step)
+  require set.is_clear(group.weights_in(weights), group.gaps_in(gaps), step)
 
   claim found is some(rated) and rated.weight <= rated.allowed
 
@@ -365,7 +360,7 @@ proof fn fair_rating_is_within(
   gaps: [F64],
   step: Step?,
 ) {
-  require set.is_clear_with_step(weights, gaps, step), set.is_fair(found, weights, gaps, step)
+  require set.is_clear(weights, gaps, step), set.is_fair(found, weights, gaps, step)
 
   claim found is some(rated) and rated.weight <= rated.allowed
 

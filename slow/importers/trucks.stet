@@ -20,9 +20,9 @@ fn judge(bridge: RatingSet, weights: [F64], gaps: [F64]) -> Verdict {
   claim never allocates
   claim never frees
   claim terminates
-  claim if bridge.clears(weights, gaps) { result is :pass(_) }
+  claim if bridge.clears(weights, gaps, none) { result is :pass(_) }
 
-  proof clear_truck_passes(bridge, weights, gaps)
+  proof clear_truck_passes(bridge, weights, gaps, none)
   bridge.check(weights, gaps)
 }
 
@@ -36,7 +36,7 @@ fn may_cross(tables: [AxleTable], weights: [F64], gaps: [F64]) -> Bool {
   bridge = deliver(tables)
   if bridge.check(weights, gaps) is not :pass(_) { return false }
   spec truck = Group { first_axle: 0, axles: weights.size }
-  proof passed_group_is_legal(bridge, 20.0, 44.0, tables, weights, gaps, truck)
+  proof passed_group_is_legal(bridge, 20.0, 44.0, tables, weights, gaps, truck, none)
   true
 }
 
