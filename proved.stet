@@ -5,8 +5,8 @@ import ./ratings {
   AxleTable, Damaged, Group, OtherBridge, Point, RatingSet, Step, Table, Verdict,
   clear_truck_passes, encoding_is_read, heavy_group_is_overweight, is_legal, is_nearly_reached,
   is_permitted, is_valid, is_valid_id, is_valid_set, is_well_read, lookup_is_close, lookup_is_safe,
-  pack, pack_set, passed_group_is_legal, point_is_reached, rounded_lookup_is_safe, scale_of,
-  set_encoding_is_read, stored_capacity_is_close, stored_point_is_nearest, weigh_more_than,
+  pack, pack_set, passed_group_is_legal, point_is_reached, scale_of, set_encoding_is_read,
+  stored_capacity_is_close, stored_point_is_nearest, weigh_more_than,
 }
 
 // Every table reads back from its bytes, with no change at all. So what's claimed below of the
@@ -68,7 +68,7 @@ pub fn deliver_and_read(id: Str, points: [Point], at: Int) -> Point? {
   stored
 }
 
-pub fn deliver_and_look_up(id: Str, points: [Point], spacing: F64) -> F64? {
+pub fn deliver_and_look_up(id: Str, points: [Point], spacing: F64, step: Step?) -> F64? {
   claim succeeds == (is_valid_id(id) and is_valid(points))
 
   // A spacing has a rating exactly when it's within the engineer's table.
@@ -92,8 +92,10 @@ pub fn deliver_and_look_up(id: Str, points: [Point], spacing: F64) -> F64? {
     }
   }
 
-  // Nor is it needlessly low. It's nearly what their line gives, at nearly the same spacing.
-  claim if succeeds and result is some(load) and points.size > 1 {
+  // The rest is about the load before any step rounds it. `lookup_is_rounded` says what one costs.
+
+  // It isn't needlessly low. It's nearly what their line gives, at nearly the same spacing.
+  claim if succeeds and step is none and result is some(load) and points.size > 1 {
     any at in 0..points.size - 1 {
       is_nearly_reached(load, points[at], points[at + 1], spacing, scale_of(points))
     }
@@ -102,7 +104,7 @@ pub fn deliver_and_look_up(id: Str, points: [Point], spacing: F64) -> F64? {
   // If every spacing fits in 16 bits, or there's only one, then the load at each of them is the
   // nearest 16-bit float, at the table's scale, that isn't above the engineer's figure.
   spec is_sharp = points.size == 1 or every point in points { fits_in_half(point.spacing) }
-  claim if succeeds and result is some(load) and is_sharp {
+  claim if succeeds and step is none and result is some(load) and is_sharp {
     every point in points {
       if spacing == point.spacing {
         is_nearest_half_below(load, point.capacity, scale_of(points))
@@ -115,46 +117,11 @@ pub fn deliver_and_look_up(id: Str, points: [Point], spacing: F64) -> F64? {
     proof lookup_is_close(bridge, points, spacing)
   }
 
-  load = try bridge.allowed_load(spacing)
-  prove every at in 0..points.size {
-    if spacing == points[at].spacing { load <= points[at].capacity }
-  } by {
-    lookup_is_safe(bridge, points, at, spacing)
-  }
-
-  prove every at in 0..points.size {
-    if is_sharp and spacing == points[at].spacing {
-      is_nearest_half_below(load, points[at].capacity, scale_of(points))
-    }
-  } by {
-    point_is_reached(bridge, points, at, spacing)
-  }
-
-  load
-}
-
-// A step never takes a load above the engineer's figures.
-pub fn deliver_and_look_up_with_step(id: Str, points: [Point], spacing: F64, step: Step) -> F64? {
-  claim succeeds == (is_valid_id(id) and is_valid(points))
-  claim if succeeds and result is some(load) {
-    every point in points {
-      if spacing == point.spacing { load <= point.capacity }
-    }
-  }
-
-  claim if succeeds and result is some(load) {
-    every at in 0..points.size - 1 {
-      (left, right) = (points[at], points[at + 1])
-      if left.spacing < spacing < right.spacing { is_permitted(load, left, right, spacing) }
-    }
-  }
-
-  bridge = deliver_to(id, id, points)
   load = try bridge.allowed_load(spacing, step)
   prove every at in 0..points.size {
     if spacing == points[at].spacing { load <= points[at].capacity }
   } by {
-    rounded_lookup_is_safe(bridge, points, at, spacing, step)
+    lookup_is_safe(bridge, points, at, spacing, step)
   }
 
   prove every at in 0..points.size - 1 {
@@ -162,8 +129,16 @@ pub fn deliver_and_look_up_with_step(id: Str, points: [Point], spacing: F64, ste
     if left.spacing < spacing < right.spacing { is_permitted(load, left, right, spacing) }
   } by {
     if points[at].spacing < spacing < points[at + 1].spacing {
-      rounded_lookup_is_safe(bridge, points, at, spacing, step)
+      lookup_is_safe(bridge, points, at, spacing, step)
     }
+  }
+
+  prove every at in 0..points.size {
+    if step is none and is_sharp and spacing == points[at].spacing {
+      is_nearest_half_below(load, points[at].capacity, scale_of(points))
+    }
+  } by {
+    point_is_reached(bridge, points, at, spacing)
   }
 
   load

@@ -169,7 +169,7 @@ proof fn point_is_allowed(
   order_is_kept(shortest, x)
   order_is_kept(x, longest)
   load = packed.allowed_load(x) else never
-  lookup_is_safe(packed, points, at, x)
+  lookup_is_safe(packed, points, at, x, none)
   order_is_kept(load, points[at].capacity)
 }
 
@@ -203,7 +203,7 @@ proof fn place_is_allowed(
     order_is_kept(left.spacing, x)
     order_is_kept(x, right.spacing)
     prove packed.allowed_load(x) is some(found) and weight <= value(found)
-    lookup_is_safe(packed, points, at, x)
+    lookup_is_safe(packed, points, at, x, none)
   }
 }
 

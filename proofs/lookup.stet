@@ -3,12 +3,12 @@
 part of ratings
 
 // The spacing is on the segment that starts at the point `at`.
-pub proof fn lookup_is_safe(packed: Table, points: [Point], at: Size, spacing: F64) {
+pub proof fn lookup_is_safe(packed: Table, points: [Point], at: Size, spacing: F64, step: Step?) {
   require packed.is_packed_from(points), at < points.size
   require spacing == points[at].spacing
     or (at + 1 < points.size and points[at].spacing < spacing < points[at + 1].spacing)
 
-  claim if packed.allowed_load(spacing) is some(load) {
+  claim if packed.allowed_load(spacing, step) is some(load) {
     if spacing == points[at].spacing {
       load <= points[at].capacity
     } else {
@@ -16,7 +16,7 @@ pub proof fn lookup_is_safe(packed: Table, points: [Point], at: Size, spacing: F
     }
   }
 
-  load = packed.allowed_load(spacing) else return
+  load = packed.allowed_load(spacing, step) else return
   truck = ticks.around(spacing)
   if at + 1 < points.size { spacings_increase(points, at, at + 1) }
 

@@ -38,33 +38,6 @@ pub proof fn lookup_is_rounded(packed: Table, spacing: F64, step: Step) {
   load_is_rounded(load, step)
 }
 
-// This is `lookup_is_safe`, with a step.
-pub proof fn rounded_lookup_is_safe(
-  packed: Table,
-  points: [Point],
-  at: Size,
-  spacing: F64,
-  step: Step,
-) {
-  require packed.is_packed_from(points), at < points.size
-  require spacing == points[at].spacing
-    or (at + 1 < points.size and points[at].spacing < spacing < points[at + 1].spacing)
-
-  claim if packed.allowed_load(spacing, step) is some(load) {
-    if spacing == points[at].spacing {
-      load <= points[at].capacity
-    } else {
-      is_permitted(load, points[at], points[at + 1], spacing)
-    }
-  }
-
-  lookup_is_rounded(packed, spacing, step)
-  load = packed.allowed_load(spacing, step) else return
-  plain = packed.allowed_load(spacing) else never
-  lookup_is_safe(packed, points, at, spacing)
-  order_is_kept(load, plain)
-}
-
 // A step rounds each group's allowed load, and has no effect on its weight or whether it's rated.
 pub proof fn group_is_rounded(
   set: RatingSet,

@@ -29,7 +29,7 @@ fn look_up(points: [Point], at: Size, spacing: F64) -> F64? {
   proof stored_point_is_nearest(packed, points, at)
   proof stored_capacity_is_close(packed, points, at)  // The same goes for this one.
   proof encoding_is_read(packed, bytes)
-  proof lookup_is_safe(packed, points, at, spacing)
+  proof lookup_is_safe(packed, points, at, spacing, none)
   proof lookup_is_close(packed, points, spacing)
   Table.from_bytes("B-1041", bytes).allowed_load(spacing)
 }

@@ -2,8 +2,8 @@
 must not panic
 
 import ratings {
-  Point, RatingSet, Step, Table, Verdict, bad_reading_is_kept, lookup_is_rounded,
-  rounded_lookup_is_safe, step_is_no_laxer, verdict_is_round,
+  Point, RatingSet, Step, Table, Verdict, bad_reading_is_kept, lookup_is_rounded, lookup_is_safe,
+  step_is_no_laxer, verdict_is_round,
 }
 
 fn look_up(bridge: Table, spacing: F64, step: Step) -> F64? {
@@ -22,7 +22,7 @@ fn first_load(points: [Point], step: Step) -> F64? {
   claim if succeeds { result is some(load) and load <= points[0].capacity }
 
   packed = ratings.pack("B-1041", points)
-  proof rounded_lookup_is_safe(packed, points, 0, points[0].spacing, step)
+  proof lookup_is_safe(packed, points, 0, points[0].spacing, step)
   packed.allowed_load(points[0].spacing, step)
 }
 
