@@ -22,6 +22,24 @@ pub type Verdict =
   | no_rating(Group)
   | pass(RatedGroup)  // The group with the least weight to spare.
 
+// What can become of one group. Only the first two have figures to be ranked by.
+type Finding =
+  // It has a rating, and may be within its allowed load or over it.
+  | rated(RatedGroup)
+  // It has no rating, but is overweight all the same. The gross limit is given as its allowed load.
+  | unrated_over_gross(RatedGroup)
+  // It has no rating. The gross limit can stop such a group, but it can never clear one.
+  | unrated_within_gross
+  // It has more than `most_axles`, so it has no rating and isn't weighed.
+  | too_long
+
+fn Finding.figures(self) -> RatedGroup? {
+  match self {
+    :rated(figures) | :unrated_over_gross(figures) => figures
+    :unrated_within_gross | :too_long => none
+  }
+}
+
 // Checks a truck, given its axles' weights from front to back, and the gaps between them. With a
 // step, its groups are judged and ranked by their allowed loads rounded down to multiples of that.
 pub fn RatingSet.check(self, weights: [F64], gaps: [F64], step: Step? = none) -> Verdict {
@@ -37,7 +55,8 @@ pub fn RatingSet.check(self, weights: [F64], gaps: [F64], step: Step? = none) ->
 
   if bad_reading(weights, gaps) is some(fault) { return :bad_reading(fault) }
 
-  var worst = @rate(weights, gaps, Group { first_axle: 0, axles: 1 }, step) else never
+  :rated(front) = @assess(weights, gaps, Group { first_axle: 0, axles: 1 }, step) else never
+  var worst = front
   var unrated: Group? = none
   for first_axle in 0..weights.size {
     invariant @is_judged_up_to(Group { first_axle, axles: 1 }, worst, unrated, weights, gaps, step)
@@ -49,12 +68,10 @@ pub fn RatingSet.check(self, weights: [F64], gaps: [F64], step: Step? = none) ->
       invariant @is_judged_up_to(Group { first_axle, axles }, worst, unrated, weights, gaps, step)
 
       group = Group { first_axle, axles }
-      found = @rate(weights, gaps, group, step)
+      found = @assess(weights, gaps, group, step)
       proof group_is_judged(self, group, worst, unrated, weights, gaps, step)
-      match found {
-        some(rated) => if rated.is_further_over(worst) { worst = rated }
-        none => if unrated is none { unrated = group }
-      }
+      if found.figures() is some(figures) and figures.is_further_over(worst) { worst = figures }
+      if found is not :rated(_) and unrated is none { unrated = group }
     }
 
     proof longer_groups_are_judged(
@@ -68,6 +85,7 @@ pub fn RatingSet.check(self, weights: [F64], gaps: [F64], step: Step? = none) ->
     )
   }
 
+  proof every_group_is_assessed(self, weights, gaps, step)
   proof overload_has_sign(worst)
   if worst.weight > worst.allowed { return :overweight(worst) }
   if unrated is some(group) { :no_rating(group) } else { :pass(worst) }
@@ -87,11 +105,10 @@ fn bad_reading(weights: [F64], gaps: [F64]) -> BadReading? {
   none
 }
 
-// Returns a group's weight and allowed load, or none if it has no rating and the gross limit
-// doesn't make it overweight. With a `proved require`, an importer that must not panic couldn't
-// call `check`.
+// Weighs one group, and finds what it's allowed. With a `proved require`, an importer that must not
+// panic couldn't call `check`.
 // allow(slow-guard): It tests just the group's own readings, and goes through those anyway.
-fn RatingSet.rate(self, weights: [F64], gaps: [F64], group: Group, step: Step?) -> RatedGroup? {
+fn RatingSet.assess(self, weights: [F64], gaps: [F64], group: Group, step: Step?) -> Finding {
   require group.axles >= 1,
     group.first_axle + group.axles <= weights.size,
     gaps.size == weights.size - 1
@@ -105,25 +122,26 @@ fn RatingSet.rate(self, weights: [F64], gaps: [F64], group: Group, step: Step?) 
 
   claim never panics
   claim terminates
-  claim if group.axles == 1 { result is not none }
-  claim if group.axles > most_axles { result is none }
-  claim if result is some(rated) { rated.group == group and @can_rank(rated, step) }
+  claim if group.axles == 1 { result is :rated(_) }
+  claim (result is :too_long) == (group.axles > most_axles)
+  claim if result.figures() is some(figures) { figures.group == group and @can_rank(figures, step) }
 
   (start, end) = (group.first_axle, group.first_axle + group.axles)
+  proof limits_are_whole_ticks(self)
   if group.axles == 1 {
-    proof limits_are_whole_ticks(self)
-    return RatedGroup { group, weight: weights[start], allowed: @capped(@axle_limit, step) }
+    return :rated(RatedGroup { group, weight: weights[start], allowed: @capped(@axle_limit, step) })
   }
 
-  if group.axles > most_axles { return none }
+  if group.axles > most_axles { return :too_long }
   rating = @tables.get(group.axles - fewest_axles)?.allowed_for(gaps[start..end - 1])
   weight = ticks.to_float(ticks.add_up(weights[start..end]).high)
-  allowed = @capped(rating else @gross_limit, step)
-
-  // The gross limit can stop a group that has no rating, but it can never clear one.
-  if rating is none and weight <= allowed { return none }
-  proof limits_are_whole_ticks(self)
-  RatedGroup { group, weight, allowed }
+  figures = RatedGroup { group, weight, allowed: @capped(rating else @gross_limit, step) }
+  if rating is not none { return :rated(figures) }
+  if figures.weight > figures.allowed {
+    :unrated_over_gross(figures)
+  } else {
+    :unrated_within_gross
+  }
 }
 
 // Returns the load that's allowed for a group with this rating.

@@ -79,38 +79,48 @@ pub spec fn RatingSet.is_clear(self, weights: [F64], gaps: [F64], step: Step?) -
     }
 }
 
-// Whether a group's weight and allowed load, or its lack of a rating, are what the set gives at
-// sums that are no further off than they may be. A group of up to 20 axles that has no rating is
-// given the gross limit if it weighs more than that, and otherwise nothing.
-spec fn RatingSet.is_fair(
-  self,
-  found: RatedGroup?,
-  weights: [F64],
-  gaps: [F64],
-  step: Step?,
-) -> Bool {
+// Whether what's found of a group is what the set gives, at sums that are no further off than they
+// may be.
+spec fn RatingSet.is_fair(self, found: Finding, weights: [F64], gaps: [F64], step: Step?) -> Bool {
   opaque
 
-  (index, gross) = (weights.size - 2, in_steps(value(@gross_limit), step))
-  is_unrated = index >= @tables.size
-    or (index >= 0 and any spacing: F64 {
-      may_be_sum(spacing, gaps) and @tables[index].allowed_load(spacing) is none
-    })
+  gross = in_steps(value(@gross_limit), step)
+  match found {
+    :rated(figures) =>
+      is_weighed(figures.weight, weights) and @may_allow(figures.allowed, weights.size, gaps, step)
+    :unrated_over_gross(figures) => is_weighed(figures.weight, weights)
+      and @may_lack_rating(weights.size, gaps)
+      and value(figures.weight) > gross
+      and value(figures.allowed) == gross
+    :unrated_within_gross =>
+      weights.size <= 20 and @may_lack_rating(weights.size, gaps) and total(weights) <= gross
+    :too_long => weights.size > 20 and @may_lack_rating(weights.size, gaps)
+  }
+}
 
-  rated = found else return is_unrated and (weights.size > 20 or total(weights) <= gross)
+spec fn is_weighed(weight: F64, weights: [F64]) -> Bool {
+  weights.size <= 20 and total(weights) <= value(weight) <= total(weights) + leeway(weights)
+}
 
-  weights.size <= 20
-    and total(weights) <= value(rated.weight) <= total(weights) + leeway(weights)
-    and if weights.size == 1 {
-      value(rated.allowed) == in_steps(min(value(@axle_limit), value(@gross_limit)), step)
-    } else {
-      (is_unrated and value(rated.allowed) == gross and value(rated.weight) > gross)
-        or (0 <= index < @tables.size and any spacing: F64 {
-          may_be_sum(spacing, gaps)
-            and @tables[index].allowed_load(spacing) is some(load)
-            and value(rated.allowed) == in_steps(min(value(load), value(@gross_limit)), step)
-        })
+// Whether a load is the lower of a group's rating and the gross limit, rounded to any step.
+spec fn RatingSet.may_allow(self, allowed: F64, axles: Int, gaps: [F64], step: Step?) -> Bool {
+  if axles == 1 {
+    value(allowed) == in_steps(min(value(@axle_limit), value(@gross_limit)), step)
+  } else {
+    0 <= axles - 2 < @tables.size and any spacing: F64 {
+      may_be_sum(spacing, gaps)
+        and @tables[axles - 2].allowed_load(spacing) is some(load)
+        and value(allowed) == in_steps(min(value(load), value(@gross_limit)), step)
     }
+  }
+}
+
+// Whether a group has no table, or may be outside it.
+spec fn RatingSet.may_lack_rating(self, axles: Int, gaps: [F64]) -> Bool {
+  axles - 2 >= @tables.size
+    or (axles >= 2 and any spacing: F64 {
+      may_be_sum(spacing, gaps) and @tables[axles - 2].allowed_load(spacing) is none
+    })
 }
 
 spec fn may_be_sum(x: F64, readings: [F64]) -> Bool {
@@ -169,37 +179,29 @@ pub spec fn RatingSet.is_verdict(
 ) -> Bool {
   require is_well_read(weights, gaps)
 
-  match verdict {
+  @assesses_every_group(weights, gaps, step) and match verdict {
     :bad_reading(_) => false
     :overweight(named) => named.weight > named.allowed and @is_worst(named, weights, gaps, step)
     :no_rating(named) => @is_first_unrated(named, weights, gaps, step) and every group: Group {
-      if group.is_on(weights) {
-        match @rate(weights, gaps, group, step) {
-          some(rated) => rated.overload() <= 0
-          none => @is_answered(group, weights, gaps, step)
-        }
+      if group.is_on(weights) and @assess(weights, gaps, group, step).figures() is some(figures) {
+        figures.overload() <= 0
       }
     }
     :pass(named) => named.weight <= named.allowed
       and @is_worst(named, weights, gaps, step)
       and every group: Group {
-        if group.is_on(weights) { @rate(weights, gaps, group, step) is not none }
+        if group.is_on(weights) { @assess(weights, gaps, group, step) is :rated(_) }
       }
   }
 }
 
-// Whether `rate` has answered for a group, if it's short enough to weigh. To a proof, a call that
-// never returns gives none too.
-spec fn RatingSet.is_answered(
-  self,
-  group: Group,
-  weights: [F64],
-  gaps: [F64],
-  step: Step?,
-) -> Bool {
-  require is_well_read(weights, gaps), group.is_on(weights)
+// This is always true, but a proof knows nothing of a call until it's told that the call returns.
+spec fn RatingSet.assesses_every_group(self, weights: [F64], gaps: [F64], step: Step?) -> Bool {
+  require is_well_read(weights, gaps)
 
-  group.axles > 20 or @rate(weights, gaps, group, step) returns _
+  every group: Group {
+    if group.is_on(weights) { @assess(weights, gaps, group, step) returns _ }
+  }
 }
 
 spec fn RatingSet.is_worst(
@@ -212,10 +214,10 @@ spec fn RatingSet.is_worst(
   require is_well_read(weights, gaps)
 
   named.group.is_on(weights)
-    and identical(@rate(weights, gaps, named.group, step), some(named))
+    and identical(@assess(weights, gaps, named.group, step).figures(), some(named))
     and every group: Group {
-      if group.is_on(weights) and @rate(weights, gaps, group, step) is some(rated) {
-        named.outranks(rated)
+      if group.is_on(weights) and @assess(weights, gaps, group, step).figures() is some(figures) {
+        named.outranks(figures)
       }
     }
 }
@@ -230,11 +232,10 @@ spec fn RatingSet.is_first_unrated(
   require is_well_read(weights, gaps)
 
   named.is_on(weights)
-    and @rate(weights, gaps, named, step) returns _
-    and @rate(weights, gaps, named, step) is none
+    and @assess(weights, gaps, named, step) is not :rated(_)
     and every group: Group {
       if group.is_on(weights) and group.precedes(named) {
-        @rate(weights, gaps, group, step) is not none
+        @assess(weights, gaps, group, step) is :rated(_)
       }
     }
 }
@@ -262,13 +263,19 @@ pub spec fn RatingSet.only_rounds_load(
 ) -> Bool {
   require is_well_read(weights, gaps), group.is_on(weights)
 
-  found = @rate(weights, gaps, group, step)
-  plain = @rate(weights, gaps, group, none)
-    else return if found is some(over) {
-      over.weight > over.allowed and step.rounds(@gross_limit, over.allowed)
-    }
+  found = @assess(weights, gaps, group, step)
+  match @assess(weights, gaps, group, none) {
+    :rated(plain) => found is :rated(figures) and step.rounds_figures(plain, figures)
+    :unrated_over_gross(plain) =>
+      found is :unrated_over_gross(figures) and step.rounds_figures(plain, figures)
+    :unrated_within_gross => found is :unrated_within_gross
+      or (found is :unrated_over_gross(over)
+        and over.weight > over.allowed
+        and step.rounds(@gross_limit, over.allowed))
+    :too_long => found is :too_long
+  }
+}
 
-  found is some(rated)
-    and identical(rated.weight, plain.weight)
-    and step.rounds(plain.allowed, rated.allowed)
+spec fn Step.rounds_figures(self, plain: RatedGroup, rounded: RatedGroup) -> Bool {
+  identical(rounded.weight, plain.weight) and @rounds(plain.allowed, rounded.allowed)
 }

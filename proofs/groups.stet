@@ -18,7 +18,7 @@ pub proof fn passed_group_is_legal(
   claim is_legal(loads, within, axle_limit, gross_limit, tables)
 
   :pass(named) = set.check(weights, gaps, step) else never
-  rated = set.rate(weights, gaps, group, step) else never
+  :rated(rated) = set.assess(weights, gaps, group, step) else never
   overload_has_sign(named)
   prove named.outranks(rated)
   overload_has_sign(rated)
@@ -228,7 +228,7 @@ proof fn rating_is_fair(set: RatingSet, weights: [F64], gaps: [F64], group: Grou
   require is_well_read(weights, gaps), group.is_on(weights)
 
   spec (loads, within) = (group.weights_in(weights), group.gaps_in(gaps))
-  claim set.is_fair(set.rate(weights, gaps, group, step), loads, within, step)
+  claim set.is_fair(set.assess(weights, gaps, group, step), loads, within, step)
 
   if group.axles == 1 {
     order_is_kept(set.axle_limit, set.gross_limit)
@@ -241,7 +241,7 @@ proof fn rating_is_fair(set: RatingSet, weights: [F64], gaps: [F64], group: Grou
     spacing_is_fair(packed, within)
     if packed.allowed_for(within) is some(rating) {
       order_is_kept(rating, set.gross_limit)
-      rated = set.rate(weights, gaps, group, step) else never
+      :rated(rated) = set.assess(weights, gaps, group, step) else never
       prove total(loads) <= value(rated.weight) <= total(loads) + leeway(loads)
       prove value(rated.allowed) == in_steps(min(value(rating), value(set.gross_limit)), step)
     }
@@ -303,7 +303,7 @@ pub proof fn heavy_group_is_overweight(
 
   verdict = set.check(weights, gaps, step)
   if verdict is :overweight(_) { return }
-  found = set.rate(weights, gaps, group, step)
+  found = set.assess(weights, gaps, group, step)
   rating_is_fair(set, weights, gaps, group, step)
   fair_rating_is_over(set, found, group.weights_in(weights), group.gaps_in(gaps), step)
   if verdict is :pass(named) { overload_has_sign(named) }
@@ -311,7 +311,7 @@ pub proof fn heavy_group_is_overweight(
 
 proof fn fair_rating_is_over(
   set: RatingSet,
-  found: RatedGroup?,
+  found: Finding,
   weights: [F64],
   gaps: [F64],
   step: Step?,
@@ -319,7 +319,7 @@ proof fn fair_rating_is_over(
   require set.is_fair(found, weights, gaps, step)
   require weights.size <= 20, weigh_more_than(weights, set.gross_limit)
 
-  claim found is some(rated) and rated.overload() > 0
+  claim found.figures() is some(figures) and figures.overload() > 0
 }
 
 pub proof fn clear_truck_passes(set: RatingSet, weights: [F64], gaps: [F64], step: Step?) {
@@ -327,11 +327,9 @@ pub proof fn clear_truck_passes(set: RatingSet, weights: [F64], gaps: [F64], ste
 
   if not set.clears(weights, gaps, step) { return }
   verdict = set.check(weights, gaps, step)
-  if verdict is :overweight(named) {
-    clear_group_is_within(set, weights, gaps, named.group, named, step)
-  }
+  if verdict is :overweight(named) { clear_group_is_within(set, weights, gaps, named.group, step) }
 
-  if verdict is :no_rating(group) { clear_group_is_within(set, weights, gaps, group, none, step) }
+  if verdict is :no_rating(group) { clear_group_is_within(set, weights, gaps, group, step) }
 }
 
 proof fn clear_group_is_within(
@@ -339,15 +337,13 @@ proof fn clear_group_is_within(
   weights: [F64],
   gaps: [F64],
   group: Group,
-  found: RatedGroup?,
   step: Step?,
 ) {
-  require is_well_read(weights, gaps),
-    group.is_on(weights),
-    identical(set.rate(weights, gaps, group, step), found)
+  require is_well_read(weights, gaps), group.is_on(weights)
   require set.is_clear(group.weights_in(weights), group.gaps_in(gaps), step)
 
-  claim found is some(rated) and rated.weight <= rated.allowed
+  spec found = set.assess(weights, gaps, group, step)
+  claim found is :rated(rated) and rated.weight <= rated.allowed
 
   rating_is_fair(set, weights, gaps, group, step)
   fair_rating_is_within(set, found, group.weights_in(weights), group.gaps_in(gaps), step)
@@ -355,14 +351,14 @@ proof fn clear_group_is_within(
 
 proof fn fair_rating_is_within(
   set: RatingSet,
-  found: RatedGroup?,
+  found: Finding,
   weights: [F64],
   gaps: [F64],
   step: Step?,
 ) {
   require set.is_clear(weights, gaps, step), set.is_fair(found, weights, gaps, step)
 
-  claim found is some(rated) and rated.weight <= rated.allowed
+  claim found is :rated(rated) and rated.weight <= rated.allowed
 
-  if found is some(rated) { order_is_kept(rated.weight, rated.allowed) }
+  if found is :rated(rated) { order_is_kept(rated.weight, rated.allowed) }
 }

@@ -50,8 +50,10 @@ pub proof fn group_is_rounded(
 
   claim set.only_rounds_load(step, weights, gaps, group)
 
+  group_is_assessed(set, weights, gaps, group, none)
+  group_is_assessed(set, weights, gaps, group, step)
   load_is_rounded(set.gross_limit, step)
-  plain = set.rate(weights, gaps, group, none) else return
+  plain = set.assess(weights, gaps, group, none).figures() else return
   load_is_rounded(plain.allowed, step)
   order_is_kept(round_to_step(set.gross_limit, step), set.gross_limit)
 }
@@ -84,19 +86,13 @@ pub proof fn step_is_no_laxer(set: RatingSet, weights: [F64], gaps: [F64], step:
   match set.check(weights, gaps) {
     :overweight(over) => {
       group_is_rounded(set, weights, gaps, over.group, step)
-      rated = set.rate(weights, gaps, over.group, step) else never
+      rated = set.assess(weights, gaps, over.group, step).figures() else never
       prove named.outranks(rated)
       overload_has_sign(named)
       order_is_kept(over.allowed, over.weight)
     }
-    // With a step, a group with no rating still has none, or is overweight.
-    :no_rating(group) => {
-      group_is_rounded(set, weights, gaps, group, step)
-      rated = set.rate(weights, gaps, group, step) else never
-      prove named.outranks(rated)
-      overload_has_sign(named)
-      overload_has_sign(rated)
-    }
+    // With a step, a group with no rating still has none.
+    :no_rating(group) => group_is_rounded(set, weights, gaps, group, step)
     else => {}
   }
 }

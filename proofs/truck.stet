@@ -18,16 +18,52 @@ spec fn RatingSet.is_judged_up_to(
   worst.group.is_on(weights)
     and @can_rank(worst, step)
     and not next.precedes(worst.group)
-    and identical(@rate(weights, gaps, worst.group, step), some(worst))
+    and identical(@assess(weights, gaps, worst.group, step).figures(), some(worst))
     and (if unrated is some(first) { @is_first_unrated(first, weights, gaps, step) })
     and every group: Group {
       if group.is_on(weights) and group.precedes(next) {
-        match @rate(weights, gaps, group, step) {
-          some(rated) => worst.outranks(rated)
-          none => unrated is not none and @is_answered(group, weights, gaps, step)
-        }
+        found = @assess(weights, gaps, group, step)
+        (if found.figures() is some(figures) { worst.outranks(figures) })
+          and (found is :rated(_) or unrated is not none)
       }
     }
+}
+
+proof fn every_group_is_assessed(set: RatingSet, weights: [F64], gaps: [F64], step: Step?) {
+  require is_well_read(weights, gaps)
+
+  claim set.assesses_every_group(weights, gaps, step)
+
+  prove every group: Group {
+    if group.is_on(weights) { set.assess(weights, gaps, group, step) returns _ }
+  } by {
+    group_is_assessed(set, weights, gaps, group, step)
+  }
+}
+
+proof fn group_is_assessed(set: RatingSet, weights: [F64], gaps: [F64], group: Group, step: Step?) {
+  require is_well_read(weights, gaps), group.is_on(weights)
+
+  claim set.assess(weights, gaps, group, step) returns _
+
+  (loads, within) = (group.weights_in(weights), group.gaps_in(gaps))
+  if group.axles == 1 {
+    prove set.capped(set.axle_limit, step) returns _
+    return
+  }
+
+  if group.axles > most_axles { return }
+  prove ticks.add_up(loads) returns _
+  prove ticks.to_float(ticks.add_up(loads).high) returns _
+  weight = ticks.to_float(ticks.add_up(loads).high)
+  order_is_kept(0.0, weight)
+  order_is_kept(weight, largest_total)
+  prove 0.0 <= weight <= largest_total
+  prove set.capped(set.gross_limit, step) returns _
+  if set.tables.get(group.axles - 2) is some(packed) {
+    prove packed.allowed_for(within) returns _
+    if packed.allowed_for(within) is some(rating) { prove set.capped(rating, step) returns _ }
+  }
 }
 
 proof fn group_is_judged(
@@ -41,22 +77,19 @@ proof fn group_is_judged(
 ) {
   require is_well_read(weights, gaps),
     group.is_on(weights),
-    set.rate(weights, gaps, group, step) returns _
+    set.assess(weights, gaps, group, step) returns _
   require set.is_judged_up_to(group, worst, unrated, weights, gaps, step)
 
   spec next = Group { ..group, axles: group.axles + 1 }
-  claim match set.rate(weights, gaps, group, step) {
-    some(rated) => if rated.is_further_over(worst) {
-      set.is_judged_up_to(next, rated, unrated, weights, gaps, step)
-    } else {
-      set.is_judged_up_to(next, worst, unrated, weights, gaps, step)
-    }
-    none => set.is_judged_up_to(next, worst, unrated else group, weights, gaps, step)
+  spec found = set.assess(weights, gaps, group, step)
+  spec next_unrated = if found is :rated(_) { unrated } else { some(unrated else group) }
+  claim if found.figures() is some(figures) and figures.is_further_over(worst) {
+    set.is_judged_up_to(next, figures, next_unrated, weights, gaps, step)
+  } else {
+    set.is_judged_up_to(next, worst, next_unrated, weights, gaps, step)
   }
 
-  if set.rate(weights, gaps, group, step) is some(rated) {
-    ranking_is_exact(set, rated, worst, step)
-  }
+  if found.figures() is some(figures) { ranking_is_exact(set, figures, worst, step) }
 }
 
 // A check can go on to the next axle at the truck's end, or after a group that's too long to weigh.
@@ -83,7 +116,7 @@ proof fn longer_groups_are_judged(
   )
 
   if next.is_on(weights) {
-    prove set.rate(weights, gaps, Group { ..next, axles: next.axles - 1 }, step) is none
+    prove set.assess(weights, gaps, Group { ..next, axles: next.axles - 1 }, step) is :too_long
     prove unrated is not none
   }
 }
