@@ -48,9 +48,6 @@ SetRejection is Shown {
   }
 }
 
-// An allowed load or a limit, in the engineer's units.
-pub type Load = F64 where 0.0 <= it <= largest_figure
-
 pub type RatingSet {
   pub readonly bridge_id: BridgeId,
 

@@ -105,3 +105,33 @@ spec fn loses_little(load: F64, left: Point, right: Point, place: Int, scale: In
     value(right.spacing) - place,
   )
 }
+
+// What's known of each segment that a lookup tries.
+spec fn Table.is_tried(self, at: Size, truck: Span) -> Bool {
+  require @rows.size > 0
+
+  last = @last_segment(truck)
+  at == last or (at < last and @may_be_before(at + 1, truck))
+}
+
+// Whether some spacing in the span may be on the segment that starts at the point `at`.
+spec fn Table.touches(self, at: Size, span: Span) -> Bool {
+  require at < @rows.size
+
+  (at == 0 or @knot(at).spacing.low <= span.high)
+    and (at == @rows.size - 1 or span.low < @knot(at + 1).spacing.high)
+}
+
+spec fn Table.covers(self, span: Span) -> Bool {
+  @rows.size > 0
+    and value(@first_spacing) <= value_of_ticks(span.low)
+    and value_of_ticks(span.high) <= value(@last_spacing)
+}
+
+spec fn Table.is_lowest_in(self, load: F64, span: Span) -> Bool {
+  opaque
+
+  (any x: InRange { span.encloses(x) and @allowed_load(x) == load }) and every x: InRange {
+    if span.encloses(x) { @allowed_load(x) is some(other) and load <= other }
+  }
+}
