@@ -48,13 +48,13 @@ pub fn whole(x: F64) -> Integer {
 
 // A valid table, in a form that tests can generate. It mixes ordinary points with ones that share a
 // 16-bit spacing, and with tiny and huge numbers.
-pub data Steps { start: Start, steps: List<(Gap, Capacity)> }
+pub data DrawnTable { start: Start, entries: List<(Gap, Capacity)> }
 
 type Start = whole(i8) | tenths(u8) | far_below
 type Gap = whole(u8) | tenths(u8) | millionths(u16) | least
 type Capacity = whole(u8) | hundredths(u16) | billionths(u16) | thousands(u8) | large(u16)
 
-pub fn Steps.points(self) -> List<Point> {
+pub fn DrawnTable.points(self) -> List<Point> {
   var points = List<Point>()
   var spacing = match @start {
     :whole(n) => F64(n)
@@ -62,7 +62,7 @@ pub fn Steps.points(self) -> List<Point> {
     :far_below => -65_504.0
   }
 
-  for (gap, capacity) in @steps {
+  for (gap, capacity) in @entries {
     if spacing > 65_504.0 { break }
     points.push(Point { spacing, capacity: capacity.to_float() })
     spacing = gap.after(spacing)

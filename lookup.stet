@@ -18,8 +18,8 @@ pub fn Table.allowed_load(self, spacing: F64, step: Step? = none) -> F64? {
 }
 
 // Returns the lowest load of all the segments that the truck may be on. That's just one, unless
-// it's within a rounding step of a point, and so could be on either side of it. Like the rows'
-// capacities, the load is divided by the table's scale.
+// it's so near a rounded point that it could be on either side of it. Like the rows' capacities,
+// the load is divided by the table's scale.
 fn Table.lowest_load(self, truck: Span) -> Ticks {
   require @rows.size > 0
 
@@ -82,6 +82,6 @@ fn Table.knot(self, at: Size) -> Knot {
 
   row = @rows[at]
   low = ticks.from_half(row.spacing)
-  high = if @are_spacings_exact { low } else { low + ticks.step(row.spacing) }
+  high = if @are_spacings_exact { low } else { low + ticks.resolution(row.spacing) }
   Knot { spacing: Span { low, high }, capacity: ticks.from_half(row.capacity) }
 }

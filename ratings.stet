@@ -62,7 +62,8 @@ pub type Table {
   first_spacing: InRange,
   last_spacing: InRange,
 
-  // If this is false, each of the engineer's spacings may be up to a step more than its row's.
+  // If this is false, each of the engineer's spacings may be above its row's, by up to the
+  // resolution of 16-bit floats there.
   are_spacings_exact: Bool,
 
   // This is 1, unless some capacity is beyond the largest 16-bit float.

@@ -1,4 +1,4 @@
-import ./helpers { Steps, has_large_capacity, sample_id, table_of }
+import ./helpers { DrawnTable, has_large_capacity, sample_id, table_of }
 
 test "numbers that fit in 16 bits are stored as they are" {
   packed = table_of([(2.0, 20.0), (4.5, 0.0)])
@@ -20,8 +20,8 @@ test "a capacity at or past the largest 16-bit float rounds downward too" {
   expect table_of([(1.0, capacity)]).stored_point(0)?.capacity == stored
 }
 
-test "a stored capacity is at most the engineer's, and within a step of it" (steps: Steps) {
-  points = steps.points()
+test "a stored capacity is at most the engineer's, and only rounding below it" (drawn: DrawnTable) {
+  points = drawn.points()
   slack = if has_large_capacity(points) { 0.0001 } else { 6e-8 }
   packed = pack(sample_id, points)
   for at, point in points {
@@ -31,8 +31,10 @@ test "a stored capacity is at most the engineer's, and within a step of it" (ste
   }
 }
 
-test "by std's own 16-bit floats, none is between a stored capacity and the figure" (steps: Steps) {
-  points = steps.points()
+test "by std's own 16-bit floats, none is between a stored capacity and the figure" (
+  drawn: DrawnTable,
+) {
+  points = drawn.points()
   packed = pack(sample_id, points)
   scale = if has_large_capacity(points) { 256.0 } else { 1.0 }
   for at, point in points {
@@ -96,8 +98,12 @@ test "each rejection says what's wrong, and where" {
   expect "{Rejection.id_size_out_of_range}" == "the bridge's id isn't from 1 to 32 bytes long"
 }
 
-test "a span of spacings gets the lowest of their loads" (steps: Steps, before: u8, width: u8) {
-  points = steps.points()
+test "a span of spacings gets the lowest of their loads" (
+  drawn: DrawnTable,
+  before: u8,
+  width: u8,
+) {
+  points = drawn.points()
   packed = pack(sample_id, points)
   for at, point in points {
     stored = packed.stored_point(at) else panic("every point is stored")

@@ -60,9 +60,11 @@ spec fn Row.is_rounded_from(self, point: Point, scale: Scale) -> Bool {
   require scale == 256 or point.capacity <= 65_504.0
 
   (spacing, capacity) = (ticks.from_half(@spacing), @scaled_capacity(scale))
-  value_of_ticks(spacing) <= value(point.spacing) < value_of_ticks(spacing + ticks.step(@spacing))
+  value_of_ticks(spacing)
+      <= value(point.spacing)
+      < value_of_ticks(spacing + ticks.resolution(@spacing))
     and 0 <= value_of_ticks(capacity) <= value(point.capacity)
-    and value(point.capacity) < value_of_ticks(capacity + ticks.step(@capacity) * scale)
+    and value(point.capacity) < value_of_ticks(capacity + ticks.resolution(@capacity) * scale)
     and @spacing.bits() == round_down(point.spacing).bits()
     and @capacity.bits() == round_down(point.capacity, scale).bits()
 }

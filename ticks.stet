@@ -39,7 +39,7 @@ pub const large_scale = 256
 // What a 16-bit float is multiplied by, to get the number that it stands for.
 pub type Scale = Int where it == 1 or it == large_scale
 
-// This has room for a Total, and so for any 16-bit float at either scale and a step beyond it.
+// This has room for a Total, and so for any 16-bit float at either scale and the next beyond it.
 pub type Ticks = Int where -(1 << 52) <= it <= 1 << 52
 
 // A number that's only known to be from `low` to `high`.
@@ -136,20 +136,20 @@ pub fn to_float(ticks: Ticks) -> F64 {
 pub fn from_half(half: F16) -> Ticks {
   fraction = Int(half.bits() & 0x3ff)
   digits = if (half.bits() & 0x7c00) == 0 { fraction } else { fraction + 0x400 }
-  magnitude = digits << step_shift(half)
+  magnitude = digits << resolution_shift(half)
   if half.bits() >= 0x8000 { -magnitude } else { magnitude }
 }
 
 // Returns the distance from `half` to the next 16-bit float that's further from zero.
-pub fn step(half: F16) -> Ticks { 1 << step_shift(half) }
+pub fn resolution(half: F16) -> Ticks { 1 << resolution_shift(half) }
 
-fn step_shift(half: F16) -> Int { max(Int((half.bits() >> 10) & 0x1f), 1) - 1 }
+fn resolution_shift(half: F16) -> Int { max(Int((half.bits() >> 10) & 0x1f), 1) - 1 }
 
 // Returns the largest 16-bit float that's at most `ticks`. F16.from_f64 rounds to the nearest.
 pub fn to_half_downward(ticks: Ticks) -> F16 {
   require -largest_half_ticks <= ticks <= largest_half_ticks
 
-  claim from_half(result) <= ticks < from_half(result) + step(result)
+  claim from_half(result) <= ticks < from_half(result) + resolution(result)
   claim (result.bits() & 0x7fff) <= 0x7bff and (result.bits() >= 0x8000) == (ticks < 0)
 
   shift = max(Int(u64(ticks.abs()).bit_width()) - 11, 0)

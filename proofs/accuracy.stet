@@ -106,7 +106,7 @@ proof fn end_is_reached(load: Int, start: Int, end: Int, width: Int) {
   claim is_over_line(load, start, end, width, 0)
 }
 
-// A rounding step is at most 0.1% of a number, or else a tick.
+// A 16-bit float's resolution is at most 0.1% of it, or else a tick.
 proof fn knot_is_close(packed: Table, points: [Point], at: Size) {
   require packed.is_packed_from(points), at < points.size
 
@@ -116,8 +116,8 @@ proof fn knot_is_close(packed: Table, points: [Point], at: Size) {
     <= 1000 * value_of_ticks(knot.capacity * packed.scale + packed.scale)
 
   prove packed.rows[at].is_rounded_from(points[at], packed.scale)
-  ticks.step_is_small(packed.rows[at].spacing)
-  ticks.step_is_small(packed.rows[at].capacity)
+  ticks.resolution_is_small(packed.rows[at].spacing)
+  ticks.resolution_is_small(packed.rows[at].capacity)
 }
 
 // A load that's within a tick of the stored capacities' line is close to the engineer's.

@@ -166,6 +166,6 @@ proof fn touched_segment_is_tried(packed: Table, at: Size, span: Span) {
   if last < at { rows_increase(packed, last + 1, at) }
   prove every later in at + 1..=last { packed.may_be_before(later, span) } by {
     rows_increase(packed, at + 1, later)
-    ticks.steps_keep_order(packed.rows[at + 1].spacing, packed.rows[later].spacing)
+    ticks.resolutions_keep_order(packed.rows[at + 1].spacing, packed.rows[later].spacing)
   }
 }

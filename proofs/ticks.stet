@@ -79,12 +79,12 @@ pub proof fn large_figure_stays_large(x: Figure) {
   no_half_is_skipped(around(x).low.floor_div(large_scale), F16.from_bits(0x5bff))  // 65,504 / 256
 }
 
-pub proof fn step_is_small(half: F16) {
-  claim step(half) == 1 or 1024 * step(half) <= from_half(half).abs()
+pub proof fn resolution_is_small(half: F16) {
+  claim resolution(half) == 1 or 1024 * resolution(half) <= from_half(half).abs()
 }
 
-pub proof fn steps_keep_order(a: F16, b: F16) {
+pub proof fn resolutions_keep_order(a: F16, b: F16) {
   require from_half(a) <= from_half(b)
 
-  claim from_half(a) + step(a) <= from_half(b) + step(b)
+  claim from_half(a) + resolution(a) <= from_half(b) + resolution(b)
 }

@@ -1,5 +1,5 @@
 import codec
-import ../helpers { Steps, table_of }
+import ../helpers { DrawnTable, table_of }
 import ../ratings { BridgeId, Damaged, OtherBridge, RatingSet, Table, pack, pack_set }
 
 fn weaker() -> List<u8> { table_of([(2.0, 20.0), (4.0, 30.0)], "B-1041").to_bytes() }
@@ -23,8 +23,12 @@ test "two spellings of one letter are different ids" {
   expect Table.from_bytes("e\u{301}", bytes) fails OtherBridge { id: "\u{e9}" }
 }
 
-test "any table is read under its own id, and no other" (id: BridgeId, other: Text, steps: Steps) {
-  points = steps.points()
+test "any table is read under its own id, and no other" (
+  id: BridgeId,
+  other: Text,
+  drawn: DrawnTable,
+) {
+  points = drawn.points()
   bytes = pack(id, points).to_bytes()
   expect bytes.size <= 28 + id.size + 4 * points.size
   expect Table.from_bytes(id, bytes).to_bytes() == bytes

@@ -1,7 +1,7 @@
 import codec
 import crc
 import half { F16 }
-import ../helpers { Steps, resealed, sample_id, table_of }
+import ../helpers { DrawnTable, resealed, sample_id, table_of }
 import ../ratings { Damaged, Table, pack }
 
 fn read_back(bytes: [u8]) -> Table { Table.from_bytes(sample_id, bytes) }
@@ -23,8 +23,8 @@ test "an id is written in UTF-8, after the rows if there are any" {
     == "0000000000000000000000000000000002010700506f6e7420c3a97b9e0da6"
 }
 
-test "a table reads back the same, from 4 bytes a point" (steps: Steps) {
-  points = steps.points()
+test "a table reads back the same, from 4 bytes a point" (drawn: DrawnTable) {
+  points = drawn.points()
   packed = pack(sample_id, points)
   bytes = packed.to_bytes()
   expect bytes.size == 24 + sample_id.size + 4 * points.size

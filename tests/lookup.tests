@@ -1,5 +1,5 @@
 import big { Integer }
-import ../helpers { Steps, has_large_capacity, sample_id, scale_bits, table_of, whole }
+import ../helpers { DrawnTable, has_large_capacity, sample_id, scale_bits, table_of, whole }
 import ../ratings { Point, pack }
 
 test "loads are exact where the figures and the answer fit" {
@@ -56,7 +56,7 @@ test "rounding a spacing down doesn't lift a rising line" {
   expect packed.allowed_load(2052.0) == 50.0
 }
 
-test "a dip that's narrower than a rounding step is kept, and does no harm further off" {
+test "a dip that's narrower than 16 bits can resolve is kept, and does no harm further off" {
   packed = table_of([(1.0, 40.0), (2.0001, 40.0), (2.0002, 5.0), (2.0003, 40.0), (3.0, 40.0)])
   expect packed.allowed_load(2.0002) == 5.0
   expect packed.allowed_load(each(1.99, 2.01)) == 40.0
@@ -78,8 +78,8 @@ test "the widest and steepest segment doesn't overflow" {
   expect table_of([(-65_504.0, 1e7), (65_504.0, 0.0)]).allowed_load(0.0) == 4_997_120.0
 }
 
-test "no load is above the engineer's line" (steps: Steps, share: u16) {
-  points = steps.points()
+test "no load is above the engineer's line" (drawn: DrawnTable, share: u16) {
+  points = drawn.points()
   packed = pack(sample_id, points)
   for spacing in spacings_to_try(points, share) {
     match engineers_load(points, spacing) {
@@ -93,8 +93,11 @@ test "no load is above the engineer's line" (steps: Steps, share: u16) {
   }
 }
 
-test "no more is lost than a rounding step each way explains" (steps: Steps, share: u16) {
-  points = steps.points()
+test "no more is lost than rounding the spacings and capacities explains" (
+  drawn: DrawnTable,
+  share: u16,
+) {
+  points = drawn.points()
   slack = if has_large_capacity(points) { 0.0001 } else { 1.2e-7 }
   packed = pack(sample_id, points)
   for spacing in spacings_to_try(points, share) {
@@ -103,8 +106,8 @@ test "no more is lost than a rounding step each way explains" (steps: Steps, sha
   }
 }
 
-// Returns spacings on each point, just beside it, at the edges of its rounding step, and part of
-// the way to the next.
+// Returns spacings on each point, just beside it, about as far off as rounding could move it, and
+// part of the way to the next.
 fn spacings_to_try(points: [Point], share: u16) -> List<F64> {
   var spacings = List<F64>()
   for at, point in points {
@@ -120,8 +123,8 @@ fn spacings_to_try(points: [Point], share: u16) -> List<F64> {
   spacings
 }
 
-// Returns the lowest that the engineer's line gets within a rounding step of a spacing. The step is
-// that of the points on either side, since it's their spacings that are rounded.
+// Returns the lowest that the engineer's line gets near a spacing. How near depends on the points
+// on either side, since it's their spacings that are rounded.
 fn lowest_near(points: [Point], spacing: F64) -> F64 {
   before = points.last_where(point => point.spacing <= spacing) else panic("it's inside")
   after = points.first_where(point => point.spacing >= spacing) else panic("it's inside")

@@ -18,11 +18,11 @@ fn draw(edit rng: random.Rng, unit: F64) -> Case {
   axles = 1 + rng.below(if rng.below(8) == 0 { 22 } else { 5 })
   var tables = List.filled_by(min(axles - rng.below(2), 19), at => {
     var points = List<Point>(), spacing = at + rng.below(3)
-    for step in 0..rng.below(12) {
+    for index in 0..rng.below(12) {
       if F64(spacing) * unit > 65_504.0 { break }  // The office would reject it.
       capacity = F64(4 * (at + 2) + rng.below(5) - rng.below(2) * rng.below(5)) * unit
       points.push(Point { spacing: F64(spacing) * unit, capacity })
-      spacing += 1 + rng.below(2 + step * at)
+      spacing += 1 + rng.below(2 + index * at)
     }
 
     AxleTable { axles: at + 2, points }

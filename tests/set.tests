@@ -1,5 +1,5 @@
 import ../helpers {
-  Steps, points_of, repeated, sample_id, sample_set, sample_tables, table_for, table_of,
+  DrawnTable, points_of, repeated, sample_id, sample_set, sample_tables, table_for, table_of,
 }
 import ../ratings {
   AxleTable, LimitFault, Load, RatingSet, Rejection, SetRejection, TableFault, pack, pack_set,
@@ -11,7 +11,7 @@ test "a set holds its id, its limits and its tables" {
   expect set.tables.map(packed => packed.size()) == [4, 3, 3, 2]
 }
 
-test "each table is stored as it would be alone" (first: Steps, second: Steps) {
+test "each table is stored as it would be alone" (first: DrawnTable, second: DrawnTable) {
   tables = [
     AxleTable { axles: 2, points: first.points() },
     AxleTable { axles: 3, points: second.points() },

@@ -1,6 +1,6 @@
 import codec
 import ../helpers {
-  Steps, repeated, resealed, sample_id, sample_set, sample_tables, table_for, table_of,
+  DrawnTable, repeated, resealed, sample_id, sample_set, sample_tables, table_for, table_of,
 }
 import ../ratings {
   AxleTable, BridgeId, Damaged, Load, OtherBridge, Point, RatingSet, Table, pack_set,
@@ -51,11 +51,11 @@ test "any set is read under its own id, and no other" (
   id: BridgeId,
   other: Text,
   limits: (Load, Load),
-  steps: [Steps],
+  drawn: [DrawnTable],
 ) {
-  tables = List.filled_by(min(steps.size, 19), at => AxleTable {
+  tables = List.filled_by(min(drawn.size, 19), at => AxleTable {
     axles: at + 2,
-    points: steps[at].points(),
+    points: drawn[at].points(),
   })
 
   packed = pack_set(id, limits.0, limits.1, tables)

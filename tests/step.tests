@@ -1,4 +1,4 @@
-import ../helpers { Steps, sample_id, sample_tables, table_of }
+import ../helpers { DrawnTable, sample_id, sample_tables, table_of }
 import ../ratings { Step, StepOutOfRange, pack }
 
 test "a load is rounded to a multiple of the step, at the same spacings as without one" {
@@ -48,9 +48,9 @@ test "a step that isn't from 1 to 10,000 is refused for a lookup" {
 
 expect "{StepOutOfRange {}}" == "the step isn't from 1 to 10000"
 
-test "any load becomes a multiple that's less than a step below it" (steps: Steps, seed: u16) {
+test "any load becomes a multiple that's less than a step below it" (drawn: DrawnTable, seed: u16) {
   size = 1 + Int(seed) % each(20, 10_000)
-  points = steps.points()
+  points = drawn.points()
   packed = pack(sample_id, points)
   for point in points {
     for spacing in [point.spacing, point.spacing + 0.05] {
