@@ -14,9 +14,12 @@ pub fn table_for(axles: Int, pairs: [(F64, F64)]) -> AxleTable {
   AxleTable { axles, points: points_of(pairs) }
 }
 
-// Returns that many tables with the same points, for 2 axles and up.
-pub fn repeated(count: Size, points: [Point]) -> List<AxleTable> {
-  List.filled_by(count, at => AxleTable { axles: at + 2, points })
+// Every number of axles that a table may be for.
+pub const all_axles: List<Int> = List.filled_by(19, at => at + 2)
+
+// Returns a table with the same points for each of those numbers of axles.
+pub fn tables_for(numbers: [Int], points: [Point]) -> List<AxleTable> {
+  numbers.map(axles => AxleTable { axles, points })
 }
 
 // These are in feet and pounds.
@@ -30,6 +33,15 @@ pub fn sample_tables() -> List<AxleTable> {
 }
 
 pub fn sample_set() -> RatingSet { pack_set(sample_id, 20_000.0, 80_000.0, sample_tables()) }
+
+pub fn read_table(bytes: [u8]) -> Table { Table.from_bytes(sample_id, bytes) }
+
+pub fn read_set(bytes: [u8]) -> RatingSet { RatingSet.from_bytes(sample_id, bytes) }
+
+// These two return what a unit holds, once it has read the office's bytes.
+pub fn delivered_table(pairs: [(F64, F64)]) -> Table { read_table(table_of(pairs).to_bytes()) }
+
+pub fn delivered_set(packed: RatingSet) -> RatingSet { read_set(packed.to_bytes()) }
 
 // Returns the same bytes, with their checksum made right.
 pub fn resealed(bytes: [u8]) -> List<u8> {

@@ -1,16 +1,14 @@
 import codec
 import crc
 import half { F16 }
-import ../helpers { DrawnTable, resealed, sample_id, table_of }
+import ../helpers { DrawnTable, read_table, resealed, sample_id, table_of }
 import ../ratings { Damaged, Table, pack }
 
-fn read_back(bytes: [u8]) -> Table { Table.from_bytes(sample_id, bytes) }
-
-fn sample() -> List<u8> { table_of([(2.0, 20.0), (4.0, 30.0)]).to_bytes() }
+fn sample_table_bytes() -> List<u8> { table_of([(2.0, 20.0), (4.0, 30.0)]).to_bytes() }
 
 test "the layout is as documented" {
   // Python's struct and zlib wrote these.
-  expect codec.hex(sample())
+  expect codec.hex(sample_table_bytes())
     == "00000000000000400000000000001040020106000040004d0044804f422d313034315f9761a0"
   expect codec.hex(table_of([(2.0, 40_000.0), (4.0, 80_000.0)]).to_bytes())
     == "00000000000000400000000000001040020106010040e2580044e25c422d31303431dc986da6"
@@ -29,7 +27,7 @@ test "a table reads back the same, from 4 bytes a point" (drawn: DrawnTable) {
   bytes = packed.to_bytes()
   expect bytes.size == 24 + sample_id.size + 4 * points.size
 
-  loaded = read_back(bytes)
+  loaded = read_table(bytes)
   expect loaded.to_bytes() == bytes
   for point in points {
     expect loaded.allowed_load(point.spacing) == packed.allowed_load(point.spacing)
@@ -41,35 +39,35 @@ test "a table with every 16-bit spacing reads back, and gives each point's load"
   var pairs = spacings.filter(x => x.is_finite()).sorted_by(x => x).map(x => (x, x.abs()))
   pairs.dedup()  // 0 and -0 are one spacing.
 
-  loaded = read_back(table_of(pairs).to_bytes())
+  loaded = read_table(table_of(pairs).to_bytes())
   expect loaded.size() == 63_487
   for (spacing, capacity) in pairs { expect loaded.allowed_load(spacing) == capacity }
 }
 
 test "every flipped bit is refused" {
-  var bytes = sample()
-  bytes[each(0..sample().size)] ^= u8(1) << each(0..8)
-  expect read_back(bytes) fails Damaged {}
+  var bytes = sample_table_bytes()
+  bytes[each(0..sample_table_bytes().size)] ^= u8(1) << each(0..8)
+  expect read_table(bytes) fails Damaged {}
 }
 
 test "a table that's cut short is refused" {
-  expect read_back(sample()[..each(0..sample().size)]) fails Damaged {}
+  expect read_table(sample_table_bytes()[..each(0..sample_table_bytes().size)]) fails Damaged {}
 }
 
 test "blank memory is refused" {
-  expect read_back(List.filled(each(0..64), each(u8(0), 0xff))) fails Damaged {}
+  expect read_table(List.filled(each(0..64), each(u8(0), 0xff))) fails Damaged {}
 }
 
 test "bytes that end inside a row are refused, even with the right checksum" {
-  var bytes = sample()
+  var bytes = sample_table_bytes()
   for _ in 0..each(1..=3) { bytes.insert(bytes.size - 4 - sample_id.size, 0) }
-  expect read_back(resealed(bytes)) fails Damaged {}
+  expect read_table(resealed(bytes)) fails Damaged {}
 }
 
 test "a header that no table has is refused, even with the right checksum" {
-  var bytes = sample()
+  var bytes = sample_table_bytes()
   bytes[each(7, 15, 16, 17, 18, 19)] = 0x7f
-  expect read_back(resealed(bytes)) fails Damaged {}
+  expect read_table(resealed(bytes)) fails Damaged {}
 }
 
 test "an id that no bridge has is damage, even with the right checksum" {
@@ -80,7 +78,7 @@ test "an id that no bridge has is damage, even with the right checksum" {
 
 test "another bridge's bytes are damaged if their rows are unsound" {
   bytes = sealed(2.0, 4.0, true, [(two, twenty), (four, 0x7c00)], "B-1042")
-  expect read_back(bytes) fails Damaged {}
+  expect read_table(bytes) fails Damaged {}
 }
 
 test "the layout that named no bridge is refused, whatever id is expected" {
@@ -90,12 +88,12 @@ test "the layout that named no bridge is refused, whatever id is expected" {
 }
 
 test "bytes that would be sound but for that layout's 0 or 1 are refused" {
-  var bytes = sample()
+  var bytes = sample_table_bytes()
   bytes[16] = each(u8(0), 1)
-  expect read_back(resealed(bytes)) fails Damaged {}
+  expect read_table(resealed(bytes)) fails Damaged {}
 }
 
-expect resealed(sample()) == sample()
+expect resealed(sample_table_bytes()) == sample_table_bytes()
 
 expect "{Damaged {}}" == "the bytes aren't an intact rating table"
 
@@ -130,15 +128,15 @@ const four: u16 = 0x4400
 const twenty: u16 = 0x4d00
 const thirty: u16 = 0x4f80
 
-expect sealed(2.0, 4.0, true, [(two, twenty), (four, thirty)]) == sample()
+expect sealed(2.0, 4.0, true, [(two, twenty), (four, thirty)]) == sample_table_bytes()
 
 test "a capacity that's infinite, a NaN or negative is refused" {
-  expect read_back(sealed(2.0, 4.0, true, [(two, 0x7c00), (four, 0x7e00)])) fails Damaged {}
-  expect read_back(sealed(2.0, 4.0, true, [(two, 0xcc00), (four, 0xcc00)])) fails Damaged {}
+  expect read_table(sealed(2.0, 4.0, true, [(two, 0x7c00), (four, 0x7e00)])) fails Damaged {}
+  expect read_table(sealed(2.0, 4.0, true, [(two, 0xcc00), (four, 0xcc00)])) fails Damaged {}
 
   var rows = [(two, twenty), (three, twenty), (four, twenty)]
   rows[each(0..3)].1 = each(u16(0x7c00), 0x7e00, 0x8000, 0x8001, 0xcc00, 0xfc00)
-  expect read_back(sealed(2.0, 4.0, each(true, false), rows)) fails Damaged {}
+  expect read_table(sealed(2.0, 4.0, each(true, false), rows)) fails Damaged {}
 }
 
 test "scaled bytes are accepted exactly when their largest capacity is one that pack scales" {
@@ -153,20 +151,20 @@ test "scaled bytes are accepted exactly when their largest capacity is one that 
 test "an empty table isn't scaled" {
   var bytes = table_of([]).to_bytes()
   bytes[19] = 1
-  expect read_back(resealed(bytes)) fails Damaged {}
+  expect read_table(resealed(bytes)) fails Damaged {}
 }
 
 test "a spacing that's out of order or not finite is refused" {
   middle = each(u16(0x3fff), 0x4401, 0xc200, 0x7c00, 0x7e00, 0xfc00)
   rows = [(two, twenty), (middle, twenty), (four, twenty)]
-  expect read_back(sealed(2.0, 4.0, each(true, false), rows)) fails Damaged {}
-  expect read_back(sealed(4.0, 2.0, true, [(four, twenty), (two, twenty)])) fails Damaged {}
+  expect read_table(sealed(2.0, 4.0, each(true, false), rows)) fails Damaged {}
+  expect read_table(sealed(4.0, 2.0, true, [(four, twenty), (two, twenty)])) fails Damaged {}
 }
 
 test "ends that don't match the rows are refused" {
   (first, last) = each((0.0, 400.0), (1.9999, 4.0), (2.002, 4.0), (2.0, 3.9999), (2.0, 4.004))
   rows = [(two, twenty), (three, twenty), (four, twenty)]
-  expect read_back(sealed(first, last, each(true, false), rows)) fails Damaged {}
+  expect read_table(sealed(first, last, each(true, false), rows)) fails Damaged {}
 }
 
 test "in a small world, bytes are accepted exactly when pack can make them" {
@@ -192,7 +190,7 @@ test "in a small world, bytes are accepted exactly when pack can make them" {
 }
 
 fn is_accepted(bytes: [u8]) -> Bool {
-  _ = read_back(bytes) catch _ { return false }
+  _ = read_table(bytes) catch _ { return false }
   true
 }
 

@@ -1,8 +1,8 @@
 // Compares `check` with plain versions that try every group, and share none of its code.
 import big { Integer }
 import random
-import ../helpers { sample_id, table_of, whole }
-import ../ratings { AxleTable, Group, Point, RatedGroup, RatingSet, Step, Verdict, pack, pack_set }
+import ../helpers { delivered_set, sample_id, table_of, whole }
+import ../ratings { AxleTable, Group, Point, RatedGroup, Step, Verdict, pack, pack_set }
 
 data Case {
   axle_limit: F64,
@@ -49,8 +49,8 @@ fn with_steps(plain: [F64], stepped: [(F64, Int)]) -> List<(F64, Step?)> {
 }
 
 fn Case.check(self) -> Verdict {
-  bytes = pack_set(sample_id, @axle_limit, @gross_limit, @tables).to_bytes()
-  RatingSet.from_bytes(sample_id, bytes).check(@weights, @gaps, @step)
+  delivered_set(pack_set(sample_id, @axle_limit, @gross_limit, @tables))
+    .check(@weights, @gaps, @step)
 }
 
 // Returns every group, the frontmost first and then the smallest.

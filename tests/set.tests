@@ -1,8 +1,10 @@
 import ../helpers {
-  DrawnTable, points_of, repeated, sample_id, sample_set, sample_tables, table_for, table_of,
+  DrawnTable, all_axles, points_of, sample_id, sample_set, sample_tables, table_for, table_of,
+  tables_for,
 }
 import ../ratings {
-  AxleTable, LimitFault, Load, RatingSet, Rejection, SetRejection, TableFault, pack, pack_set,
+  AxleTable, LimitFault, Load, Point, RatingSet, Rejection, SetRejection, TableFault, pack,
+  pack_set,
 }
 
 test "a set holds its id, its limits and its tables" {
@@ -65,20 +67,17 @@ test "a set's point with two faults is rejected for its spacing, as it would be 
 
 test "a set may have up to 19 tables" {
   size = each(0, 1, 19)
-  expect pack_set(sample_id, 1.0, 1.0, repeated(size, [])).tables.size == size
-  expect pack_set(
-    sample_id,
-    1.0,
-    1.0,
-    repeated(20, sample_tables()[0].points),
-  ) fails :axles_out_of_range(21)
+  expect pack_set(sample_id, 1.0, 1.0, tables_for(all_axles[..size], [])).tables.size == size
+
+  twenty = tables_for(all_axles + [21], sample_tables()[0].points)
+  expect pack_set(sample_id, 1.0, 1.0, twenty) fails :axles_out_of_range(21)
 }
 
-fn numbered(numbers: [Int]) -> List<AxleTable> {
-  numbers.map(axles => table_for(axles, [(4.0, 30.0), (8.0, 40.0)]))
-}
+fn two_points() -> List<Point> { points_of([(4.0, 30.0), (8.0, 40.0)]) }
 
-fn set_for(numbers: [Int]) -> RatingSet { pack_set(sample_id, 1.0, 1.0, numbered(numbers)) }
+fn set_for(numbers: [Int]) -> RatingSet {
+  pack_set(sample_id, 1.0, 1.0, tables_for(numbers, two_points()))
+}
 
 test "numbers of axles have to be from 2 to 20 and increase, or the first faulty one is named" {
   axles = each(1, 0, 21, Int.min_value(), Int.max_value())
@@ -91,7 +90,7 @@ test "numbers of axles have to be from 2 to 20 and increase, or the first faulty
 }
 
 test "a faulty number of axles is named after a limit, and before any table's point" {
-  var tables = numbered([4, 2])
+  var tables = tables_for([4, 2], two_points())
   tables[0].points[0].capacity = -1.0
   expect pack_set(sample_id, 1.0, 1.0, tables) fails :axles_not_increasing(2)
   expect pack_set(sample_id, 1.0, F64.nan(), tables) fails :gross_limit(:not_finite)
@@ -100,7 +99,7 @@ test "a faulty number of axles is named after a limit, and before any table's po
 test "numbers of axles may be left out, and a faulty table is still named by its own" {
   expect set_for([2, 20]).tables.map(packed => packed.size()) == [2] + List.filled(17, 0) + [2]
 
-  var tables = numbered([2, 20])
+  var tables = tables_for([2, 20], two_points())
   tables[1].points[1].capacity = -1.0
   expect pack_set(sample_id, 1.0, 1.0, tables) fails :faulty_table(TableFault {
     axles: 20,
@@ -109,7 +108,7 @@ test "numbers of axles may be left out, and a faulty table is still named by its
 }
 
 test "of several faults, the first is named" {
-  var tables = repeated(20, points_of([(2.0, 9.0), (2.0, 9.0)]))
+  var tables = tables_for(all_axles + [21], points_of([(2.0, 9.0), (2.0, 9.0)]))
   tables[0].points.clear()
   expect pack_set("", -1.0, -1.0, tables) fails :axle_limit(:negative)
   expect pack_set("", 1.0, -1.0, tables) fails :gross_limit(:negative)

@@ -1,14 +1,13 @@
 import codec
 import ../helpers {
-  DrawnTable, repeated, resealed, sample_id, sample_set, sample_tables, table_for, table_of,
+  DrawnTable, all_axles, read_set, resealed, sample_id, sample_set, sample_tables, table_for,
+  table_of, tables_for,
 }
 import ../ratings {
   AxleTable, BridgeId, Damaged, Load, OtherBridge, Point, RatingSet, Table, pack_set,
 }
 
-fn read_back(bytes: [u8]) -> RatingSet { RatingSet.from_bytes(sample_id, bytes) }
-
-fn sample() -> List<u8> { sample_set().to_bytes() }
+fn sample_set_bytes() -> List<u8> { sample_set().to_bytes() }
 
 // Where the sample's first and last tables start.
 const first_table = 25
@@ -32,7 +31,7 @@ test "a number of axles that's left out is written as an empty table" {
   bytes = pack_set(sample_id, 20_000.0, 80_000.0, [for_three]).to_bytes()
   expect bytes.size == 85 and codec.hex(bytes).ends_with("41f45e84")
   expect bytes == pack_set(sample_id, 20_000.0, 80_000.0, [table_for(2, []), for_three]).to_bytes()
-  expect sample().size == 173 and codec.hex(sample()).ends_with("c3f32069")
+  expect sample_set_bytes().size == 173 and codec.hex(sample_set_bytes()).ends_with("c3f32069")
 }
 
 // Its first table isn't exact, its second is left out, and its third is scaled.
@@ -73,21 +72,22 @@ test "any set is read under its own id, and no other" (
 
 test "a set reads back with 19 tables, or one of 70,000 points" {
   long = List.filled_by(70_000, at => Point { spacing: F64(at) / 7.0, capacity: F64(at) })
-  tables = each(repeated(19, long[..3]), repeated(1, long))
-  expect read_back(pack_set(sample_id, 1.0, 1.0, tables).to_bytes()).tables.map(one => one.size())
+  tables = each(tables_for(all_axles, long[..3]), tables_for([2], long))
+  expect read_set(pack_set(sample_id, 1.0, 1.0, tables).to_bytes()).tables.map(one => one.size())
     == tables.map(given => given.points.size)
 }
 
 test "a limit reads back, even one that's scaled and rounds down to 65,504" {
   (limit, stored) = each((65_520.0, 65_504.0), (-0.0, 0.0), (1e7, 9_994_240.0))
-  expect read_back(pack_set(sample_id, limit, limit, []).to_bytes()).gross_limit == stored
+  expect read_set(pack_set(sample_id, limit, limit, []).to_bytes()).gross_limit == stored
 }
 
 test "a unit refuses another bridge's set" {
-  expect sample().size <= 214
-  expect RatingSet.from_bytes(each("B-1042", "b-1041", "B-104", ""), sample()) fails OtherBridge {
-    id: "B-1041",
-  }
+  expect sample_set_bytes().size <= 214
+  expect RatingSet.from_bytes(
+    each("B-1042", "b-1041", "B-104", ""),
+    sample_set_bytes(),
+  ) fails OtherBridge { id: "B-1041" }
 }
 
 test "a unit refuses an outdated set, if the edition is in the id" {
@@ -96,31 +96,33 @@ test "a unit refuses an outdated set, if the edition is in the id" {
 }
 
 test "every flipped bit in a set is damage, even if it makes the id that's expected" {
-  var bytes = sample()
+  var bytes = sample_set_bytes()
   bytes[each(0..bytes.size)] ^= u8(1) << each(0..8)
   for id in ["B-1041", "B-1040"] { expect RatingSet.from_bytes(id, bytes) fails Damaged {} }
 }
 
 test "a set that's cut short is refused, even with the right checksum" {
-  bytes = sample()
+  bytes = sample_set_bytes()
   cut = bytes[..each(0..bytes.size)]
-  expect read_back(cut) fails Damaged {}
-  if cut.size >= 4 { expect read_back(resealed(cut)) fails Damaged {} }
+  expect read_set(cut) fails Damaged {}
+  if cut.size >= 4 { expect read_set(resealed(cut)) fails Damaged {} }
 }
 
 test "a set with bytes left over is refused, even with the right checksum" {
-  expect read_back(resealed(sample() + List.filled(each(1, 4, 24), u8(0)))) fails Damaged {}
+  expect read_set(
+    resealed(sample_set_bytes() + List.filled(each(1, 4, 24), u8(0)))
+  ) fails Damaged {}
 }
 
 test "a set isn't a lone table, and a lone table isn't a set" {
   id = each("B-1041", "B-1042")
-  expect Table.from_bytes(id, sample()) fails Damaged {}
+  expect Table.from_bytes(id, sample_set_bytes()) fails Damaged {}
   expect RatingSet.from_bytes(id, table_of([(2.0, 20.0), (4.0, 30.0)]).to_bytes()) fails Damaged {}
   expect RatingSet.from_bytes(id, table_of([]).to_bytes()) fails Damaged {}
 }
 
 test "a header that no set has is damage, whichever bridge it names" {
-  var bytes = sample()
+  var bytes = sample_set_bytes()
   (at, byte) = each((16, 0), (16, 2), (16, 4), (17, 3), (17, 5), (18, 0), (18, 255), (19, 255))
   bytes[at] = u8(byte)
   expect RatingSet.from_bytes(each("B-1041", "B-1042"), resealed(bytes)) fails Damaged {}
@@ -128,7 +130,7 @@ test "a header that no set has is damage, whichever bridge it names" {
 
 test "a limit that wouldn't be stored is damage" {
   limit = each(F64.nan(), F64.infinity(), -1.0, -0.0, 20_001.0, 65_505.0, 10_002_432.0)
-  expect read_back(overwritten(each(0, 8), limit.bits().le_bytes())) fails Damaged {}
+  expect read_set(overwritten(each(0, 8), limit.bits().le_bytes())) fails Damaged {}
 }
 
 test "an unsound table makes the whole set damaged" {
@@ -155,16 +157,16 @@ test "a table that's wrongly marked as exact or scaled makes the whole set damag
 }
 
 test "a twentieth table is damage" {
-  var bytes = pack_set(sample_id, 1.0, 1.0, repeated(19, [])).to_bytes()
+  var bytes = pack_set(sample_id, 1.0, 1.0, tables_for(all_axles, [])).to_bytes()
   bytes[17] = 20
-  expect read_back(resealed(bytes[..bytes.size - 4] + bytes[bytes.size - 28..])) fails Damaged {}
+  expect read_set(resealed(bytes[..bytes.size - 4] + bytes[bytes.size - 28..])) fails Damaged {}
 }
 
 // Returns the sample with a part replaced, and its checksum made right.
 fn overwritten(at: Size, part: [u8]) -> List<u8> {
-  bytes = sample()
+  bytes = sample_set_bytes()
   resealed(bytes[..at] + part + bytes[at + part.size..])
 }
 
-expect overwritten(first_table, F64(4.0).bits().le_bytes()) == sample()
-expect overwritten(last_table, F64(16.0).bits().le_bytes()) == sample()
+expect overwritten(first_table, F64(4.0).bits().le_bytes()) == sample_set_bytes()
+expect overwritten(last_table, F64(16.0).bits().le_bytes()) == sample_set_bytes()

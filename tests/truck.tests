@@ -1,18 +1,20 @@
-import ../helpers { points_of, repeated, sample_id, sample_set, table_for }
+import ../helpers {
+  all_axles, delivered_set, points_of, sample_id, sample_set, table_for, tables_for,
+}
 import ../ratings {
   AxleTable, Group, RatedGroup, RatingSet, Step, StepOutOfRange, Verdict, pack_set,
 }
 
-fn delivered(packed: RatingSet) -> RatingSet { RatingSet.from_bytes(sample_id, packed.to_bytes()) }
-
 fn set_of(axle_limit: F64, gross_limit: F64, tables: [AxleTable]) -> RatingSet {
-  delivered(pack_set(sample_id, axle_limit, gross_limit, tables))
+  delivered_set(pack_set(sample_id, axle_limit, gross_limit, tables))
 }
 
-fn check(weights: [F64], gaps: [F64]) -> Verdict { delivered(sample_set()).check(weights, gaps) }
+fn check(weights: [F64], gaps: [F64]) -> Verdict {
+  delivered_set(sample_set()).check(weights, gaps)
+}
 
 fn check_in_steps(size: Int, weights: [F64], gaps: [F64]) -> Verdict {
-  delivered(sample_set()).check(weights, gaps, Step(size))
+  delivered_set(sample_set()).check(weights, gaps, Step(size))
 }
 
 fn in_tonnes() -> RatingSet {
@@ -115,7 +117,7 @@ test "only groups of up to 20 axles are held to the gross limit" {
 }
 
 test "20 axles can pass, and 21 have no rating unless some of them are overweight" {
-  set = set_of(20.0, 1000.0, repeated(19, points_of([(1.0, 200.0), (19.0, 200.0)])))
+  set = set_of(20.0, 1000.0, tables_for(all_axles, points_of([(1.0, 200.0), (19.0, 200.0)])))
   (twenty, gaps) = (List.filled(20, 10.0), List.filled(20, 1.0))
   expect set.check(twenty, gaps[..19]) == :pass(rated(20, 0, 200.0, 200.0))
   expect set.check(twenty + [10.0], gaps) == unrated(21, 0)
@@ -182,7 +184,7 @@ test "the least and the largest readings are judged" {
   expect check([5e-324], []) == :pass(rated(1, 0, 5e-324, 20_000.0))
   expect in_tonnes().check([5e-324, 5e-324], [5e-324]) == :pass(rated(2, 0, 2.0 * tick, 18.0))
 
-  set = set_of(1e7, 1e7, repeated(19, points_of([(0.0, 8.0), (65_504.0, 8.0)])))
+  set = set_of(1e7, 1e7, tables_for(all_axles, points_of([(0.0, 8.0), (65_504.0, 8.0)])))
   weights = List.filled(21, 1e7)
   expect set.check(weights, List.filled(20, 1.0)) == :overweight(rated(20, 0, 2e8, 8.0))
   expect set.check(weights, List.filled(20, 65_504.0))
