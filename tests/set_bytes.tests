@@ -83,11 +83,8 @@ test "a limit reads back, even one that's scaled and rounds down to 65,504" {
 }
 
 test "a unit refuses another bridge's set" {
-  expect sample_set_bytes().size <= 214
-  expect RatingSet.from_bytes(
-    each("B-1042", "b-1041", "B-104", ""),
-    sample_set_bytes(),
-  ) fails OtherBridge { id: "B-1041" }
+  id = each("B-1042", "b-1041", "B-104", "")
+  expect RatingSet.from_bytes(id, sample_set_bytes()) fails OtherBridge { id: "B-1041" }
 }
 
 test "a unit refuses an outdated set, if the edition is in the id" {

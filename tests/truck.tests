@@ -58,7 +58,7 @@ test "a group outside its table has no rating, but an overweight one comes first
   expect check(semi(21_000.0, 12_000.0), gaps) == :overweight(rated(1, 0, 21_000.0, 20_000.0))
 }
 
-test "a group with no table has no rating, however long the truck" {
+test "a truck with no overweight group gets no rating for the first group that has no table" {
   (axles, weight) = each((6, 5000.0), (100_000, 4000.0))
   expect check(List.filled(axles, weight), List.filled(axles - 1, 10.0)) == unrated(6, 0)
 }
@@ -82,7 +82,7 @@ test "a group with no table is overweight if it's above the gross limit" {
     == :overweight(rated(7, 0, 96_000.0, 80_000.0))
 }
 
-test "so is one outside its table, going by the limit as it's stored and rounded to any step" {
+test "a group outside its table is overweight above the gross limit, as it's stored and rounded" {
   gaps = List.filled(4, 3.0)
   expect check(semi(20_000.0, 20_000.0), gaps) == :overweight(rated(5, 0, 100_000.0, 80_000.0))
   expect check(semi(16_000.0, 16_000.0), gaps) == unrated(2, 0)

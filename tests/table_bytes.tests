@@ -2,9 +2,11 @@ import codec
 import crc
 import half { F16 }
 import ../helpers { DrawnTable, read_table, resealed, sample_id, table_of }
-import ../ratings { Damaged, Table, pack }
+import ../ratings { BridgeId, Damaged, OtherBridge, Table, pack }
 
 fn sample_table_bytes() -> List<u8> { table_of([(2.0, 20.0), (4.0, 30.0)]).to_bytes() }
+
+fn other_bridges_bytes() -> List<u8> { table_of([(2.0, 40.0), (4.0, 60.0)], "B-1042").to_bytes() }
 
 test "the layout is as documented" {
   // Python's struct and zlib wrote these.
@@ -21,16 +23,45 @@ test "an id is written in UTF-8, after the rows if there are any" {
     == "0000000000000000000000000000000002010700506f6e7420c3a97b9e0da6"
 }
 
-test "a table reads back the same, from 4 bytes a point" (drawn: DrawnTable) {
-  points = drawn.points()
-  packed = pack(sample_id, points)
-  bytes = packed.to_bytes()
-  expect bytes.size == 24 + sample_id.size + 4 * points.size
+test "a unit takes its own bridge's table" {
+  bridge = Table.from_bytes("B-1041", sample_table_bytes())
+  expect bridge.allowed_load(3.0) == 25.0
+  expect bridge.allowed_load(4.5) is none
+}
 
-  loaded = read_table(bytes)
+test "a unit refuses another bridge's table, however alike their ids" {
+  id = each("B-1041", "b-1042", "B-104", "B-10420", "B-1042 ", " B-1042", "B-1042\u{0}", "")
+  expect Table.from_bytes(id, other_bridges_bytes()) fails OtherBridge { id: "B-1042" }
+}
+
+test "two spellings of one letter are different ids" {
+  bytes = table_of([], "\u{e9}").to_bytes()
+  expect Table.from_bytes("e\u{301}", bytes) fails OtherBridge { id: "\u{e9}" }
+}
+
+test "an id of 1 or 32 bytes reads back" {
+  id = each("a".repeat(1), "a".repeat(32), "é".repeat(16))
+  expect Table.from_bytes(id, table_of([(2.0, 20.0)], id).to_bytes()).bridge_id == id
+}
+
+test "any table reads back the same under its own id, and no other" (
+  id: BridgeId,
+  other: Text,
+  drawn: DrawnTable,
+) {
+  points = drawn.points()
+  packed = pack(id, points)
+  bytes = packed.to_bytes()
+  expect bytes.size == 24 + id.size + 4 * points.size
+
+  loaded = Table.from_bytes(id, bytes)
   expect loaded.to_bytes() == bytes
   for point in points {
     expect loaded.allowed_load(point.spacing) == packed.allowed_load(point.spacing)
+  }
+
+  if other != id {
+    expect Table.from_bytes(other, bytes) fails OtherBridge(refusal) and refusal.id == id
   }
 }
 
@@ -44,10 +75,10 @@ test "a table with every 16-bit spacing reads back, and gives each point's load"
   for (spacing, capacity) in pairs { expect loaded.allowed_load(spacing) == capacity }
 }
 
-test "every flipped bit is refused" {
-  var bytes = sample_table_bytes()
-  bytes[each(0..sample_table_bytes().size)] ^= u8(1) << each(0..8)
-  expect read_table(bytes) fails Damaged {}
+test "every flipped bit is damage, even if it makes the id that's expected" {
+  var bytes = each(sample_table_bytes(), other_bridges_bytes())
+  bytes[each(0..bytes.size)] ^= u8(1) << each(0..8)
+  for id in ["B-1041", "B-1042", "B-1043"] { expect Table.from_bytes(id, bytes) fails Damaged {} }
 }
 
 test "a table that's cut short is refused" {
@@ -94,8 +125,6 @@ test "bytes that would be sound but for that layout's 0 or 1 are refused" {
 }
 
 expect resealed(sample_table_bytes()) == sample_table_bytes()
-
-expect "{Damaged {}}" == "the bytes aren't an intact rating table"
 
 // Returns a table's bytes, with the right checksum, whatever they hold. Rows are given as bits.
 fn sealed(

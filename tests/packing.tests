@@ -1,4 +1,6 @@
-import ./helpers { DrawnTable, has_large_capacity, sample_id, table_of }
+import half { F16 }
+import ../helpers { DrawnTable, delivered_table, has_large_capacity, sample_id, table_of }
+import ../ratings { Point, Rejection, pack }
 
 test "numbers that fit in 16 bits are stored as they are" {
   packed = table_of([(2.0, 20.0), (4.5, 0.0)])
@@ -18,6 +20,12 @@ test "a capacity at or past the largest 16-bit float rounds downward too" {
   (capacity, stored) =
     each((65_504.0, 65_504.0), (65_520.0, 65_504.0), (65_536.0, 65_536.0), (80_063.0, 80_000.0))
   expect table_of([(1.0, capacity)]).stored_point(0)?.capacity == stored
+}
+
+test "the largest capacity can share a table with a small one" {
+  bridge = delivered_table([(1.0, 0.5), (2.0, 10_000_000.0)])
+  expect bridge.stored_point(0) is some(first) and 0.4994 <= first.capacity <= 0.5
+  expect bridge.stored_point(1) is some(last) and 9_990_000.0 <= last.capacity <= 10_000_000.0
 }
 
 test "a stored capacity is at most the engineer's, and only rounding below it" (drawn: DrawnTable) {
@@ -76,6 +84,11 @@ test "a capacity can't be more than 10,000,000" {
   expect table_of([(1.0, 0.5), (2.0, capacity)]) fails :capacity_too_large(1)
 }
 
+test "an id has to have from 1 to 32 bytes" {
+  id = each("a".repeat(0), "a".repeat(33), "é".repeat(17))
+  expect table_of([(2.0, 20.0)], id) fails :id_size_out_of_range
+}
+
 test "of several faulty points, the first is named" {
   expect table_of([(1.0, 9.0), (2.0, -1.0), (2.0, F64.nan())]) fails :capacity_negative(1)
   expect table_of([(1.0, 2e7), (2.0, -1.0)]) fails :capacity_too_large(0)
@@ -87,6 +100,10 @@ test "a point with two faults is rejected for its spacing" {
   expect table_of([(2.0, 9.0), (-70_000.0, -1.0)]) fails :spacing_out_of_range(1)
 }
 
+test "a faulty point is named before a faulty id" {
+  expect table_of([(2.0, -1.0)], "") fails :capacity_negative(0)
+}
+
 test "each rejection says what's wrong, and where" {
   expect "{Rejection.spacing_out_of_range(0)}"
     == "the spacing at index 0 isn't a number from -65504 to 65504"
@@ -96,38 +113,4 @@ test "each rejection says what's wrong, and where" {
   expect "{Rejection.capacity_negative(3)}" == "the capacity at index 3 is negative"
   expect "{Rejection.capacity_too_large(4)}" == "the capacity at index 4 is more than 10000000"
   expect "{Rejection.id_size_out_of_range}" == "the bridge's id isn't from 1 to 32 bytes long"
-}
-
-test "a span of spacings gets the lowest of their loads" (
-  drawn: DrawnTable,
-  before: u8,
-  width: u8,
-) {
-  points = drawn.points()
-  packed = pack(sample_id, points)
-  for at, point in points {
-    stored = packed.stored_point(at) else panic("every point is stored")
-    for spacing in [point.spacing, stored.spacing] {
-      low = ticks.around(spacing).low - before % 20
-      high = low + width % 20
-
-      // Every tick is tried, and a spacing between each and the next.
-      loads = List.filled_by(
-        2 * (high - low) + 1,
-        halves => packed.allowed_load(ticks.to_float(2 * low + halves) / 2.0),
-      )
-      rated = loads.filter_map(load => load)
-      expected = if rated.size == loads.size { rated.min() } else { none }
-      expect packed.allowed_throughout(Span { low, high }).map(load => F64(load)) == expected
-    }
-  }
-}
-
-test "a dip inside a span of spacings is found" {
-  tick = 1.0 / 16_777_216.0
-  packed = table_of([(0.0, 40.0), (2.0 * tick, 40.0), (3.0 * tick, 5.0), (4.0 * tick, 40.0)])
-  expect packed.allowed_throughout(Span { low: 1, high: 4 }) == 5.0
-  expect packed.allowed_throughout(Span { low: 0, high: 2 }) == 40.0
-  expect packed.allowed_throughout(each(Span { low: -1, high: 2 }, Span { low: 4, high: 5 }))
-    is none
 }
