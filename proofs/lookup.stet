@@ -21,7 +21,7 @@ pub proof fn lookup_is_safe(packed: Table, points: [Point], at: Size, spacing: F
   if at + 1 < points.size { spacings_increase(points, at, at + 1) }
 
   segment_is_tried(packed, points, at, spacing)
-  prove value(load) <= value_of_ticks(packed.segment_load(at, truck) * packed.scale)
+  load_is_bounded(packed, spacing, step, packed.segment_load(at, truck))
   knot_is_true(packed, points, at)
   order_is_kept(load, points[at].capacity)
   if at + 1 < points.size {
@@ -45,6 +45,15 @@ pub proof fn lookup_is_safe(packed: Table, points: [Point], at: Size, spacing: F
       value(spacing) - value(left.spacing),
       value(right.spacing) - value(spacing),
     )
+  }
+}
+
+// This is a lemma of its own, or else the search is too long in an importer.
+proof fn load_is_bounded(packed: Table, spacing: InRange, step: Step?, bound: Ticks) {
+  require packed.rows.size > 0, packed.lowest_load(ticks.around(spacing)) <= bound
+
+  claim if packed.allowed_load(spacing, step) is some(load) {
+    value(load) <= value_of_ticks(bound * packed.scale)
   }
 }
 
