@@ -1,6 +1,7 @@
 #!/bin/sh
-# Proves programs that, between them, rely on every public claim. Run it after you change a proof,
-# and after `stet prove --prune`, which only knows what this folder's own proofs need.
+# Proves README.md's examples, and programs that between them rely on every public claim. Run it
+# after you change a proof, and after `stet prove --prune`, which only knows what this folder's own
+# proofs need.
 set -eu
 
 cd "$(dirname "$0")/.."
@@ -9,16 +10,18 @@ for program in slow/importers/*.stet; do
   slow/importer.sh "$program"
 done
 
-echo "Proving README.md's first example as an importer"
-slow/importer.sh
+# Prints one of README.md's blocks, given its language and its number among those in that language.
+readme_block() {
+  awk -v opening="\`\`\`$1" -v number="$2" '
+    /^```/ { is_inside = ($0 == opening && ++seen == number); next }
+    is_inside
+  ' README.md
+}
 
 example=$(mktemp)
 trap 'rm -f "$example"' EXIT
-for number in 2 3; do
+for number in $(seq "$(grep -c '^```stet$' README.md)"); do
   echo "Proving README.md's example $number as an importer"
-  {
-    printf 'must not panic\n\n'
-    awk -v number="$number" '/^```/ { fences++; next } fences == 2 * number - 1' README.md
-  } > "$example"
+  { printf 'must not panic\n\n'; readme_block stet "$number"; } > "$example"
   slow/importer.sh "$example"
 done
