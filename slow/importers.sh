@@ -1,7 +1,7 @@
 #!/bin/sh
-# Proves README.md's examples, and programs that between them rely on every public claim. Run it
-# after you change a proof, and after `stet prove --prune`, which only knows what this folder's own
-# proofs need.
+# Proves programs that, between them, rely on every public claim, and proves and runs README.md's
+# examples. Run it after you change a proof or an example, and after `stet prove --prune`, which
+# only knows what this folder's own proofs need.
 set -eu
 
 cd "$(dirname "$0")/.."
@@ -21,7 +21,7 @@ readme_block() {
 example=$(mktemp)
 trap 'rm -f "$example"' EXIT
 for number in $(seq "$(grep -c '^```stet$' README.md)"); do
-  echo "Proving README.md's example $number as an importer"
+  echo "Proving and running README.md's example $number as an importer"
   { printf 'must not panic\n\n'; readme_block stet "$number"; } > "$example"
-  slow/importer.sh "$example"
+  slow/importer.sh "$example" "$(readme_block text "$number")"
 done
