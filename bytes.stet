@@ -69,7 +69,6 @@ fn Table.to_body(self, fields: [u8]) -> List<u8> {
   bytes.extend(fields)
   for at, row in @rows {
     invariant bytes.size == rows_at + at * row_size and @has_ends(bytes)
-    invariant bytes[fields_at..rows_at] == fields
     invariant every done in 0..at { is_row_at(bytes, rows_at + done * row_size, @rows[done]) }
 
     bytes.put_le16(row.spacing.bits())

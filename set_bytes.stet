@@ -147,6 +147,16 @@ fn read_section(id: BridgeId, bytes: [u8]) -> Table fails Damaged {
   if bytes.size < section_header_size { fail Damaged {} }
   (points, flags) = (Int(bytes.load_le64(fields_at) / 4), bytes.load_le64(fields_at) % 4)
   if points > (bytes.size - section_header_size) / row_size { fail Damaged {} }
+
+  // Without this, the search is much longer.
+  prove every sent: Table {
+    if sent.starts(bytes) {
+      identical(read_rows(bytes[section_header_size..sent.section_size()]), sent.rows)
+    }
+  } by {
+    rows_are_read(sent, bytes, section_header_size)
+  }
+
   read_body(
     id,
     bytes[..section_header_size + points * row_size],

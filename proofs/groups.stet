@@ -21,7 +21,6 @@ pub proof fn passed_group_is_legal(
   :rated(rated) = set.assess(weights, gaps, group, step) else never
   overload_has_sign(named)
   prove named.outranks(rated)
-  overload_has_sign(rated)
   rating_is_fair(set, weights, gaps, group, step)
   prove total(loads) <= value(rated.allowed) <= value(set.gross_limit)
   order_is_kept(set.gross_limit, gross_limit)
@@ -329,6 +328,7 @@ pub proof fn clear_truck_passes(set: RatingSet, weights: [F64], gaps: [F64], ste
   verdict = set.check(weights, gaps, step)
   if verdict is :overweight(named) { clear_group_is_within(set, weights, gaps, named.group, step) }
 
+  // A clear group has a rating too.
   if verdict is :no_rating(group) { clear_group_is_within(set, weights, gaps, group, step) }
 }
 

@@ -47,21 +47,12 @@ proof fn group_is_assessed(set: RatingSet, weights: [F64], gaps: [F64], group: G
   claim set.assess(weights, gaps, group, step) returns _
 
   (loads, within) = (group.weights_in(weights), group.gaps_in(gaps))
-  if group.axles == 1 {
-    prove set.capped(set.axle_limit, step) returns _
-    return
-  }
-
-  if group.axles > most_axles { return }
-  prove ticks.add_up(loads) returns _
-  prove ticks.to_float(ticks.add_up(loads).high) returns _
+  if group.axles == 1 or group.axles > most_axles { return }
   weight = ticks.to_float(ticks.add_up(loads).high)
   order_is_kept(0.0, weight)
   order_is_kept(weight, largest_total)
   prove 0.0 <= weight <= largest_total
-  prove set.capped(set.gross_limit, step) returns _
   if set.tables.get(group.axles - 2) is some(packed) {
-    prove packed.allowed_for(within) returns _
     if packed.allowed_for(within) is some(rating) { prove set.capped(rating, step) returns _ }
   }
 }
