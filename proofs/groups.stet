@@ -21,6 +21,7 @@ pub proof fn passed_group_is_legal(
   :rated(rated) = set.assess(weights, gaps, group, step) else never
   overload_has_sign(named)
   prove named.outranks(rated)
+  overload_has_sign(rated)  // Without this, the search is too long in an importer.
   rating_is_fair(set, weights, gaps, group, step)
   prove total(loads) <= value(rated.allowed) <= value(set.gross_limit)
   order_is_kept(set.gross_limit, gross_limit)
